@@ -1,0 +1,121 @@
+// Pools neighboring predictions until observed success rises from each pool to the next. This is
+// isotonic regression, by the pool-adjacent-violators algorithm, in exact arithmetic.
+
+// Fifteen places are as many as a spreadsheet or a float holds reliably.
+pub type Fraction = Decimal(15)
+pub type Chance = Fraction where 0 <= it <= 1
+
+pub data Answer { predicted: Chance, is_right: Bool }
+
+// The answers whose predictions run from `from` to `to`, including both.
+pub data Pool { from: Chance, to: Chance, count: Size, right: Size }
+  where from <= to, count >= 1, right <= count
+
+// Whether a smaller share of this pool's answers is right than of the other's.
+fn Pool.does_worse_than(self, other: Pool) -> Bool {
+  i128(@right) * other.count < i128(other.right) * @count
+}
+
+fn Pool.joined(self, next: Pool) -> Pool {
+  Pool { from: @from, to: next.to, count: @count + next.count, right: @right + next.right }
+}
+
+spec fn holds(pool: Pool, answer: Answer) -> Bool { pool.from <= answer.predicted <= pool.to }
+
+// The pool's counts are those of all the answers in its range, so it leaves out none of a tie.
+spec fn is_true_to(pool: Pool, answers: [Answer]) -> Bool {
+  pool.count == answers.count(answer => holds(pool, answer))
+    and pool.right == answers.count(answer => holds(pool, answer) and answer.is_right)
+}
+
+spec fn are_in_order(pools: [Pool]) -> Bool {
+  every j in 0..pools.size {
+    every i in 0..j { pools[i].to < pools[j].from }
+  }
+}
+
+// Each answer is counted in the one pool whose range has its prediction.
+pub spec fn divides(pools: [Pool], answers: [Answer]) -> Bool {
+  are_in_order(pools)
+    and pools.sum(pool => pool.count) == answers.size
+    and (every pool in pools { is_true_to(pool, answers) })
+    and (every answer in answers {
+      any pool in pools { holds(pool, answer) }
+    })
+}
+
+// The share of right answers rises from each pool to the next.
+pub spec fn rises(pools: [Pool]) -> Bool {
+  every i in 1..pools.size {
+    pools[i - 1].right * pools[i].count < pools[i].right * pools[i - 1].count
+  }
+}
+
+// Two pools with no answer between them have all the answers of their joint range.
+proof fn joining_keeps_counts(low: Pool, high: Pool, answers: [Answer]) {
+  require low.to < high.from
+  require every answer in answers { not (low.to < answer.predicted < high.from) }
+  claim answers.count(answer => low.from <= answer.predicted <= high.to)
+    == answers.count(answer => holds(low, answer)) + answers.count(answer => holds(high, answer))
+  claim answers.count(answer => low.from <= answer.predicted <= high.to and answer.is_right)
+    == answers.count(answer => holds(low, answer) and answer.is_right)
+      + answers.count(answer => holds(high, answer) and answer.is_right)
+}
+
+// Returns a pool for each distinct prediction, in order.
+pub fn by_prediction(answers: [Answer]) -> List<Pool> {
+  claim divides(result, answers)
+
+  sorted = answers.sorted_by(answer => answer.predicted)
+  var pools = List<Pool>()
+  for at, answer in sorted {
+    invariant divides(pools, sorted[..at])
+    invariant every pool in pools { pool.from == pool.to }
+    invariant if at > 0 {
+      pools.size > 0 and pools[pools.size - 1].to == sorted[at - 1].predicted
+    }
+
+    invariant if at == 0 { pools.size == 0 }
+
+    right = if answer.is_right { 1 } else { 0 }
+    var pool = Pool { from: answer.predicted, to: answer.predicted, count: 1, right }
+    if pools.last() is some(last) and last.to == answer.predicted {
+      pool = last.joined(pool)
+      _ = pools.pop()
+    }
+
+    pools.push(pool)
+  }
+
+  pools
+}
+
+// Returns the steps of the fitted curve, in order.
+pub fn fit(answers: [Answer]) -> List<Pool> {
+  claim divides(result, answers)
+  claim rises(result)
+
+  ties = by_prediction(answers)
+  var pools = List<Pool>()
+  for at, next in ties {
+    invariant divides(pools + ties[at..], answers)
+    invariant rises(pools)
+
+    var pool = next
+    while pools.last() is some(last) and not last.does_worse_than(pool) {
+      invariant divides(pools + [pool] + ties[at + 1..], answers)
+      invariant rises(pools)
+
+      spec all = pools + [pool] + ties[at + 1..]
+      prove all[pools.size - 1] == last and all[pools.size] == pool
+      prove every answer in answers { not (last.to < answer.predicted < pool.from) }
+      proof joining_keeps_counts(last, pool, answers)
+      pool = last.joined(pool)
+      _ = pools.pop()
+    }
+
+    pools.push(pool)
+  }
+
+  pools
+}

@@ -1,0 +1,74 @@
+// Reads the analysts' CSV file of reviews.
+import csv
+import ./pools { Answer, Chance, Fraction }
+
+pub type Days = F64 where 0.0 <= it <= F64.max_value(), "should be a number of days, 0 or more"
+
+// `days` is the time since the word was last reviewed.
+pub data Review { answer: Answer, days: Days }
+
+pub table Column | expected: Str {
+  predicted      | "a chance from 0 to 1"
+  outcome        | "right or wrong, 1 or 0, or true or false"
+  days           | "a number, 0 or more"
+}
+
+pub type Problem =
+  | not_utf8
+  | not_csv(csv.ParseError)
+  | missing_column(Column)
+  | bad_cell(line: Int, column: Column)
+  | no_answers
+
+pub fn Problem.message(self) -> Text {
+  match self {
+    :not_utf8 => "the input isn't UTF-8"
+    :not_csv(error) => error.text()
+    :missing_column(column) => "the first row has no column called {column.name}"
+    :bad_cell(line, column) => "line {line}: {column.name} should be {column.expected}"
+    :no_answers => "there are no answers to chart"
+  }
+}
+
+// A float is read first, since programs export small chances with an exponent, as in 1e-05.
+fn parse_chance(text: Str) -> Chance? {
+  number = try text.to_float()
+  if not 0.0 <= number <= 1.0 { return none }
+  Chance.of(try Fraction.from_float(number, :half_even))
+}
+
+fn parse_outcome(text: Str) -> Bool? {
+  match text.lower_ascii() {
+    "right" | "1" | "1.0" | "true" => true
+    "wrong" | "0" | "0.0" | "false" => false
+    else => none
+  }
+}
+
+fn parse_days(text: Str) -> Days? { Days.of(try text.to_float()) }
+
+fn parse_cell<T: Plain>(rows: csv.Reader, column: Column, parser: fn(Str) -> T?) -> T {
+  cell = rows.get(column.name) else fail Problem.missing_column(column)
+  parser(cell.trim()) else fail Problem.bad_cell(rows.line, column)
+}
+
+// One bad row fails the whole file, because a chart that left rows out could mislead.
+pub fn parse(input: [u8]) -> List<Review> {
+  text = input.utf8() else fail Problem.not_utf8
+  var reviews = List<Review>()
+  {
+    var rows = csv.named_reader(text, ',')
+    rows.rename_columns(name => name.trim().lower_ascii())
+    while rows.next() {
+      predicted = parse_cell(rows, :predicted, parse_chance)
+      is_right = parse_cell(rows, :outcome, parse_outcome)
+      days = parse_cell(rows, :days, parse_days)
+      reviews.push(Review { answer: Answer { predicted, is_right }, days })
+    }
+  } catch csv.ParseError(error) {
+    fail Problem.not_csv(error)
+  }
+
+  if reviews.is_empty() { fail Problem.no_answers }
+  reviews
+}

@@ -1,0 +1,50 @@
+fn review(predicted: Chance, is_right: Bool, days: Days) -> Review {
+  Review { answer: Answer { predicted, is_right }, days }
+}
+
+fn parse_rows(rows: Str) -> List<Review> { parse("predicted,outcome,days\n{rows}") }
+
+test "columns are found by name, as a spreadsheet would export them" {
+  expect parse("\u{feff}Days,word, Outcome ,predicted\r\n2.5,\"a, b\",Right, 0.9\r\n\r\n0,c,0,1")
+    == [review(0.9, true, 2.5), review(1, false, 0.0)]
+}
+
+test "a prediction is the same however it's spelled" {
+  spelling = each("0.3", "0.300", ".3", "3e-1", "+0.3", "0.30000000000000004")
+  expect parse_rows("{spelling},1,1") == [review(0.3, true, 1.0)]
+}
+
+test "each way to write an outcome" {
+  expect parse_rows("0,{each("right", "1", "1.0", "TRUE")},1")[0].answer.is_right
+  expect not parse_rows("0,{each("wrong", "0", "0.0", "False")},1")[0].answer.is_right
+}
+
+test "a prediction that isn't a chance is refused" {
+  cell = each("", "90", "90%", "1.0001", "-0.1", "-1e-30", "nan", "inf")
+  expect parse_rows("0.5,1,1\n{cell},1,1") fails Problem.bad_cell(3, :predicted)
+}
+
+test "an outcome that isn't right or wrong is refused" {
+  expect parse_rows("0.5,{each("", "0.5", "2", "maybe")},1") fails Problem.bad_cell(2, :outcome)
+}
+
+test "a gap that isn't a number of days is refused" {
+  cell = each("", "-1", "nan", "inf", "1e999", "3d")
+  expect parse_rows("0.5,1,{cell}") fails Problem.bad_cell(2, :days)
+}
+
+test "a file that isn't a table of answers is refused" {
+  expect parse("") fails Problem.no_answers
+  expect parse_rows("") fails Problem.no_answers
+  expect parse([0xff]) fails Problem.not_utf8
+  expect parse("predicted,days\n0.5,1") fails Problem.missing_column(:outcome)
+  expect parse_rows("0.5,1") fails Problem.not_csv(_)
+  expect parse("days,predicted,outcome,Days\n1,0.5,1,9") fails Problem.not_csv(_)
+}
+
+test "damaged input is read or refused, without a panic" (position: u8, new_byte: u8?) {
+  var input = copy "predicted,outcome,days\n0.25,right,1e1\n\"1\",0,0.5\n".bytes
+  index = Int(position) % input.size
+  if new_byte is some(byte) { input[index] = byte } else { input.truncate(index) }
+  _ = parse(input) catch _ { return }
+}

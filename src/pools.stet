@@ -4,12 +4,21 @@
 // Fifteen places are as many as a spreadsheet or a float holds reliably.
 pub type Fraction = Decimal(15)
 pub type Chance = Fraction where 0 <= it <= 1
+const whole = 1_000_000_000_000_000  // The number of a Fraction's units in 1.
 
 pub data Answer { predicted: Chance, is_right: Bool }
 
 // The answers whose predictions run from `from` to `to`, including both.
 pub data Pool { from: Chance, to: Chance, count: Size, right: Size }
   where from <= to, count >= 1, right <= count
+
+// The share of answers that were right, which is the height of the fitted curve. It's rounded up,
+// so that rounding can't make a prediction look overconfident.
+pub fn Pool.recalled(self) -> Chance {
+  claim (result.units - 1) * @count < @right * whole <= result.units * @count
+
+  Fraction.units(Int((i128(@right) * whole + @count - 1) / @count))
+}
 
 // Whether a smaller share of this pool's answers is right than of the other's.
 fn Pool.does_worse_than(self, other: Pool) -> Bool {

@@ -1,28 +1,44 @@
 // Works out all that the chart and the report show.
+import ./band { Band, Sampling }
 import ./pools { Answer, Pool }
 import ./reviews { Days, Review }
+import ./verdict { Range }
 
 pub type Gap = short | long
 
 // The findings for one kind of review gap.
-pub type Panel { pub readonly pools: List<Pool> }
+pub type Panel {
+  pub readonly pools: List<Pool>,
+  pub readonly band: Band,
+  pub readonly overconfident: List<Range>,
+}
   claim pools.rises(@pools)
+  claim verdict.is_justified(@overconfident, @band)
+  claim verdict.is_complete(@overconfident, @band)
 
 pub type Calibration {
   pub readonly long_from: Days,
+  pub readonly sampling: Sampling,
   pub readonly short: Panel,
   pub readonly long: Panel,
 }
 
-fn Panel.new(answers: [Answer]) -> Panel {
+fn Panel.new(answers: [Answer], sampling: Sampling) -> Panel {
   claim pools.divides(result.pools, answers)
 
-  Panel { pools: pools.fit(answers) }
+  curve = pools.fit(answers)
+  strips = band.around(curve, answers, sampling)
+  Panel { pools: curve, band: strips, overconfident: verdict.overconfident(strips) }
 }
 
 pub fn Panel.answer_count(self) -> Int { @pools.sum(pool => pool.count) }
 
-pub fn Calibration.new(all: [Review], long_from: Days) -> Calibration {
+proof fn sides_add_up(all: [Review], long_from: Days) {
+  claim all.count(review => review.days < long_from) + all.count(review => review.days >= long_from)
+    == all.size
+}
+
+pub fn Calibration.new(all: [Review], long_from: Days, sampling: Sampling) -> Calibration {
   claim pools.divides(
     result.short.pools,
     all.filter(review => review.days < long_from).map(review => review.answer),
@@ -35,8 +51,8 @@ pub fn Calibration.new(all: [Review], long_from: Days) -> Calibration {
 
   short = all.filter(review => review.days < long_from).map(review => review.answer)
   long = all.filter(review => review.days >= long_from).map(review => review.answer)
-  prove short.size + long.size == all.size
-  Calibration { long_from, short: Panel(short), long: Panel(long) }
+  prove short.size + long.size == all.size by { sides_add_up(all, long_from) }
+  Calibration { long_from, sampling, short: Panel(short, sampling), long: Panel(long, sampling) }
 }
 
 pub fn Calibration.panel(self, gap: Gap) -> read Panel {

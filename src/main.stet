@@ -2,6 +2,7 @@
 import cli
 import io
 import system
+import ./band { Sampling }
 import ./calibration { Calibration }
 import ./report
 import ./reviews { Days }
@@ -12,6 +13,7 @@ data Options {
   file: cli.FileOrDash?,
   out: cli.File?,         // save to this file instead of printing
   long_from: Days = 7.0,  // a gap of this many days or more is long
+  seed: Int = 1,          // the same seed gives the same bands
 }
 
 Options is cli.Cli {
@@ -38,7 +40,7 @@ fn read_input(options: Options) -> List<u8> {
 fn run(options: Options) {
   input = read_input(options) catch io.Error(e) { fail Failure { step: :opening, message: "{e}" } }
   all = reviews.parse(input) catch e { fail Failure { step: :parsing, message: e.message() } }
-  output = report.write(Calibration(all, options.long_from))
+  output = report.write(Calibration(all, options.long_from, Sampling { seed: options.seed }))
   io.save_or_print(options.out?.path(), add => add(output)) catch e {
     fail Failure { step: :writing, message: "couldn't write the output: {e}" }
   }

@@ -14,17 +14,19 @@ const answers = """
 const expected_report = """
   Short gaps: under 7 days
   5 answers in 3 pools
+  No range is clearly overconfident
 
-  predicted   answers  right  recalled
-  20%               1      0        0%
-  40% to 60%        3      2    66.67%
-  90%               1      1      100%
+  predicted   answers  right  recalled  95% band
+  20%               1      0        0%  0% to 93.2%
+  40% to 60%        3      2    66.67%  1.16% to 99.49%
+  90%               1      1      100%  15.97% to 100%
 
   Long gaps: 7 days or more
   1 answer in 1 pool
+  No range is clearly overconfident
 
-  predicted  answers  right  recalled
-  90%              1      0        0%
+  predicted  answers  right  recalled  95% band
+  90%              1      0        0%  0% to 97.4%
 
   """
 
@@ -52,6 +54,23 @@ test "--long-from moves the split, and a panel may be empty" with scenarios {
     expect printed.ends_with("Long gaps: 7.5 days or more\nNo answers\n")
     expect run_command("in --long-from -1").exit_code == 2
     expect run_command("in --long-from nan").exit_code == 2
+  })
+}
+
+test "the report names an overconfident range, in its own panel" with scenarios {
+  with_tool(() => {
+    printed = run_command("", input: answers + "\n0.8,wrong,30".repeat(5)).stdout
+    expect printed.contains("5 answers in 3 pools\nNo range is clearly overconfident\n")
+
+    // The pool reaches 90%, but one wrong answer there isn't enough to bring the band down.
+    expect printed.contains("6 answers in 1 pool\nOverconfident at 80%\n")
+  })
+}
+
+test "--seed chooses the bands" with scenarios {
+  with_tool(() => {
+    expect run_command("in --seed 1").stdout == expected_report
+    expect run_command("in --seed 2").stdout != expected_report
   })
 }
 

@@ -30,6 +30,12 @@ pub fn totals(panel: Panel) -> Text {
   "{counted(panel.answer_count(), "answer")} in {counted(panel.pools.size, "pool")}"
 }
 
+// Finding no range doesn't show that the predictions are honest, since the band may just be wide.
+pub fn verdict(panel: Panel) -> Text {
+  if panel.overconfident.is_empty() { return "No range is clearly overconfident" }
+  "Overconfident at {panel.overconfident.map(found => range(found.from, found.to)).join(", ")}"
+}
+
 expect percent(0) == "0%" and percent(1) == "100%" and percent(0.123456) == "12.35%"
 expect range(0.1, 0.995) == "10% to 99.5%" and range(0.5, 0.500001) == "50%"
 expect heading(:long, 1.0) == "Long gaps: 1 day or more"

@@ -1,0 +1,61 @@
+// Decides where the predictions are overconfident.
+import ./band { Band, Strip }
+import ./pools { Chance }
+
+// The predictions from `from` to `to`, including both.
+pub data Range { from: Chance, to: Chance } where from <= to
+
+// The diagonal is lowest at a strip's left end, so that's where the band's top has to clear it.
+fn is_below_diagonal(strip: Strip) -> Bool { strip.high < strip.from }
+
+// Every strip that touches one of the ranges is wholly below the diagonal.
+pub spec fn is_justified(ranges: [Range], strips: [Strip]) -> Bool {
+  every range in ranges {
+    every strip in strips {
+      if strip.from <= range.to and range.from <= strip.to { strip.high < strip.from }
+    }
+  }
+}
+
+// Every strip that's wholly below the diagonal is in one of the ranges.
+pub spec fn is_complete(ranges: [Range], strips: [Strip]) -> Bool {
+  every strip in strips {
+    if strip.high < strip.from {
+      any range in ranges { range.from <= strip.from and strip.to <= range.to }
+    }
+  }
+}
+
+// Returns the longest ranges over which the whole band is below the diagonal, in order.
+pub fn overconfident(strips: Band) -> List<Range> {
+  claim is_justified(result, strips)
+  claim is_complete(result, strips)
+
+  // Nobody is told that a prediction is too high where the curve shows that it was met.
+  claim every range in result {
+    every strip in strips {
+      every predicted: Chance {
+        if range.from <= predicted <= range.to and strip.from <= predicted <= strip.to {
+          strip.fitted < predicted
+        }
+      }
+    }
+  }
+
+  var ranges = List<Range>()
+  for at, strip in strips {
+    invariant is_justified(ranges, strips) and is_complete(ranges, strips[..at])
+    invariant if at > 0 and is_below_diagonal(strips[at - 1]) {
+      ranges.size > 0 and ranges[ranges.size - 1].to == strips[at - 1].to
+    }
+
+    if not is_below_diagonal(strip) { continue }
+    if at > 0 and is_below_diagonal(strips[at - 1]) {
+      ranges[ranges.size - 1].to = strip.to
+    } else {
+      ranges.push(Range { from: strip.from, to: strip.to })
+    }
+  }
+
+  ranges
+}

@@ -1,0 +1,64 @@
+import random
+import ./band { Sampling }
+import ./pools { Answer, Fraction }
+
+fn strip(from: Chance, to: Chance, high: Chance) -> Strip {
+  Strip { from, to, low: 0, fitted: 0, high }
+}
+
+test "a band that touches or crosses the diagonal isn't below it" {
+  expect overconfident([strip(0.5, 0.6, each(0.5, 0.55, 0.6, 1))]).is_empty()
+  expect overconfident([strip(0.5, 0.6, 0.499999999999999)]) == [Range { from: 0.5, to: 0.6 }]
+}
+
+test "neighbors join, and a doubtful strip keeps ranges apart" {
+  strips = [strip(0.3, 0.3, 0.2), strip(0.4, 0.5, 0.3), strip(0.6, 0.6, 0.7), strip(1, 1, 0.9)]
+  expect overconfident(strips) == [Range { from: 0.3, to: 0.5 }, Range { from: 1, to: 1 }]
+}
+
+fn judge(answers: [Answer]) -> List<Range> {
+  overconfident(band.around(pools.fit(answers), answers, Sampling { seed: 1, redraws: 1000 }))
+}
+
+fn all_wrong(predicted: Chance, count: Size) -> List<Answer> {
+  List.filled(count, Answer { predicted, is_right: false })
+}
+
+test "a few unlucky answers aren't enough, but many are" {
+  expect judge(all_wrong(0.9, 1)).is_empty()
+  expect judge(all_wrong(0.5, 4)).is_empty()
+  expect judge(all_wrong(0.5, 8)) == [Range { from: 0.5, to: 0.5 }]
+}
+
+test "a prediction of 0 is never too high, and one of 1 is refuted by one wrong answer" {
+  expect judge(all_wrong(0, 1000)).is_empty()
+  expect judge(all_wrong(1, 1)) == [Range { from: 1, to: 1 }]
+  expect judge([Answer { predicted: 1, is_right: true }]).is_empty()
+}
+
+// Predictions are spread evenly over 0 to 1, and the true chance stops rising at `best`
+// thousandths.
+fn study(edit rng: random.Rng, count: Size, best: Int) -> List<Answer> {
+  List.filled_by(count, _ => {
+    thousandths = rng.between(0, 1000)
+    is_right = rng.below(1000) < min(thousandths, best)
+    Answer { predicted: Fraction.units(thousandths * 1_000_000_000_000), is_right }
+  })
+}
+
+test "honest predictions are called overconfident in at most 1 study of 40" {
+  set_time_limit(120s)
+  count = each(10, 100, 2000)
+  var rng = random.new(count), alarms = 0
+  for _ in 0..80 {
+    if not judge(study(edit rng, count, 1000)).is_empty() { alarms += 1 }
+  }
+
+  expect alarms <= 2
+}
+
+test "predictions that run ahead of what learners can do are found, and only those" {
+  var rng = random.new(1)
+  [range] = judge(study(edit rng, 10_000, 600)) else panic("expected one range")
+  expect 0.6 < range.from < 0.7 and range.to > 0.98
+}

@@ -4,14 +4,16 @@ import io
 import system
 import ./band { Sampling }
 import ./calibration { Calibration }
+import ./chart
 import ./report
 import ./reviews { Days }
 
-// Compares predicted chances of remembering a word with what learners recalled. FILE, or standard
-// input, is CSV with the columns predicted (0 to 1), outcome (right or wrong) and days.
+// Charts predicted chances of remembering a word against what learners recalled, as SVG. FILE, or
+// standard input, is CSV with the columns predicted (0 to 1), outcome (right or wrong) and days.
 data Options {
   file: cli.FileOrDash?,
   out: cli.File?,         // save to this file instead of printing
+  report: Bool,           // list the pools as text instead of drawing the chart
   long_from: Days = 7.0,  // a gap of this many days or more is long
   seed: Int = 1,          // the same seed gives the same bands
 }
@@ -40,7 +42,8 @@ fn read_input(options: Options) -> List<u8> {
 fn run(options: Options) {
   input = read_input(options) catch io.Error(e) { fail Failure { step: :opening, message: "{e}" } }
   all = reviews.parse(input) catch e { fail Failure { step: :parsing, message: e.message() } }
-  output = report.write(Calibration(all, options.long_from, Sampling { seed: options.seed }))
+  findings = Calibration(all, options.long_from, Sampling { seed: options.seed })
+  output = if options.report { report.write(findings) } else { chart.draw(findings) }
   io.save_or_print(options.out?.path(), add => add(output)) catch e {
     fail Failure { step: :writing, message: "couldn't write the output: {e}" }
   }

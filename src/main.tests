@@ -40,16 +40,27 @@ fn refusal(exit_code: u8, message: Str) -> CommandResult {
 
 test "the report lists the pools of each kind of gap" with scenarios {
   with_tool(() => {
-    expect run_command("in") == CommandResult { stdout: expected_report }
-    expect run_command("", input: answers) == CommandResult { stdout: expected_report }
-    expect run_command("- -o out", input: answers) == CommandResult {}
+    expect run_command("in --report") == CommandResult { stdout: expected_report }
+    expect run_command("--report", input: answers) == CommandResult { stdout: expected_report }
+    expect run_command("- --report -o out", input: answers) == CommandResult {}
     expect read_file("out") == expected_report
+  })
+}
+
+test "the chart is printed or saved, and the order of the rows doesn't change it" with scenarios {
+  with_tool(() => {
+    svg = run_command("in").stdout
+    expect svg.starts_with("<svg xmlns=") and svg.ends_with("</svg>\n")
+    lines = answers.lines()
+    reordered = "{lines[0]}\n{lines[1..].reversed().join("\n")}"
+    expect run_command("-o out", input: reordered) == CommandResult {}
+    expect read_file("out") == svg
   })
 }
 
 test "--long-from moves the split, and a panel may be empty" with scenarios {
   with_tool(() => {
-    printed = run_command("in --long-from 7.5").stdout
+    printed = run_command("in --report --long-from 7.5").stdout
     expect printed.starts_with("Short gaps: under 7.5 days\n6 answers in 2 pools\n")
     expect printed.ends_with("Long gaps: 7.5 days or more\nNo answers\n")
     expect run_command("in --long-from -1").exit_code == 2
@@ -59,7 +70,7 @@ test "--long-from moves the split, and a panel may be empty" with scenarios {
 
 test "the report names an overconfident range, in its own panel" with scenarios {
   with_tool(() => {
-    printed = run_command("", input: answers + "\n0.8,wrong,30".repeat(5)).stdout
+    printed = run_command("--report", input: answers + "\n0.8,wrong,30".repeat(5)).stdout
     expect printed.contains("5 answers in 3 pools\nNo range is clearly overconfident\n")
 
     // The pool reaches 90%, but one wrong answer there isn't enough to bring the band down.
@@ -69,8 +80,8 @@ test "the report names an overconfident range, in its own panel" with scenarios 
 
 test "--seed chooses the bands" with scenarios {
   with_tool(() => {
-    expect run_command("in --seed 1").stdout == expected_report
-    expect run_command("in --seed 2").stdout != expected_report
+    expect run_command("in --report --seed 1").stdout == expected_report
+    expect run_command("in --report --seed 2").stdout != expected_report
   })
 }
 

@@ -1,0 +1,179 @@
+// Draws the findings as SVG, with a panel for short gaps beside one for long gaps.
+import markup
+import ./band { Strip }
+import ./calibration { Calibration, Gap, Panel }
+import ./pools { Chance, Pool }
+import ./verdict { Range }
+import ./wording
+
+const title = "Are the predictions honest?"
+const width = 1100
+const height = 690
+const plot_top = 180
+const plot_size = 440      // Each plot is a square, and has its own coordinates from its top left.
+const thinnest_mark = 5.0  // A single prediction has no width, but has to be seen.
+
+const ink = "#1f2933"
+const faint_ink = "#5f6b78"
+const grid_color = "#e3e7eb"
+const curve_color = "#14508c"
+const band_color = "#7fb2e0"
+const warning_color = "#c2381f"
+
+table plot_left(gap: Gap) -> Int {
+  :short => 80
+  :long  => 620
+}
+
+fn x_of(predicted: Chance) -> F64 { F64(predicted) * F64(plot_size) }
+fn y_of(recalled: Chance) -> F64 { F64(plot_size) - x_of(recalled) }
+fn pixels(length: F64) -> Text { length.to_fixed(2) }
+
+fn point(predicted: Chance, recalled: Chance) -> Text {
+  "{pixels(x_of(predicted))},{pixels(y_of(recalled))}"
+}
+
+// The points of a level line. A list of these makes a line with steps.
+fn step(from: Chance, to: Chance, level: Chance) -> Text {
+  "{point(from, level)} {point(to, level)}"
+}
+
+fn top_edge(strips: [Strip]) -> Text {
+  strips.map(strip => step(strip.from, strip.to, strip.high)).join(" ")
+}
+
+// A rectangle over these predictions, between two levels.
+fn column(from: Chance, to: Chance, low: Chance, high: Chance) -> Html {
+  across = max(x_of(to) - x_of(from), thinnest_mark)
+  left = (x_of(from) + x_of(to) - across) / 2.0
+  """
+    <rect x="{pixels(left)}" y="{pixels(y_of(high))}" width="{pixels(across)}" height="{pixels(y_of(low) - y_of(high))}"/>
+    """
+}
+
+fn grid() -> Html {
+  var lines = List<Html>()
+  for percent in 0..=100 by 20 {
+    at = plot_size * percent / 100
+    lines.push("""
+      <path d="M{at},0 V{plot_size} M0,{at} H{plot_size}" stroke="{grid_color}"/>
+      <text x="{at}" y="{plot_size + 18}" text-anchor="middle">{percent}%</text>
+      <text x="-8" y="{plot_size - at + 4}" text-anchor="end">{percent}%</text>
+
+      """)
+  }
+
+  """
+    <g font-size="12" fill="{faint_ink}">{lines}</g>
+    <text x="{plot_size / 2}" y="{plot_size + 40}" text-anchor="middle">Predicted chance of remembering</text>
+    <text transform="translate(-48 {plot_size / 2}) rotate(-90)" text-anchor="middle">Actually recalled</text>
+    """
+}
+
+// Tints the range, and fills the space between the band and the diagonal more strongly.
+fn shading(range: Range, strips: [Strip]) -> Html {
+  inside = strips.filter(strip => range.from <= strip.from <= range.to)
+  """
+    <g class="overconfident" fill="{warning_color}"><title>Overconfident at {wording.range(range.from, range.to)}</title>
+    <g opacity="0.1">{column(range.from, range.to, 0, 1)}</g>
+    <polygon points="{top_edge(inside)} {point(range.to, range.to)} {point(range.from, range.from)}" opacity="0.4"/>
+    </g>
+    """
+}
+
+fn band_shape(strips: [Strip]) -> Html {
+  first = strips[0]
+  last = strips[strips.size - 1]
+  if x_of(last.to) - x_of(first.from) < thinnest_mark {
+    return column(first.from, last.to, first.low, last.high)
+  }
+
+  bottom_edge = strips.reversed().map(strip => step(strip.to, strip.from, strip.low)).join(" ")
+  """
+    <polygon points="{top_edge(strips)} {bottom_edge}"/>
+    """
+}
+
+fn pool_mark(pool: Pool) -> Html {
+  counts = "{pool.right.with_commas()} of {pool.count.with_commas()}"
+  """
+    <path class="pool" d="M{step(pool.from, pool.to, pool.recalled())}"><title>Predicted {wording.range(pool.from, pool.to)}, recalled {wording.percent(pool.recalled())} ({counts})</title></path>
+
+    """
+}
+
+fn fitted_curve(curve: [Pool]) -> Html {
+  points = curve.map(pool => step(pool.from, pool.to, pool.recalled())).join(" ")
+  """
+    <g fill="none" stroke="{curve_color}" stroke-linecap="round" stroke-linejoin="round">
+    <polyline class="curve" points="{points}" stroke-width="1.25"/>
+    <g stroke-width="4">{curve.map(pool_mark)}</g>
+    </g>
+    """
+}
+
+fn diagonal() -> Html {
+  """
+    <path d="M0,{plot_size} L{plot_size},0" stroke="{faint_ink}" stroke-width="1.25" stroke-dasharray="6 4"/>
+    """
+}
+
+// The report and the tooltips list every range, however many there are.
+fn headline(panel: Panel) -> Text {
+  count = panel.overconfident.size
+  if count > 2 { "Overconfident in the {count} shaded ranges" } else { wording.verdict(panel) }
+}
+
+fn results(panel: Panel) -> Html {
+  if panel.pools.is_empty() { return diagonal() }
+  color = if panel.overconfident.is_empty() { faint_ink } else { warning_color }
+  """
+    <text y="-14" fill="{color}">{headline(panel)}</text>
+    {panel.overconfident.map(range => shading(range, panel.band))}
+    <g class="band" fill="{band_color}" opacity="0.55">{band_shape(panel.band)}</g>
+    {diagonal()}
+    {fitted_curve(panel.pools)}
+    """
+}
+
+fn plot(findings: Calibration, gap: Gap) -> Html {
+  panel = findings.panel(gap)
+  """
+    <g class="{gap.name}" transform="translate({plot_left(gap)} {plot_top})">
+    <text y="-54" font-size="18" font-weight="bold">{wording.heading(gap, findings.long_from)}</text>
+    <text y="-33" fill="{faint_ink}">{wording.totals(panel)}</text>
+    {grid()}
+    {results(panel)}
+    </g>
+    """
+}
+
+fn legend(seed: Int) -> Html {
+  """
+    <g transform="translate({plot_left(:short)} 74)" font-size="13">
+    <path d="M2,0 h24" stroke="{curve_color}" stroke-width="4" stroke-linecap="round"/>
+    <text x="36" y="4">Recall in each pool</text>
+    <path d="M190,0 h28" stroke="{faint_ink}" stroke-width="1.25" stroke-dasharray="6 4"/>
+    <text x="226" y="4">Ideal</text>
+    <rect x="292" y="-7" width="28" height="14" fill="{band_color}" opacity="0.55"/>
+    <text x="328" y="4">95% band for the whole curve</text>
+    <rect x="540" y="-7" width="28" height="14" fill="{warning_color}" opacity="0.45"/>
+    <text x="576" y="4">Overconfident: the whole band is below the ideal</text>
+    </g>
+    <text x="{plot_left(:long) + plot_size}" y="44" font-size="12" text-anchor="end" fill="{faint_ink}">Seed {seed}</text>
+    """
+}
+
+pub fn draw(findings: Calibration) -> Text {
+  picture: Html = """
+    <svg xmlns="http://www.w3.org/2000/svg" width="{width}" height="{height}" viewBox="0 0 {width} {height}" role="img" font-family="Helvetica, Arial, sans-serif" font-size="14" fill="{ink}">
+    <title>{title}</title>
+    <rect width="{width}" height="{height}" fill="white"/>
+    <text x="{plot_left(:short)}" y="44" font-size="26" font-weight="bold">{title}</text>
+    {legend(findings.sampling.seed)}
+    {Gap.all.map(gap => plot(findings, gap))}
+    </svg>
+
+    """
+  picture.xml()
+}

@@ -11,17 +11,27 @@ fn answers_of(rows: [(Thousandths, Bool)]) -> List<Answer> {
   rows.map(row => Answer { predicted: Fraction.units(row.0 * 1_000_000_000_000), is_right: row.1 })
 }
 
-test "each prediction has one strip, at its pool's height" (rows: List<(Thousandths, Bool)>) {
+test "each prediction has one strip, which holds its pool's height" (
+  rows: List<(Thousandths, Bool)>,
+) {
   answers = answers_of(rows)
   band = band_of(answers, 1)
   for pool in pools.fit(answers) {
     for answer in answers.filter(answer => pool.from <= answer.predicted <= pool.to) {
-      strips = band.filter(strip => strip.from <= answer.predicted <= strip.to)
-      expect strips.map(strip => strip.fitted) == [pool.recalled()]
+      [strip] = band.filter(strip => strip.from <= answer.predicted <= strip.to)
+        else panic("a prediction isn't in exactly one strip")
+      expect strip.low <= pool.recalled() <= strip.fitted
+      if strip.to <= pool.to { expect strip.fitted == pool.recalled() }
     }
   }
 
   expect band.map(strip => strip.low).is_sorted() and band.map(strip => strip.high).is_sorted()
+}
+
+test "the outcomes don't decide where strips are cut" (rows: List<(Thousandths, Bool)>) {
+  all_right = answers_of(rows.map(row => (row.0, true)))
+  expect band_of(answers_of(rows), 1).map(strip => (strip.from, strip.to))
+    == band_of(all_right, 1).map(strip => (strip.from, strip.to))
 }
 
 test "the seed decides the band, and the order of the rows doesn't" {
@@ -30,10 +40,10 @@ test "the seed decides the band, and the order of the rows doesn't" {
   expect band_of(answers, 2) != band_of(answers, 1)
 }
 
-test "both edges of a lone prediction's band are the Clopper-Pearson limits" {
+test "both edges of a lone prediction's band are just outside the exact binomial limits" {
   answers = List.filled_by(100, i => Answer { predicted: 0.9, is_right: i < 80 })
   [strip] = around(pools.fit(answers), answers, Sampling { seed: 1 }) else panic("one strip")
-  expect (strip.low - 0.7082).abs() < 0.005 and (strip.high - 0.8733).abs() < 0.005
+  expect 0.7002 < strip.low < 0.7082 and 0.8733 < strip.high < 0.8813
 }
 
 test "the band holds the whole true curve in 19 of 20 studies" {

@@ -17,16 +17,16 @@ const expected_report = """
   No range is clearly overconfident
 
   predicted   answers  right  recalled  95% band
-  20%               1      0        0%  0% to 93.2%
-  40% to 60%        3      2    66.67%  1.16% to 99.49%
-  90%               1      1      100%  15.97% to 100%
+  20%               1      0        0%  0% to 99.69%
+  40% to 60%        3      2    66.67%  0% to 100%
+  90%               1      1      100%  4.43% to 100%
 
   Long gaps: 7 days or more
   1 answer in 1 pool
   No range is clearly overconfident
 
   predicted  answers  right  recalled  95% band
-  90%              1      0        0%  0% to 97.4%
+  90%              1      0        0%  0% to 100%
 
   """
 

@@ -6,7 +6,7 @@ import ./wording
 
 // The band varies across a pool, so this gives its lowest and highest points there.
 fn band_over(pool: Pool, panel: Panel) -> Text {
-  strips = panel.band.filter(strip => pool.from <= strip.from <= pool.to)
+  strips = panel.band.filter(strip => strip.from <= pool.to and pool.from <= strip.to)
   wording.range(strips[0].low, strips[strips.size - 1].high)
 }
 

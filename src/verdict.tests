@@ -30,9 +30,10 @@ test "a few unlucky answers aren't enough, but many are" {
   expect judge(all_wrong(0.5, 8)) == [Range { from: 0.5, to: 0.5 }]
 }
 
-test "a prediction of 0 is never too high, and one of 1 is refuted by one wrong answer" {
+test "a prediction of 0 is never too high, and one of 1 is refuted by two wrong answers" {
   expect judge(all_wrong(0, 1000)).is_empty()
-  expect judge(all_wrong(1, 1)) == [Range { from: 1, to: 1 }]
+  expect judge(all_wrong(1, 1)).is_empty()
+  expect judge(all_wrong(1, 2)) == [Range { from: 1, to: 1 }]
   expect judge([Answer { predicted: 1, is_right: true }]).is_empty()
 }
 
@@ -55,6 +56,25 @@ test "honest predictions are called overconfident in at most 1 study of 40" {
   }
 
   expect alarms <= 2
+}
+
+// A scheduler that aims at one rate of recall makes predictions like these, which never tie.
+fn crowded_study(edit rng: random.Rng, true_chance: F64) -> List<Answer> {
+  List.filled_by(2000, i => Answer {
+    predicted: Fraction.units(900_000_000_000_000 + i),
+    is_right: rng.chance(true_chance),
+  })
+}
+
+test "crowded predictions get no more false alarms, and are still found when they're too high" {
+  set_time_limit(120s)
+  var rng = random.new(1), alarms = 0
+  for _ in 0..400 {
+    if not judge(crowded_study(edit rng, 0.9)).is_empty() { alarms += 1 }
+  }
+
+  expect alarms <= 10
+  expect not judge(crowded_study(edit rng, 0.85)).is_empty()
 }
 
 test "predictions that run ahead of what learners can do are found, and only those" {

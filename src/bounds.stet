@@ -1,0 +1,91 @@
+// Finds how high a rising true curve could be, given the answers in each slice of the predictions.
+//
+// The curve is no higher at a slice than its average over any run of slices that starts there or
+// later. So each run's binomial limit is a ceiling for all the slices up to its start, and the
+// lowest of them is kept. Some run is always unlucky, so seeded redraws measure how much bad luck
+// to allow for. Dimitriadis, Dümbgen, Henzi, Puke and Ziegel (2023) make their band from runs too.
+//
+// Bootstrapping the fit would give a narrower band, but one that's too sure where the curve is
+// flat.
+import parallel
+import random { Rng }
+
+// The answers in one slice.
+pub data Tally { right: Size, wrong: Size } where right + wrong >= 1
+
+// One redraw in this many may be unluckier than is allowed for. With a floor as well as a ceiling,
+// that leaves 95% inside.
+const redraws_per_miss = 40
+
+// Gives each slice the random error of its number of answers, and returns the greatest error of
+// any run, in standard deviations.
+fn worst_luck(counts: [F64], edit rng: Rng) -> F64 {
+  errors = counts.map(count => rng.normal() * count.sqrt())
+  var worst_squared = 0.0
+  for start in 0..counts.size {
+    var error = 0.0, count = 0.0
+    for i in start..counts.size {
+      error += errors[i]
+      count += counts[i]
+      if error * error.abs() > worst_squared * count { worst_squared = error * error / count }
+    }
+  }
+
+  worst_squared.sqrt()
+}
+
+// Returns how many standard deviations to allow for, so that the limits of all runs hold at once.
+pub fn allowance(tallies: [Tally], seed: Int, redraws: Size) -> F64 {
+  require redraws >= 1
+
+  counts = tallies.map(tally => F64(tally.right + tally.wrong))
+
+  // Each redraw has its own generator, so the number of cores doesn't change the result.
+  lucks = parallel.filled_by(redraws, index => {
+    var rng = random.stream(seed, index)
+    worst_luck(counts, edit rng)
+  })
+
+  lucks.sorted_by(luck => -luck)[redraws / redraws_per_miss]
+}
+
+// Whether this few right answers would take more bad luck than is allowed, at this true chance.
+// It's the likelihood ratio with one wrong answer counted as right, which never overstates the
+// evidence, however few the answers are (Zubkov and Serov, 2013).
+fn rules_out(run: Tally, chance: F64, allowed: F64) -> Bool {
+  count = F64(run.right + run.wrong)
+  right = F64(run.right + 1)
+  wrong = count - right
+  if right >= chance * count { return false }
+  ratio = right * (right / count / chance).ln() + wrong * (wrong / count / (1.0 - chance)).ln()
+  2.0 * ratio > allowed * allowed
+}
+
+// Returns the lowest chance that the run rules out, or `limit` if that's lower.
+fn tightened(run: Tally, limit: F64, allowed: F64) -> F64 {
+  if not rules_out(run, limit, allowed) { return limit }
+  var low = 0.0, high = 1.0
+  for _ in 0..50 {
+    middle = (low + high) / 2.0
+    if rules_out(run, middle, allowed) { high = middle } else { low = middle }
+  }
+
+  min(high, limit)
+}
+
+// Returns a height from 0 to 1 for each slice, which the true curve is unlikely to pass.
+pub fn ceiling(tallies: [Tally], allowed: F64) -> List<F64> {
+  var heights = List<F64>(), limit = 1.0
+  for start in reverse 0..tallies.size {
+    var right = 0, wrong = 0
+    for tally in tallies[start..] {
+      right += tally.right
+      wrong += tally.wrong
+      limit = tightened(Tally { right, wrong }, limit, allowed)
+    }
+
+    heights.push(limit)
+  }
+
+  heights.reversed()
+}

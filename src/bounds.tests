@@ -1,0 +1,44 @@
+fn lone_ceiling(right: Size, wrong: Size) -> F64 { ceiling([Tally { right, wrong }], 1.96)[0] }
+
+// The exact chance of getting at most `right` of `count` right.
+fn binomial_tail(right: Int, count: Int, chance: F64) -> F64 {
+  var ways = 1.0, total = 0.0
+  for k in 0..=right {
+    total += ways * chance.powi(k) * (1.0 - chance).powi(count - k)
+    ways *= F64(count - k) / F64(k + 1)
+  }
+
+  total
+}
+
+test "a lone slice's ceiling is never below the exact binomial limit" {
+  for count in 1..=80 {
+    for right in 0..count {
+      expect binomial_tail(right, count, lone_ceiling(right, count - right)) <= 0.025
+    }
+
+    expect lone_ceiling(count, 0) == 1.0
+  }
+}
+
+test "nor is it far above that limit" {
+  (right, wrong, limit) = each((0, 100, 0.0362), (50, 50, 0.6017), (80, 20, 0.8733))
+  expect limit < lone_ceiling(right, wrong) < limit + 0.008
+}
+
+test "a slice is bounded by later slices and by runs, but not by earlier slices" {
+  good = Tally { right: 90, wrong: 10 }
+  poor = Tally { right: 10, wrong: 90 }
+  expect ceiling([good, poor], 1.96) == [lone_ceiling(10, 90), lone_ceiling(10, 90)]
+  expect ceiling([poor, good], 1.96) == [lone_ceiling(10, 90), lone_ceiling(90, 10)]
+  expect ceiling([poor, poor], 1.96) == [lone_ceiling(20, 180), lone_ceiling(10, 90)]
+  expect ceiling([], 1.96).is_empty()
+}
+
+test "a lone slice gets the usual 1.96 standard deviations, and more slices get more" {
+  tally = Tally { right: 5, wrong: 5 }
+  expect (allowance([tally], 1, 40_000) - 1.96).abs() < 0.04
+
+  // With 55 runs, it's below what 55 separate tests would need, which is 3.32.
+  expect 2.9 < allowance(List.filled(10, tally), 1, 40_000) < 3.32
+}

@@ -70,13 +70,28 @@ fn grid() -> Html {
     """
 }
 
-// Tints the range, and fills the space between the band and the diagonal more strongly.
+fn is_thin(strips: [Strip]) -> Bool {
+  x_of(strips[strips.size - 1].to) - x_of(strips[0].from) < thinnest_mark
+}
+
+// The space between the top of these strips and the diagonal above them.
+fn shortfall(range: Range, strips: [Strip]) -> Html {
+  if is_thin(strips) {
+    return column(range.from, range.to, strips[0].high, range.from)
+  }
+
+  """
+    <polygon points="{top_edge(strips)} {point(range.to, range.to)} {point(range.from, range.from)}"/>
+    """
+}
+
+// Tints the range, and fills its shortfall more strongly.
 fn shading(range: Range, strips: [Strip]) -> Html {
   inside = strips.filter(strip => range.from <= strip.from <= range.to)
   """
     <g class="overconfident" fill="{warning_color}"><title>Overconfident at {wording.range(range.from, range.to)}</title>
     <g opacity="0.1">{column(range.from, range.to, 0, 1)}</g>
-    <polygon points="{top_edge(inside)} {point(range.to, range.to)} {point(range.from, range.from)}" opacity="0.4"/>
+    <g opacity="0.4">{shortfall(range, inside)}</g>
     </g>
     """
 }
@@ -84,9 +99,7 @@ fn shading(range: Range, strips: [Strip]) -> Html {
 fn band_shape(strips: [Strip]) -> Html {
   first = strips[0]
   last = strips[strips.size - 1]
-  if x_of(last.to) - x_of(first.from) < thinnest_mark {
-    return column(first.from, last.to, first.low, last.high)
-  }
+  if is_thin(strips) { return column(first.from, last.to, first.low, last.high) }
 
   bottom_edge = strips.reversed().map(strip => step(strip.to, strip.from, strip.low)).join(" ")
   """
@@ -107,7 +120,7 @@ fn fitted_curve(curve: [Pool]) -> Html {
   """
     <g fill="none" stroke="{curve_color}" stroke-linecap="round" stroke-linejoin="round">
     <polyline class="curve" points="{points}" stroke-width="1.25"/>
-    <g stroke-width="4">{curve.map(pool_mark)}</g>
+    <g stroke-width="{pixels(thinnest_mark)}">{curve.map(pool_mark)}</g>
     </g>
     """
 }
@@ -151,7 +164,7 @@ fn plot(findings: Calibration, gap: Gap) -> Html {
 fn legend(seed: Int) -> Html {
   """
     <g transform="translate({plot_left(:short)} 74)" font-size="13">
-    <path d="M2,0 h24" stroke="{curve_color}" stroke-width="4" stroke-linecap="round"/>
+    <path d="M2,0 h24" stroke="{curve_color}" stroke-width="{pixels(thinnest_mark)}" stroke-linecap="round"/>
     <text x="36" y="4">Recall in each pool</text>
     <path d="M190,0 h28" stroke="{faint_ink}" stroke-width="1.25" stroke-dasharray="6 4"/>
     <text x="226" y="4">Ideal</text>

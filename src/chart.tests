@@ -40,7 +40,7 @@ test "each gap has its own curve, and only the overconfident one is shaded" {
 
 test "a lone prediction's band and shading can be seen, and an empty panel says so" {
   (short, long) = panels(repeated(0.5, 0, 20, 1.0))
-  expect short.count(`<rect x="217.50"`) == 2 and short.count(`width="5.00"`) == 2
+  expect short.count(`<rect x="217.50"`) == 3 and short.count(` width="5.00"`) == 3
   expect long.contains("No answers") and not long.contains(`class="curve"`)
 }
 
@@ -58,10 +58,11 @@ test "as drawn, the curve never falls, and the band is below the diagonal wherev
   (svg, _) = panels(all + repeated(0, 0, 1, 1.0) + repeated(1, 1, 1, 1.0))
   curve = shapes(svg, `class="curve"`)[0]
   expect curve.map(at => at.0).is_sorted() and curve.map(at => at.1).is_sorted()
-  for shade in shapes(svg, `class="overconfident"`) {
-    from = shade[0].0
-    to = shade[shade.size - 2].0
-    outline = shapes(svg, `class="band"`)[0].filter(at => from <= at.0 <= to)
+  for tint in svg.split_text(`<g opacity="0.1"><rect `).list()[1..] {
+    [left, _, across, ..] =
+      tint.split('"').filter_map(number => number.to_float()) else panic("not a rectangle")
+    outline =
+      shapes(svg, `class="band"`)[0].filter(at => -0.01 <= at.0 * 440.0 - left <= across + 0.01)
     expect not outline.is_empty()
     expect outline.all(at => at.1 <= at.0 + 1e-9)  // A hair's gap rounds to none in pixels.
   }

@@ -30,13 +30,27 @@ table Step | exit_code: u8 {
 
 type Failure { step: Step, message: Text }
 
-fn read_input(options: Options) -> List<u8> {
-  path = options.file?.path()
-  if path is some(input) and options.out is some(out) and io.is_same_file(input, out.path()) {
+fn refuse_to_overwrite(input: io.Stat?, out: cli.File?) {
+  some(named) = out else return
+  if input is some(source)
+      and source.kind is :file
+      and io.stat(named.path()) is some(target)
+      and source.device == target.device
+      and source.inode == target.inode {
     fail Failure { step: :opening, message: "--out would overwrite the input" }
   }
+}
 
-  io.reader_or_stdin(path).read_all()
+fn read_input(options: Options) -> List<u8> {
+  if options.file?.path() is some(path) {
+    refuse_to_overwrite(io.stat(path), options.out)
+    return io.reader(path).read_all()
+  }
+
+  // Standard input is a file after `< FILE`.
+  redirected = io.open_stdin() else return io.read_stdin()
+  refuse_to_overwrite(redirected.stat(), options.out)
+  redirected.read_all()
 }
 
 fn run(options: Options) {

@@ -22,6 +22,13 @@ printf 'predicted,outcome,days\n0.9,right,1\n0.9,wrong,2\n' > in
 expect_exit 0 "$PROGRAM" in -o saved
 expect_text saved '2 answers in 1 pool'
 
+expect_exit 0 "$PROGRAM" < in
+cmp out saved
+
+expect_exit 2 "$PROGRAM" -o in < in
+expect_text err 'would overwrite the input'
+expect_text in 'predicted,outcome,days'
+
 expect_exit 2 "$PROGRAM" missing
 expect_text err 'no such file or folder'
 

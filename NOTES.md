@@ -15,3 +15,19 @@
 4. A range is called overconfident only when its whole band lies below the diagonal.
 5. A few unlucky answers don't get honest predictions called overconfident.
 6. The same answers and seed give the same chart, in whatever order the rows come.
+
+## Other rules that a user would notice
+- Predictions are rounded to 15 decimal places, so `0.3`, `3e-1` and `0.30000000000000004` are
+  identical. Labels round to a hundredth of a percent, so two pools may show the same prediction.
+- Neighbors that do exactly as well as each other share a pool.
+- One bad row fails the whole run, with its line number. So does a file with no answers. If only one
+  kind of gap has none, its panel says so.
+- Column names and outcomes can be in any case, and spaces around cells are ignored.
+- The band is made of strips that span at most half a percent of predictions. A strip is
+  overconfident if its top is strictly below its lowest prediction, so a range may be part of a pool.
+- Overconfident strips with no other prediction between them make one range. Where there are no
+  predictions, the curve and the band are joined by straight lines, which decide nothing.
+- A range narrower than 5 pixels is drawn 5 pixels wide. A panel with more than two ranges gives
+  their number in its heading, and the tooltips and the report name them.
+- Predictions that are too low aren't shaded.
+- `--out` is written whole or not at all, and is refused if it's the input.

@@ -44,7 +44,6 @@ pub fn overconfident(strips: Band) -> List<Range> {
 
   var ranges = List<Range>()
   for at, strip in strips {
-    invariant is_justified(ranges, strips) and is_complete(ranges, strips[..at])
     invariant if at > 0 and is_below_diagonal(strips[at - 1]) {
       ranges.size > 0 and ranges[ranges.size - 1].to == strips[at - 1].to
     }

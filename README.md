@@ -38,6 +38,7 @@ Each thick stroke is a pool. In a browser, hover over one for its counts. The ba
 the whole true curve in at least 19 studies of 20, supposing that answers are independent and that
 true recall doesn't fall as predictions rise. Many answers from one learner aren't independent, and
 make it too narrow. An unshaded range isn't shown to be honest, since it may just have few answers.
+The band is drawn in level strips, at most half a percent wide, and shows nothing finer than that.
 src/bounds.stet explains the method.
 
 ## What's proved and what's tested
@@ -47,8 +48,8 @@ Proved of the findings for each panel, from any reviews that were read:
   the answers in its range.
 - The pool counts add up to the number of answers, and each answer is in the panel for its gap.
 - The share of right answers rises from each pool to the next.
-- A range is called overconfident only if the band is below the diagonal at all of its predictions,
-  and every strip of the band that's wholly below the diagonal is in such a range.
+- A range is called overconfident only if every strip of the band that it touches is wholly below
+  the diagonal, and every such strip is in one of those ranges.
 
 Only tested:
 - That the pools give the closest rising curve, and so that no more is pooled than has to be.

@@ -15,6 +15,7 @@ pub type Panel {
   claim pools.rises(@pools)
   claim verdict.is_justified(@overconfident, @band)
   claim verdict.is_complete(@overconfident, @band)
+  claim verdict.are_longest(@overconfident, @band)
 
 pub type Calibration {
   pub readonly long_from: Days,

@@ -8,11 +8,25 @@ pub data Range { from: Chance, to: Chance } where from <= to
 // The diagonal is lowest at a strip's left end, so that's where the band's top has to clear it.
 fn is_below_diagonal(strip: Strip) -> Bool { strip.high < strip.from }
 
-// Every strip that touches one of the ranges is wholly below the diagonal.
+// The range begins where a strip begins and ends where one ends, so it never runs past the band.
+spec fn ends_on_strips(range: Range, strips: [Strip]) -> Bool {
+  strips.any(strip => strip.from == range.from) and strips.any(strip => strip.to == range.to)
+}
+
+// Each range runs from a strip to a strip, and all that it touches are wholly below the diagonal.
 pub spec fn is_justified(ranges: [Range], strips: [Strip]) -> Bool {
   every range in ranges {
-    every strip in strips {
+    ends_on_strips(range, strips) and every strip in strips {
       if strip.from <= range.to and range.from <= strip.to { strip.high < strip.from }
+    }
+  }
+}
+
+// The ranges are in order, and only a strip that reaches the diagonal keeps two of them apart.
+pub spec fn are_longest(ranges: [Range], strips: [Strip]) -> Bool {
+  every i in 1..ranges.size {
+    any strip in strips {
+      ranges[i - 1].to < strip.from and strip.to < ranges[i].from and strip.high >= strip.from
     }
   }
 }
@@ -30,6 +44,7 @@ pub spec fn is_complete(ranges: [Range], strips: [Strip]) -> Bool {
 pub fn overconfident(strips: Band) -> List<Range> {
   claim is_justified(result, strips)
   claim is_complete(result, strips)
+  claim are_longest(result, strips)
 
   // Nobody is told that a prediction is too high where the curve shows that it was met.
   claim every range in result {
@@ -46,6 +61,12 @@ pub fn overconfident(strips: Band) -> List<Range> {
   for at, strip in strips {
     invariant if at > 0 and is_below_diagonal(strips[at - 1]) {
       ranges.size > 0 and ranges[ranges.size - 1].to == strips[at - 1].to
+    }
+
+    invariant are_longest(ranges, strips)
+    invariant if at == 0 { ranges.size == 0 }
+    invariant if at > 0 and ranges.size > 0 and not is_below_diagonal(strips[at - 1]) {
+      ranges[ranges.size - 1].to < strips[at - 1].from
     }
 
     if not is_below_diagonal(strip) { continue }

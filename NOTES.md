@@ -27,7 +27,10 @@
   overconfident if its top is strictly below its lowest prediction, so a range may be part of a pool.
 - Overconfident strips with no other prediction between them make one range. Where there are no
   predictions, the curve and the band are joined by straight lines, which decide nothing.
-- A range narrower than 5 pixels is drawn 5 pixels wide. A panel with more than two ranges gives
-  their number in its heading, and the tooltips and the report name them.
+- A range or a whole band that's narrower than 5 pixels is drawn 5 pixels wide, with the band and
+  the curve stretched to match. The stretching stops at the plot's edge, halfway to the next strip,
+  and before a shaded strip would meet the diagonal. Shading that's still thinner gets a pointer.
+- A panel with more than two ranges gives their number in its heading, and the tooltips and the
+  report name them.
 - Predictions that are too low aren't shaded.
 - `--out` is written whole or not at all, and is refused if it's the input.

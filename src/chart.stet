@@ -2,6 +2,7 @@
 import markup
 import ./band { Strip }
 import ./calibration { Calibration, Gap, Panel }
+import ./layout { Layout }
 import ./pools { Chance, Pool }
 import ./verdict { Range }
 import ./wording
@@ -10,8 +11,8 @@ const title = "Are the predictions honest?"
 const width = 1100
 const height = 690
 const plot_top = 180
-const plot_size = 440      // Each plot is a square, and has its own coordinates from its top left.
-const thinnest_mark = 5.0  // A single prediction has no width, but has to be seen.
+const plot_size = 440  // Each plot is a square, and has its own coordinates from its top left.
+const pool_stroke = 5.0
 
 const ink = "#1f2933"
 const faint_ink = "#5f6b78"
@@ -42,15 +43,6 @@ fn top_edge(strips: [Strip]) -> Text {
   strips.map(strip => step(strip.from, strip.to, strip.high)).join(" ")
 }
 
-// A rectangle over these predictions, between two levels.
-fn column(from: Chance, to: Chance, low: Chance, high: Chance) -> Html {
-  across = max(x_of(to) - x_of(from), thinnest_mark)
-  left = (x_of(from) + x_of(to) - across) / 2.0
-  """
-    <rect x="{pixels(left)}" y="{pixels(y_of(high))}" width="{pixels(across)}" height="{pixels(y_of(low) - y_of(high))}"/>
-    """
-}
-
 fn grid() -> Html {
   var lines = List<Html>()
   for percent in 0..=100 by 20 {
@@ -70,37 +62,28 @@ fn grid() -> Html {
     """
 }
 
-fn is_thin(strips: [Strip]) -> Bool {
-  x_of(strips[strips.size - 1].to) - x_of(strips[0].from) < thinnest_mark
-}
-
-// The space between the top of these strips and the diagonal above them.
-fn shortfall(range: Range, strips: [Strip]) -> Html {
-  if is_thin(strips) {
-    return column(range.from, range.to, strips[0].high, range.from)
-  }
-
+// Points from above the plot at shading that had no room to be widened, and may be too thin to see.
+fn pointer(shade: Range) -> Html {
+  if shade.to - shade.from >= layout.thinnest { return "" }
   """
-    <polygon points="{top_edge(strips)} {point(range.to, range.to)} {point(range.from, range.from)}"/>
+    <path class="pointer" d="M{pixels((x_of(shade.from) + x_of(shade.to)) / 2.0)},-1 l-4,-7 h8 z"/>
     """
 }
 
-// Tints the range, and fills its shortfall more strongly.
-fn shading(range: Range, strips: [Strip]) -> Html {
-  inside = strips.filter(strip => range.from <= strip.from <= range.to)
+// Tints the shade that stands for this range, and fills the space between the band's top and the
+// diagonal more strongly.
+fn shading(range: Range, shade: Range, strips: [Strip]) -> Html {
+  Range { from, to } = shade
+  inside = strips.filter(strip => from <= strip.from <= to)
   """
     <g class="overconfident" fill="{warning_color}"><title>Overconfident at {wording.range(range.from, range.to)}</title>
-    <g opacity="0.1">{column(range.from, range.to, 0, 1)}</g>
-    <g opacity="0.4">{shortfall(range, inside)}</g>
-    </g>
+    <g opacity="0.1"><rect x="{pixels(x_of(from))}" y="0.00" width="{pixels(x_of(to) - x_of(from))}" height="{pixels(y_of(0))}"/></g>
+    <g opacity="0.4"><polygon points="{top_edge(inside)} {point(to, to)} {point(from, from)}"/></g>
+    {pointer(shade)}</g>
     """
 }
 
 fn band_shape(strips: [Strip]) -> Html {
-  first = strips[0]
-  last = strips[strips.size - 1]
-  if is_thin(strips) { return column(first.from, last.to, first.low, last.high) }
-
   bottom_edge = strips.reversed().map(strip => step(strip.to, strip.from, strip.low)).join(" ")
   """
     <polygon points="{top_edge(strips)} {bottom_edge}"/>
@@ -115,12 +98,20 @@ fn pool_mark(pool: Pool) -> Html {
     """
 }
 
-fn fitted_curve(curve: [Pool]) -> Html {
-  points = curve.map(pool => step(pool.from, pool.to, pool.recalled())).join(" ")
+// A pool that ends where a strip does is stretched with it, so the curve stays inside the band.
+fn curve_step(pool: Pool, strips: [Strip], drawn: [Strip]) -> Text {
+  from =
+    strips.find_where(strip => strip.from == pool.from).map(at => drawn[at].from) else pool.from
+  to = strips.find_where(strip => strip.to == pool.to).map(at => drawn[at].to) else pool.to
+  step(from, to, pool.recalled())
+}
+
+fn fitted_curve(panel: Panel, drawn: [Strip]) -> Html {
+  points = panel.pools.map(pool => curve_step(pool, panel.band, drawn)).join(" ")
   """
     <g fill="none" stroke="{curve_color}" stroke-linecap="round" stroke-linejoin="round">
     <polyline class="curve" points="{points}" stroke-width="1.25"/>
-    <g stroke-width="{pixels(thinnest_mark)}">{curve.map(pool_mark)}</g>
+    <g stroke-width="{pixels(pool_stroke)}">{panel.pools.map(pool_mark)}</g>
     </g>
     """
 }
@@ -140,12 +131,17 @@ fn headline(panel: Panel) -> Text {
 fn results(panel: Panel) -> Html {
   if panel.pools.is_empty() { return diagonal() }
   color = if panel.overconfident.is_empty() { faint_ink } else { warning_color }
+  drawn = Layout(panel)
+  shades = List.filled_by(drawn.shaded.size, at => {
+    shading(panel.overconfident[at], drawn.shaded[at], drawn.band)
+  })
+
   """
     <text y="-14" fill="{color}">{headline(panel)}</text>
-    {panel.overconfident.map(range => shading(range, panel.band))}
-    <g class="band" fill="{band_color}" opacity="0.55">{band_shape(panel.band)}</g>
+    {shades}
+    <g class="band" fill="{band_color}" opacity="0.55">{band_shape(drawn.band)}</g>
     {diagonal()}
-    {fitted_curve(panel.pools)}
+    {fitted_curve(panel, drawn.band)}
     """
 }
 
@@ -164,7 +160,7 @@ fn plot(findings: Calibration, gap: Gap) -> Html {
 fn legend(seed: Int) -> Html {
   """
     <g transform="translate({plot_left(:short)} 74)" font-size="13">
-    <path d="M2,0 h24" stroke="{curve_color}" stroke-width="{pixels(thinnest_mark)}" stroke-linecap="round"/>
+    <path d="M2,0 h24" stroke="{curve_color}" stroke-width="{pixels(pool_stroke)}" stroke-linecap="round"/>
     <text x="36" y="4">Recall in each pool</text>
     <path d="M190,0 h28" stroke="{faint_ink}" stroke-width="1.25" stroke-dasharray="6 4"/>
     <text x="226" y="4">Ideal</text>

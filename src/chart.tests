@@ -6,9 +6,13 @@ fn repeated(predicted: Chance, right: Size, count: Size, days: F64) -> List<Revi
   List.filled_by(count, i => Review { answer: Answer { predicted, is_right: i < right }, days })
 }
 
+fn findings_of(all: [Review]) -> Calibration {
+  Calibration(all, 7.0, Sampling { seed: 1, redraws: 400 })
+}
+
 // Returns the SVG of the short gaps' panel and of the long gaps'.
 fn panels(all: [Review]) -> (Text, Text) {
-  svg = draw(Calibration(all, 7.0, Sampling { seed: 1, redraws: 400 }))
+  svg = draw(findings_of(all))
   (short, long) = svg.cut_text(`<g class="long"`)
   (short, long else panic("there are always two panels"))
 }
@@ -40,7 +44,10 @@ test "each gap has its own curve, and only the overconfident one is shaded" {
 
 test "a lone prediction's band and shading can be seen, and an empty panel says so" {
   (short, long) = panels(repeated(0.5, 0, 20, 1.0))
-  expect short.count(`<rect x="217.50"`) == 3 and short.count(` width="5.00"`) == 3
+  expect short.count(`<rect x="217.50" y="0.00" width="5.00"`) == 1
+  expect shapes(short, "<polygon").map(corners => corners.map(at => pixels(at.0 * 440.0)).join(" "))
+    == ["217.50 222.50 222.50 217.50", "217.50 222.50 222.50 217.50"]
+  expect not short.contains(`class="pointer"`)
   expect long.contains("No answers") and not long.contains(`class="curve"`)
 }
 
@@ -58,12 +65,140 @@ test "as drawn, the curve never falls, and the band is below the diagonal wherev
   (svg, _) = panels(all + repeated(0, 0, 1, 1.0) + repeated(1, 1, 1, 1.0))
   curve = shapes(svg, `class="curve"`)[0]
   expect curve.map(at => at.0).is_sorted() and curve.map(at => at.1).is_sorted()
-  for tint in svg.split_text(`<g opacity="0.1"><rect `).list()[1..] {
-    [left, _, across, ..] =
-      tint.split('"').filter_map(number => number.to_float()) else panic("not a rectangle")
-    outline =
-      shapes(svg, `class="band"`)[0].filter(at => -0.01 <= at.0 * 440.0 - left <= across + 0.01)
+  for (left, right) in tints(svg) {
+    outline = shapes(svg, `class="band"`)[0].filter(at => left - hair <= at.0 <= right + hair)
     expect not outline.is_empty()
     expect outline.all(at => at.1 <= at.0 + 1e-9)  // A hair's gap rounds to none in pixels.
+  }
+}
+
+// The SVG rounds to a hundredth of a pixel. A tint's right edge is the sum of two such numbers.
+const hair = 0.0101 / 440.0
+
+// Returns the left and right edges of each tint, as shares of the axis.
+fn tints(svg: Str) -> List<(F64, F64)> {
+  svg.split_text(`<g opacity="0.1"><rect `).list()[1..].map(tint => {
+    [left, _, across, ..] =
+      tint.split('"').filter_map(number => number.to_float()) else panic("not a rectangle")
+    (left / 440.0, (left + across) / 440.0)
+  })
+}
+
+fn is_at(corner: (F64, F64), x: F64, y: F64) -> Bool {
+  (corner.0 - x).abs() <= hair and (corner.1 - y).abs() <= hair
+}
+
+// Reads the short gaps' picture back from its SVG, and compares it with the findings.
+fn expect_a_true_picture(all: [Review]) {
+  panel = findings_of(all).short
+  (svg, _) = panels(all)
+  if all.is_empty() { return }
+
+  // The outline runs along the top and back along the bottom, with two corners for each strip.
+  outline = shapes(svg, `class="band"`)[0]
+  expect outline.size == 4 * panel.band.size
+  top = outline[..outline.size / 2]
+  bottom = outline[outline.size / 2..].reversed()
+  expect top.map(at => at.0).is_sorted()
+  for i, strip in panel.band {
+    expect -hair <= F64(strip.from) - top[2 * i].0 <= 2.5 / 440.0 + hair
+    expect -hair <= top[2 * i + 1].0 - F64(strip.to) <= 2.5 / 440.0 + hair
+    for at in [2 * i, 2 * i + 1] {
+      expect is_at(top[at], bottom[at].0, F64(strip.high))
+      expect is_at(bottom[at], top[at].0, F64(strip.low))
+    }
+  }
+
+  // Each tint runs from a corner of the top to a corner, and none of those is above the diagonal.
+  // So nor are the straight lines between them.
+  expect tints(svg).size == panel.overconfident.size
+  for i, (left, right) in tints(svg) {
+    range = panel.overconfident[i]
+    first = panel.band.count(strip => strip.to < range.from)
+    end = panel.band.count(strip => strip.to <= range.to)
+    edge = top[2 * first..2 * end]
+    expect edge.all(at => at.1 <= at.0 + 1e-9)
+
+    group = svg.split_text(`class="overconfident"`).list()[i + 1]
+    shortfall = shapes(group, "<polygon")[0]
+    expect shortfall.size == edge.size + 2 and shortfall[..edge.size] == edge
+    expect is_at(shortfall[edge.size], right, edge[edge.size - 1].0)
+    expect is_at(shortfall[edge.size + 1], left, edge[0].0)
+    expect right - left >= 5.0 / 440.0 - hair or group.contains(`class="pointer"`)
+  }
+
+  // Each end of a pool is drawn at its height, within its strip, and at the strip's end if that's
+  // where it is. So the curve can't leave the band.
+  curve = shapes(svg, `class="curve"`)[0]
+  expect curve.size == 2 * panel.pools.size
+  expect curve.map(at => at.0).is_sorted() and curve.map(at => at.1).is_sorted()
+  for i, pool in panel.pools {
+    var left = F64(pool.from), right = F64(pool.to)
+    for at, strip in panel.band {
+      if strip.from == pool.from { left = top[2 * at].0 }
+      if strip.to == pool.to { right = top[2 * at + 1].0 }
+    }
+
+    share = F64(pool.right) / F64(pool.count)
+    expect is_at(curve[2 * i], left, share) and is_at(curve[2 * i + 1], right, share)
+  }
+}
+
+test "a thin band keeps each strip's height, and its shading stops short of an honest neighbor" {
+  all = repeated(0.9, 50, 100, 1.0) + repeated(0.91, 91, 100, 1.0)
+  expect_a_true_picture(all)
+  expect panels(all).0.contains(`<rect x="393.50" y="0.00" width="4.70"`)
+  expect_a_true_picture(all + repeated(0, 0, 1, 1.0) + repeated(1, 1, 1, 1.0))
+}
+
+test "shading isn't widened to where the diagonal is under the band" {
+  all = repeated(0.5, 4880, 10_000, 1.0)
+  expect_a_true_picture(all)
+  [(left, _)] = tints(panels(all).0) else panic("expected one tint")
+  expect (left - F64(findings_of(all).short.band[0].high)).abs() <= hair
+}
+
+test "shading that the plot's edge cuts short gets a pointer" {
+  all = repeated(1, 0, 100, 1.0)
+  expect_a_true_picture(all)
+  expect panels(all).0.contains(`<path class="pointer" d="M438.75,-1 `)
+}
+
+// The units between neighboring predictions. A pixel is 0.0023.
+table Spacing | units: Int {
+  least       | 1
+  subpixel    | 100_000_000_000
+  pixel       | 2_000_000_000_000
+  percent     | 10_000_000_000_000
+  twentieth   | 50_000_000_000_000
+}
+
+// The groups are on either side of `middle`, and those that would pass 0 or 1 are put there.
+fn cluster(middle: Tenths, spacing: Spacing, groups: [(Tenths, Few, Few)]) -> List<Review> {
+  groups.flat_map(((place, right, wrong)) => {
+    units = middle * 100_000_000_000_000 + (place - 5) * spacing.units
+    repeated(Fraction.units(units).clamp(0, 1), right, right + wrong, 1.0)
+  })
+}
+
+test "the picture shows the findings, however thin the band and however close the neighbors" (
+  middle: Tenths,
+  spacing: Spacing,
+  groups: List<(Tenths, Few, Few)>,
+) {
+  expect_a_true_picture(cluster(middle, spacing, groups))
+}
+
+test "so it does for every mix of three poor, fair and perfect neighbors" {
+  scores: List<(Few, Few)> = [(0, 0), (0, 30), (15, 15), (30, 0)]
+  spacing = each(Spacing.all)
+  middle = each(0, 5, 9, 10)
+  for mix in 0..64 {
+    groups: List<(Tenths, Few, Few)> = List.filled_by(3, i => {
+      (right, wrong) = scores[(mix >> (2 * i)) & 3]
+      (Tenths(4 + i), right, wrong)
+    })
+
+    expect_a_true_picture(cluster(middle, spacing, groups))
   }
 }

@@ -6,7 +6,7 @@ import ./pools { Chance }
 pub data Range { from: Chance, to: Chance } where from <= to
 
 // The diagonal is lowest at a strip's left end, so that's where the band's top has to clear it.
-fn is_below_diagonal(strip: Strip) -> Bool { strip.high < strip.from }
+pub fn is_below_diagonal(strip: Strip) -> Bool { strip.high < strip.from }
 
 // The range begins where a strip begins and ends where one ends, so it never runs past the band.
 spec fn ends_on_strips(range: Range, strips: [Strip]) -> Bool {

@@ -1,0 +1,71 @@
+// Decides how wide the band and the shading are drawn. A single prediction has no width, but has to
+// be seen. So thin strips are stretched sideways, and the stretched band decides what's shaded.
+import ./band { Band, Strip }
+import ./calibration { Panel }
+import ./pools { Chance, Fraction }
+import ./verdict { Range }
+
+// This is 5 pixels of a plot's 440.
+pub const thinnest: Fraction = 0.011363636363636
+
+// The band as it's drawn, and a shaded range for each overconfident one.
+pub type Layout { pub readonly band: Band, pub readonly shaded: List<Range> }
+  claim verdict.is_justified(@shaded, @band)
+  claim verdict.is_complete(@shaded, @band)
+  claim verdict.are_longest(@shaded, @band)
+
+// The drawn strip may be a little wider, but has the same heights and the same verdict.
+spec fn is_faithful(drawn: Strip, strip: Strip) -> Bool {
+  0 <= (strip.from - drawn.from) * 2 <= thinnest
+    and 0 <= (drawn.to - strip.to) * 2 <= thinnest
+    and drawn.low == strip.low
+    and drawn.high == strip.high
+    and (drawn.high < drawn.from) == (strip.high < strip.from)
+}
+
+// How much to add on each side, so that the strip's range, or else the whole band, can be seen.
+fn wanted_margin(panel: Panel, at: Size) -> Fraction {
+  require at < panel.band.size
+  claim 0 <= result * 2 <= thinnest
+
+  strips = panel.band
+  width = match panel.overconfident.first_where(
+    range => range.from <= strips[at].from <= range.to
+  ) {
+    some(range) => range.to - range.from
+    none => strips[strips.size - 1].to - strips[0].from
+  }
+
+  Fraction.units(max(thinnest - width, 0).units.ceil_div(2))
+}
+
+fn halfway(left: Strip, right: Strip) -> Chance { Fraction.units((left.to + right.from).units / 2) }
+
+fn just_above(chance: Chance) -> Fraction { chance + Fraction.units(1) }
+
+// Stops at the plot's edge, halfway to a neighbor, and before the strip would meet the diagonal.
+fn stretched(strips: Band, at: Size, margin: Fraction) -> Strip {
+  strip = strips[at]
+  var from = max(strip.from - margin, 0), to = min(strip.to + margin, 1)
+  if at > 0 { from = max(from, just_above(halfway(strips[at - 1], strip))) }
+  if at + 1 < strips.size { to = min(to, halfway(strip, strips[at + 1])) }
+  if verdict.is_below_diagonal(strip) { from = max(from, just_above(strip.high)) }
+  Strip { ..strip, from, to }
+}
+
+pub fn Layout.new(panel: Panel) -> Layout {
+  claim never panics
+  claim result.band.size == panel.band.size
+  claim every at, strip in panel.band { is_faithful(result.band[at], strip) }
+
+  // Nobody sees shading over a prediction that the findings don't call overconfident.
+  claim every shade in result.shaded {
+    every strip in panel.band {
+      if strip.from <= shade.to and shade.from <= strip.to { strip.high < strip.from }
+    }
+  }
+
+  drawn: Band =
+    List.filled_by(panel.band.size, at => stretched(panel.band, at, wanted_margin(panel, at)))
+  Layout { band: drawn, shaded: verdict.overconfident(drawn) }
+}

@@ -67,3 +67,87 @@ test "the band holds the whole true curve in 19 of 20 studies" {
 
   expect misses <= 10
 }
+
+// Rising true curves that strain the band in different ways.
+type Shape = flat_and_crowded | steep_and_crowded | step_in_a_strip | stairs | rare_outcomes
+
+// Draws a prediction, in millionths.
+fn Shape.draw(self, edit rng: random.Rng) -> Int {
+  match self {
+    :flat_and_crowded | :steep_and_crowded => rng.between(900_000, 901_000)
+    :step_in_a_strip => if rng.chance(0.97) { 300_000 } else { 900_000 + 4000 * rng.below(2) }
+    :stairs => rng.between(400_000, 600_000)
+    :rare_outcomes => rng.between(0, 20_000) + 980_000 * rng.below(2)
+  }
+}
+
+fn Shape.truth(self, predicted: Chance) -> F64 {
+  match self {
+    :flat_and_crowded => 0.5
+    :steep_and_crowded => F64(predicted - 0.9) * 1000.0
+    :step_in_a_strip => if predicted == 0.904 { 0.904 } else { 0.3 }
+    :stairs => if predicted < 0.4525 { 0.02 } else if predicted < 0.5525 { 0.5 } else { 0.98 }
+    :rare_outcomes => F64(predicted)
+  }
+}
+
+test "so it does for flat, steep and stepped curves, with many predictions in a strip" {
+  set_time_limit(120s)
+  shape = each(Shape.all)
+  var rng = random.new(7), misses = 0
+  for study in 0..200 {
+    answers = List.filled_by(2000, _ => {
+      predicted = Fraction.units(shape.draw(edit rng) * 1_000_000_000)
+      Answer { predicted, is_right: rng.chance(shape.truth(predicted)) }
+    })
+
+    holds = band_of(answers, study).all(strip => {
+      F64(strip.low) <= shape.truth(strip.from) and shape.truth(strip.to) <= F64(strip.high)
+    })
+
+    if not holds { misses += 1 }
+  }
+
+  expect misses <= 10
+}
+
+fn tie(predicted: Chance, right: Size, count: Size) -> List<Answer> {
+  List.filled_by(count, i => Answer { predicted, is_right: i < right })
+}
+
+test "a strip that a poor and an honest prediction share holds the truth of both" {
+  answers = tie(0.3, 3000, 10_000) + tie(0.9, 52, 100) + tie(0.904, 89, 100)
+  [_, shared] = band_of(answers, 1) else panic("expected two strips")
+  expect shared.from == 0.9 and shared.to == 0.904
+  expect 0.35 < shared.low < 0.5 and 0.904 < shared.high < 0.96
+}
+
+fn plain_tally(answers: [Answer], counts: fn(Chance) -> Bool) -> Tally {
+  Tally {
+    right: answers.count(answer => counts(answer.predicted) and answer.is_right),
+    wrong: answers.count(answer => counts(answer.predicted) and not answer.is_right),
+  }
+}
+
+test "each edge is the limit from the answers beyond that end of its strip, or else the fit" (
+  rows: List<(Thousandths, Bool)>,
+  seed: Int,
+) {
+  // With this many other answers, the rows share strips.
+  answers = answers_of(rows) + tie(0.1, 40, 400) + tie(0.9, 200, 400)
+  band = band_of(answers, seed)
+  upward = List.filled_by(band.size, i => {
+    plain_tally(answers, at => band[i].to <= at and band[i + 1..].all(later => at < later.to))
+  })
+
+  downward = List.filled_by(band.size, i => {
+    plain_tally(answers, at => at <= band[i].from and band[..i].all(earlier => earlier.from < at))
+  })
+
+  highs = ceiling_of(upward, Sampling { seed, redraws: 400 })
+  lows = floor_of(downward, Sampling { seed, redraws: 400 })
+  for i, strip in band {
+    expect strip.high == max(highs[i], strip.fitted)
+    expect strip.low == min(lows[i], height_at(strip.from, pools.fit(answers)))
+  }
+}

@@ -10,7 +10,7 @@
 import parallel
 import random { Rng }
 
-// The answers in one slice.
+// The answers that count toward one slice.
 pub data Tally { right: Size, wrong: Size } where right + wrong >= 1
 
 // One redraw in this many may be unluckier than is allowed for. With a floor as well as a ceiling,
@@ -27,7 +27,8 @@ fn worst_luck(counts: [F64], edit rng: Rng) -> F64 {
     for i in start..counts.size {
       error += errors[i]
       count += counts[i]
-      if error * error.abs() > worst_squared * count { worst_squared = error * error / count }
+      if error < 0.0 { break }  // Any longer run would be worse without this part.
+      if error * error > worst_squared * count { worst_squared = error * error / count }
     }
   }
 

@@ -42,3 +42,18 @@ test "a lone slice gets the usual 1.96 standard deviations, and more slices get 
   // With 55 runs, it's below what 55 separate tests would need, which is 3.32.
   expect 2.9 < allowance(List.filled(10, tally), 1, 40_000) < 3.32
 }
+
+type Count = Int where 1 <= it <= 1000
+
+test "the search for the worst run skips none that matters" (sizes: List<Count>, seed: Int) {
+  counts = sizes.map(size => F64(size))
+  var rng = random.new(seed), same_rng = random.new(seed), worst = 0.0
+  errors = counts.map(count => same_rng.normal() * count.sqrt())
+  for end in 1..=counts.size {
+    for start in 0..end {
+      worst = max(worst, errors[start..end].sum() / counts[start..end].sum().sqrt())
+    }
+  }
+
+  expect (worst_luck(counts, edit rng) - worst).abs() < 1e-9
+}

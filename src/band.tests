@@ -151,3 +151,38 @@ test "each edge is the limit from the answers beyond that end of its strip, or e
     expect strip.low == min(lows[i], height_at(strip.from, pools.fit(answers)))
   }
 }
+
+// The exact chance of getting `right` of `count` right.
+fn binomial(right: Int, count: Int, chance: F64) -> F64 {
+  var ways = 1.0
+  for k in 0..right { ways *= F64(count - k) / F64(k + 1) }
+  ways * chance.powi(right) * (1.0 - chance).powi(count - right)
+}
+
+// These odds are added up over every outcome, so luck can't pass or fail the test. An honest
+// prediction is only called overconfident if the top misses.
+test "with few answers, each edge misses any true curve in at most 1 study of 40" {
+  set_time_limit(120s)
+  (first, second) = each((1, 1), (2, 3), (1, 20), (20, 1), (8, 8), (25, 25))
+  var studies = List<(Int, Int, Band)>()
+  for a in 0..=first {
+    for b in 0..=second {
+      answers = tie(0.4, a, first) + tie(0.6, b, second)
+      studies.push((a, b, around(pools.fit(answers), answers, Sampling { seed: 1, redraws: 2000 })))
+    }
+  }
+
+  for upper in 0..=25 {
+    for lower in 0..=upper {
+      truths = [F64(lower) / 25.0, F64(upper) / 25.0]
+      var over = 0.0, under = 0.0
+      for (a, b, band) in studies {
+        odds = binomial(a, first, truths[0]) * binomial(b, second, truths[1])
+        if [0, 1].any(i => truths[i] > F64(band[i].high)) { over += odds }
+        if [0, 1].any(i => truths[i] < F64(band[i].low)) { under += odds }
+      }
+
+      expect over <= 0.025 and under <= 0.025
+    }
+  }
+}

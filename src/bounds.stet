@@ -17,6 +17,9 @@ pub data Tally { right: Size, wrong: Size } where right + wrong >= 1
 // that leaves 95% inside.
 const redraws_per_miss = 40
 
+// A lone run needs this many standard deviations, so redraws that ask for fewer were just lucky.
+const least_allowance = 1.96
+
 // Gives each slice the random error of its number of answers, and returns the greatest error of
 // any run, in standard deviations.
 fn worst_luck(counts: [F64], edit rng: Rng) -> F64 {
@@ -47,7 +50,7 @@ pub fn allowance(tallies: [Tally], seed: Int, redraws: Size) -> F64 {
     worst_luck(counts, edit rng)
   })
 
-  lucks.sorted_by(luck => -luck)[redraws / redraws_per_miss]
+  max(lucks.sorted_by(luck => -luck)[redraws / redraws_per_miss], least_allowance)
 }
 
 // Whether this few right answers would take more bad luck than is allowed, at this true chance.

@@ -57,3 +57,9 @@ test "the search for the worst run skips none that matters" (sizes: List<Count>,
 
   expect (worst_luck(counts, edit rng) - worst).abs() < 1e-9
 }
+
+test "no seed allows for less bad luck than a lone slice needs" {
+  for seed in 0..20 {
+    expect allowance([Tally { right: 5, wrong: 5 }], seed, 10_000) >= 1.96
+  }
+}

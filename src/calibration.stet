@@ -24,8 +24,13 @@ pub type Calibration {
   pub readonly long: Panel,
 }
 
+// These are the findings for exactly these answers.
+spec fn Panel.describes(self, answers: [Answer]) -> Bool {
+  pools.divides(@pools, answers) and pools.are_finest(@pools, answers)
+}
+
 fn Panel.new(answers: [Answer], sampling: Sampling) -> Panel {
-  claim pools.divides(result.pools, answers)
+  claim result.describes(answers)
 
   curve = pools.fit(answers)
   strips = band.around(curve, answers, sampling)
@@ -40,13 +45,11 @@ proof fn sides_add_up(all: [Review], long_from: Days) {
 }
 
 pub fn Calibration.new(all: [Review], long_from: Days, sampling: Sampling) -> Calibration {
-  claim pools.divides(
-    result.short.pools,
-    all.filter(review => review.days < long_from).map(review => review.answer),
+  claim result.short.describes(
+    all.filter(review => review.days < long_from).map(review => review.answer)
   )
-  claim pools.divides(
-    result.long.pools,
-    all.filter(review => review.days >= long_from).map(review => review.answer),
+  claim result.long.describes(
+    all.filter(review => review.days >= long_from).map(review => review.answer)
   )
   claim result.short.answer_count() + result.long.answer_count() == all.size
 

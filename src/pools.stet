@@ -1,5 +1,6 @@
 // Pools neighboring predictions until observed success rises from each pool to the next. This is
 // isotonic regression, by the pool-adjacent-violators algorithm, in exact arithmetic.
+part pools_lemmas
 
 // Fifteen places are as many as a spreadsheet or a float holds reliably.
 pub type Fraction = Decimal(15)
@@ -31,10 +32,26 @@ fn Pool.joined(self, next: Pool) -> Pool {
 
 spec fn holds(pool: Pool, answer: Answer) -> Bool { pool.from <= answer.predicted <= pool.to }
 
-// The pool's counts are those of all the answers in its range, so it leaves out none of a tie.
+// The number of answers whose predictions run from `from` to `to`, and of right ones among those.
+pub spec fn count_in(answers: [Answer], from: Chance, to: Chance) -> Int {
+  answers.count(answer => from <= answer.predicted <= to)
+}
+
+pub spec fn right_in(answers: [Answer], from: Chance, to: Chance) -> Int {
+  answers.count(answer => from <= answer.predicted <= to and answer.is_right)
+}
+
+pub spec fn was_predicted(chance: Chance, answers: [Answer]) -> Bool {
+  answers.any(answer => answer.predicted == chance)
+}
+
+// The pool runs from a prediction to a prediction. Its counts are those of all the answers in that
+// range, so it leaves out none of a tie.
 spec fn is_true_to(pool: Pool, answers: [Answer]) -> Bool {
-  pool.count == answers.count(answer => holds(pool, answer))
-    and pool.right == answers.count(answer => holds(pool, answer) and answer.is_right)
+  was_predicted(pool.from, answers)
+    and was_predicted(pool.to, answers)
+    and pool.count == count_in(answers, pool.from, pool.to)
+    and pool.right == right_in(answers, pool.from, pool.to)
 }
 
 spec fn are_in_order(pools: [Pool]) -> Bool {
@@ -60,20 +77,26 @@ pub spec fn rises(pools: [Pool]) -> Bool {
   }
 }
 
-// Two pools with no answer between them have all the answers of their joint range.
-proof fn joining_keeps_counts(low: Pool, high: Pool, answers: [Answer]) {
-  require low.to < high.from
-  require every answer in answers { not (low.to < answer.predicted < high.from) }
-  claim answers.count(answer => low.from <= answer.predicted <= high.to)
-    == answers.count(answer => holds(low, answer)) + answers.count(answer => holds(high, answer))
-  claim answers.count(answer => low.from <= answer.predicted <= high.to and answer.is_right)
-    == answers.count(answer => holds(low, answer) and answer.is_right)
-      + answers.count(answer => holds(high, answer) and answer.is_right)
+// Wherever the pool were cut, its lower part would do at least as well as the whole. So success
+// wouldn't rise from that part to the rest.
+spec fn cannot_split(pool: Pool, answers: [Answer]) -> Bool {
+  every cut: Chance {
+    if pool.from <= cut <= pool.to {
+      pool.right * count_in(answers, pool.from, cut)
+        <= right_in(answers, pool.from, cut) * pool.count
+    }
+  }
+}
+
+// No more is pooled than has to be.
+pub spec fn are_finest(pools: [Pool], answers: [Answer]) -> Bool {
+  every pool in pools { cannot_split(pool, answers) }
 }
 
 // Returns a pool for each distinct prediction, in order.
 pub fn by_prediction(answers: [Answer]) -> List<Pool> {
   claim divides(result, answers)
+  claim every tie in result { tie.from == tie.to }
 
   sorted = answers.sorted_by(answer => answer.predicted)
   var pools = List<Pool>()
@@ -103,22 +126,28 @@ pub fn by_prediction(answers: [Answer]) -> List<Pool> {
 pub fn fit(answers: [Answer]) -> List<Pool> {
   claim divides(result, answers)
   claim rises(result)
+  claim are_finest(result, answers)
 
   ties = by_prediction(answers)
   var pools = List<Pool>()
   for at, next in ties {
     invariant divides(pools + ties[at..], answers)
     invariant rises(pools)
+    invariant are_finest(pools, answers)
 
+    proof a_tie_cannot_split(next, answers)
     var pool = next
     while pools.last() is some(last) and not last.does_worse_than(pool) {
       invariant divides(pools + [pool] + ties[at + 1..], answers)
       invariant rises(pools)
+      invariant are_finest(pools, answers)
+      invariant cannot_split(pool, answers)
 
       spec all = pools + [pool] + ties[at + 1..]
       prove all[pools.size - 1] == last and all[pools.size] == pool
       prove every answer in answers { not (last.to < answer.predicted < pool.from) }
-      proof joining_keeps_counts(last, pool, answers)
+      proof parts_add_up(answers, last.from, last.to, pool.from, pool.to)
+      proof joining_a_fall_cannot_split(last, pool, last.joined(pool), answers)
       pool = last.joined(pool)
       _ = pools.pop()
     }

@@ -1,0 +1,73 @@
+// The reasons why the claims in pools.stet hold.
+part of pools
+
+proof fn a_tie_cannot_split(tie: Pool, answers: [Answer]) {
+  require tie.from == tie.to, is_true_to(tie, answers)
+  claim cannot_split(tie, answers)
+}
+
+// If a/b is at most c/d, and that's at most e/f, then a/b is at most e/f.
+proof fn shares_chain(a: Int, b: Int, c: Int, d: Int, e: Int, f: Int) {
+  require b >= 0, d > 0, f >= 0
+  require a * d <= c * b, c * f <= e * d
+  claim a * f <= e * b
+
+  scaling_keeps_order(a * d, c * b, f)
+  scaling_keeps_order(c * f, e * d, b)
+  scaling_keeps_order(a * f, e * b, d)
+}
+
+// The counts of a range are those of its two parts, if no answer lies between them.
+proof fn parts_add_up(answers: [Answer], from: Chance, end: Chance, start: Chance, to: Chance) {
+  require from <= end < start <= to
+  require every answer in answers { not (end < answer.predicted < start) }
+  claim count_in(answers, from, to) == count_in(answers, from, end) + count_in(answers, start, to)
+  claim right_in(answers, from, to) == right_in(answers, from, end) + right_in(answers, start, to)
+}
+
+proof fn a_part_has_fewer(answers: [Answer], from: Chance, end: Chance, to: Chance) {
+  require end <= to
+  claim count_in(answers, from, end) <= count_in(answers, from, to)
+}
+
+proof fn a_gap_adds_nothing(answers: [Answer], from: Chance, end: Chance, to: Chance) {
+  require end <= to
+  require every answer in answers { not (end < answer.predicted <= to) }
+  claim count_in(answers, from, to) == count_in(answers, from, end)
+  claim right_in(answers, from, to) == right_in(answers, from, end)
+}
+
+proof fn joining_a_fall_cannot_split(low: Pool, high: Pool, both: Pool, answers: [Answer]) {
+  require low.to < high.from
+  require every answer in answers { not (low.to < answer.predicted < high.from) }
+  require is_true_to(low, answers), is_true_to(high, answers)
+  require cannot_split(low, answers), cannot_split(high, answers)
+  require high.right * low.count <= low.right * high.count
+  require both.from == low.from, both.to == high.to
+  require both.count == low.count + high.count, both.right == low.right + high.right
+  claim cannot_split(both, answers)
+
+  prove every cut: Chance {
+    if both.from <= cut <= both.to {
+      both.right * count_in(answers, both.from, cut)
+        <= right_in(answers, both.from, cut) * both.count
+    }
+  } by {
+    if cut < high.from {
+      // What's below the cut does as well as `low`, and so as well as `high`.
+      count = count_in(answers, low.from, cut)
+      right = right_in(answers, low.from, cut)
+      if cut > low.to { a_gap_adds_nothing(answers, low.from, low.to, cut) }
+      shares_chain(high.right, high.count, low.right, low.count, right, count)
+    } else {
+      // What's above the cut does no better than `high`, and so no better than `low`.
+      count = high.count - count_in(answers, high.from, cut)
+      right = high.right - right_in(answers, high.from, cut)
+      parts_add_up(answers, low.from, low.to, high.from, cut)
+      a_part_has_fewer(answers, high.from, cut, high.to)
+      prove high.count == count_in(answers, high.from, high.to)
+      prove right * high.count <= high.right * count
+      shares_chain(right, count, high.right, high.count, low.right, low.count)
+    }
+  }
+}

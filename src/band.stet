@@ -15,6 +15,11 @@ pub data Sampling { seed: Int, redraws: Size = 10_000 } where redraws >= 1
 
 // `predicted` is one of the predictions that the curve was fitted to.
 fn height_at(predicted: Chance, curve: [Pool]) -> Chance {
+  proved require pools.are_in_order(curve)
+  claim every pool in curve {
+    if pool.from <= predicted <= pool.to { result == pool.recalled() }
+  }
+
   curve[curve.partition_point(pool => pool.to < predicted)].recalled()
 }
 
@@ -35,8 +40,35 @@ fn floor_of(tallies: [Tally], sampling: Sampling) -> List<Chance> {
   heights_of(mirrored, allowed).reversed().map(forgotten => 1 - forgotten)
 }
 
-// `curve` is the fit of `answers`.
+// Each prediction is in a strip. Each strip is thin, and runs from a prediction to a prediction.
+pub spec fn covers(strips: [Strip], answers: [Answer]) -> Bool {
+  (every answer in answers {
+    any strip in strips { strip.from <= answer.predicted <= strip.to }
+  })
+    and (every strip in strips {
+      pools.was_predicted(strip.from, answers)
+        and pools.was_predicted(strip.to, answers)
+        and strip.to - strip.from < 0.005
+    })
+}
+
+// Each strip holds the height of every pool that it meets, and `fitted` is the last of those.
+pub spec fn holds_curve(strips: [Strip], curve: [Pool]) -> Bool {
+  every strip in strips {
+    every pool in curve {
+      if pool.from <= strip.to and strip.from <= pool.to {
+        strip.low <= pool.recalled() <= strip.fitted
+          and if strip.to <= pool.to { strip.fitted == pool.recalled() }
+      }
+    }
+  }
+}
+
 pub fn around(curve: [Pool], answers: [Answer], sampling: Sampling) -> Band {
+  proved require pools.divides(curve, answers) and pools.never_falls(curve)
+  claim covers(result, answers)
+  claim holds_curve(result, curve)
+
   cuts = slices.cut(answers)
   lows = floor_of(cuts.map(slice => slice.downward), sampling)
   highs = ceiling_of(cuts.map(slice => slice.upward), sampling)

@@ -13,6 +13,8 @@ pub type Panel {
   pub readonly overconfident: List<Range>,
 }
   claim pools.rises(@pools)
+  claim pools.never_falls(@pools)
+  claim band.holds_curve(@band, @pools)
   claim verdict.is_justified(@overconfident, @band)
   claim verdict.is_complete(@overconfident, @band)
   claim verdict.are_longest(@overconfident, @band)
@@ -26,13 +28,26 @@ pub type Calibration {
 
 // These are the findings for exactly these answers.
 spec fn Panel.describes(self, answers: [Answer]) -> Bool {
-  pools.divides(@pools, answers) and pools.are_finest(@pools, answers)
+  pools.divides(@pools, answers)
+    and pools.are_finest(@pools, answers)
+    and band.covers(@band, answers)
 }
 
 fn Panel.new(answers: [Answer], sampling: Sampling) -> Panel {
   claim result.describes(answers)
 
+  // No prediction is called overconfident if the learners in its pool did as well as it said.
+  claim every answer in answers {
+    every pool in result.pools {
+      if pool.from <= answer.predicted <= pool.to
+          and result.overconfident.any(range => range.from <= answer.predicted <= range.to) {
+        pool.recalled() < answer.predicted
+      }
+    }
+  }
+
   curve = pools.fit(answers)
+  proof pools.a_rising_curve_never_falls(curve)
   strips = band.around(curve, answers, sampling)
   Panel { pools: curve, band: strips, overconfident: verdict.overconfident(strips) }
 }

@@ -16,6 +16,7 @@ pub data Pool { from: Chance, to: Chance, count: Size, right: Size }
 // The share of answers that were right, which is the height of the fitted curve. It's rounded up,
 // so that rounding can't make a prediction look overconfident.
 pub fn Pool.recalled(self) -> Chance {
+  claim never panics
   claim (result.units - 1) * @count < @right * whole <= result.units * @count
 
   Fraction.units(Int((i128(@right) * whole + @count - 1) / @count))
@@ -54,7 +55,7 @@ spec fn is_true_to(pool: Pool, answers: [Answer]) -> Bool {
     and pool.right == right_in(answers, pool.from, pool.to)
 }
 
-spec fn are_in_order(pools: [Pool]) -> Bool {
+pub spec fn are_in_order(pools: [Pool]) -> Bool {
   every j in 0..pools.size {
     every i in 0..j { pools[i].to < pools[j].from }
   }
@@ -74,6 +75,13 @@ pub spec fn divides(pools: [Pool], answers: [Answer]) -> Bool {
 pub spec fn rises(pools: [Pool]) -> Bool {
   every i in 1..pools.size {
     pools[i - 1].right * pools[i].count < pools[i].right * pools[i - 1].count
+  }
+}
+
+// The heights that are shown never fall, from a pool to any later one, though they're rounded.
+pub spec fn never_falls(pools: [Pool]) -> Bool {
+  every j in 0..pools.size {
+    every i in 0..j { pools[i].recalled() <= pools[j].recalled() }
   }
 }
 

@@ -71,3 +71,20 @@ proof fn joining_a_fall_cannot_split(low: Pool, high: Pool, both: Pool, answers:
     }
   }
 }
+
+proof fn rounding_keeps_order(low: Pool, high: Pool) {
+  require low.right * high.count <= high.right * low.count
+  claim low.recalled() <= high.recalled()
+
+  shares_chain(low.right, low.count, high.right, high.count, high.recalled().units, whole)
+  scaling_keeps_order(low.recalled().units - 1, high.recalled().units, low.count)
+}
+
+pub proof fn a_rising_curve_never_falls(pools: [Pool]) {
+  require rises(pools)
+  claim never_falls(pools)
+
+  prove every i in 1..pools.size { pools[i - 1].recalled() <= pools[i].recalled() } by {
+    rounding_keeps_order(pools[i - 1], pools[i])
+  }
+}

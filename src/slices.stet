@@ -19,6 +19,17 @@ pub data Slice {
 // The positions of a slice's first and last ties.
 data Span { first: Size, last: Size } where first <= last
 
+// The spans are in order, and take in each of the first `count` positions.
+spec fn fill(spans: [Span], count: Int) -> Bool {
+  (every span in spans { span.last < count })
+    and (every i in 1..spans.size { spans[i - 1].last < spans[i].first })
+    and (every at in 0..count { is_spanned(at, spans) })
+}
+
+spec fn is_spanned(at: Int, spans: [Span]) -> Bool {
+  any span in spans { span.first <= at <= span.last }
+}
+
 fn are_close(low: Chance, high: Chance) -> Bool {
   low.units / slice_width.units == high.units / slice_width.units
 }
@@ -26,8 +37,15 @@ fn are_close(low: Chance, high: Chance) -> Bool {
 // The cuts must not depend on the outcomes, as the ends of pools do. The first pool ends where bad
 // luck ran out, so a band on that pool alone would often call honest predictions overconfident.
 fn spans_of(ties: [Pool], answer_count: Size) -> List<Span> {
+  proved require every tie in ties { tie.from == tie.to }
+  claim fill(result, ties.size)
+  claim every span in result { are_close(ties[span.first].from, ties[span.last].to) }
+
   var spans = List<Span>(), held = 0
   for at, tie in ties {
+    invariant fill(spans, at)
+    invariant every span in spans { are_close(ties[span.first].from, ties[span.last].to) }
+
     if edit spans.last() is some(span)
         and are_close(ties[span.first].from, tie.to)
         and held * crowded_slices < answer_count {
@@ -47,18 +65,41 @@ fn tally_of(ties: [Pool]) -> Tally {
   Tally { right, wrong: ties.sum(tie => tie.count) - right }
 }
 
+fn slice_at(at: Size, spans: [Span], ties: [Pool]) -> Slice {
+  Span { first, last } = spans[at]
+  start = if at == 0 { 0 } else { spans[at - 1].first + 1 }
+  end = if at + 1 == spans.size { ties.size } else { spans[at + 1].last }
+  Slice {
+    from: ties[first].from,
+    to: ties[last].to,
+    upward: tally_of(ties[last..end]),
+    downward: tally_of(ties[start..first + 1]),
+  }
+}
+
 pub fn cut(answers: [Answer]) -> List<Slice> {
+  claim every i in 1..result.size { result[i - 1].to < result[i].from }
+  claim every answer in answers {
+    any slice in result { slice.from <= answer.predicted <= slice.to }
+  }
+
+  claim every slice in result {
+    pools.was_predicted(slice.from, answers)
+      and pools.was_predicted(slice.to, answers)
+      and slice.to - slice.from < 0.005
+  }
+
   ties = pools.by_prediction(answers)
   spans = spans_of(ties, answers.size)
-  List.filled_by(spans.size, at => {
-    Span { first, last } = spans[at]
-    start = if at == 0 { 0 } else { spans[at - 1].first + 1 }
-    end = if at + 1 == spans.size { ties.size } else { spans[at + 1].last }
-    Slice {
-      from: ties[first].from,
-      to: ties[last].to,
-      upward: tally_of(ties[last..end]),
-      downward: tally_of(ties[start..first + 1]),
+  slices = List.filled_by(spans.size, at => slice_at(at, spans, ties))
+  prove every i, tie in ties {
+    any slice in slices { slice.from <= tie.from <= slice.to }
+  } by {
+    prove is_spanned(i, spans)
+    if spans.find_where(span => span.first <= i <= span.last) is some(at) {
+      prove slices[at].from <= tie.from <= slices[at].to
     }
-  })
+  }
+
+  slices
 }

@@ -5,7 +5,7 @@ part pools_lemmas
 // Fifteen places are as many as a spreadsheet or a float holds reliably.
 pub type Fraction = Decimal(15)
 pub type Chance = Fraction where 0 <= it <= 1
-const whole = 1_000_000_000_000_000  // The number of a Fraction's units in 1.
+pub const whole = 1_000_000_000_000_000  // The number of a Fraction's units in 1.
 
 pub data Answer { predicted: Chance, is_right: Bool }
 

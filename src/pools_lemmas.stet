@@ -88,3 +88,47 @@ pub proof fn a_rising_curve_never_falls(pools: [Pool]) {
     rounding_keeps_order(pools[i - 1], pools[i])
   }
 }
+
+proof fn a_run_adds_up(pools: [Pool], answers: [Answer], start: Int, end: Int) {
+  require divides(pools, answers), 0 <= start < end <= pools.size
+  decreases end - start
+  claim pools[start..end].sum(pool => pool.count)
+    == count_in(answers, pools[start].from, pools[end - 1].to)
+  claim pools[start..end].sum(pool => pool.right)
+    == right_in(answers, pools[start].from, pools[end - 1].to)
+
+  if start + 1 < end {
+    a_run_adds_up(pools, answers, start, end - 1)
+    parts_add_up(
+      answers,
+      pools[start].from,
+      pools[end - 2].to,
+      pools[end - 1].from,
+      pools[end - 1].to,
+    )
+  }
+}
+
+// If a range of units takes in a run of pools and touches no other, they have the same counts.
+pub proof fn a_run_has_its_range(
+  pools: [Pool],
+  answers: [Answer],
+  start: Int,
+  end: Int,
+  low: Int,
+  high: Int,
+) {
+  require divides(pools, answers), 0 <= start < end <= pools.size
+  require low <= pools[start].from.units, start == 0 or pools[start - 1].to.units < low
+  require pools[end - 1].to.units <= high, end == pools.size or high < pools[end].from.units
+  claim pools[start..end].sum(pool => pool.count)
+    == answers.count(answer => low <= answer.predicted.units <= high)
+  claim pools[start..end].sum(pool => pool.right)
+    == answers.count(answer => low <= answer.predicted.units <= high and answer.is_right)
+
+  a_run_adds_up(pools, answers, start, end)
+  prove every answer in answers {
+    (low <= answer.predicted.units <= high)
+      == (pools[start].from <= answer.predicted <= pools[end - 1].to)
+  }
+}

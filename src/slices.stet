@@ -77,6 +77,29 @@ fn slice_at(at: Size, spans: [Span], ties: [Pool]) -> Slice {
   }
 }
 
+// The tally counts the answers from `low` units to `high` units, including both.
+spec fn is_tally_of(tally: Tally, answers: [Answer], low: Int, high: Int) -> Bool {
+  tally.right + tally.wrong == answers.count(answer => low <= answer.predicted.units <= high)
+    and tally.right
+      == answers.count(answer => low <= answer.predicted.units <= high and answer.is_right)
+}
+
+// The highest prediction in this slice's upward tally, and the lowest in its downward one, in
+// units.
+spec fn highest(at: Int, slices: [Slice]) -> Int {
+  if slices.get(at + 1) is some(next) { next.to.units - 1 } else { pools.whole }
+}
+
+spec fn lowest(at: Int, slices: [Slice]) -> Int {
+  if slices.get(at - 1) is some(previous) { previous.from.units + 1 } else { 0 }
+}
+
+spec fn is_counted(at: Int, slices: [Slice], answers: [Answer]) -> Bool {
+  slices.get(at) is some(slice)
+    and is_tally_of(slice.upward, answers, slice.to.units, highest(at, slices))
+    and is_tally_of(slice.downward, answers, lowest(at, slices), slice.from.units)
+}
+
 pub fn cut(answers: [Answer]) -> List<Slice> {
   claim every i in 1..result.size { result[i - 1].to < result[i].from }
   claim every answer in answers {
@@ -89,6 +112,8 @@ pub fn cut(answers: [Answer]) -> List<Slice> {
       and slice.to - slice.from < 0.005
   }
 
+  claim every at in 0..result.size { is_counted(at, result, answers) }
+
   ties = pools.by_prediction(answers)
   spans = spans_of(ties, answers.size)
   slices = List.filled_by(spans.size, at => slice_at(at, spans, ties))
@@ -99,6 +124,22 @@ pub fn cut(answers: [Answer]) -> List<Slice> {
     if spans.find_where(span => span.first <= i <= span.last) is some(at) {
       prove slices[at].from <= tie.from <= slices[at].to
     }
+  }
+
+  prove every at in 0..slices.size { is_counted(at, slices, answers) } by {
+    first = spans[at].first
+    last = spans[at].last
+    start = if at == 0 { 0 } else { spans[at - 1].first + 1 }
+    end = if at + 1 == spans.size { ties.size } else { spans[at + 1].last }
+    pools.a_run_has_its_range(ties, answers, last, end, slices[at].to.units, highest(at, slices))
+    pools.a_run_has_its_range(
+      ties,
+      answers,
+      start,
+      first + 1,
+      lowest(at, slices),
+      slices[at].from.units,
+    )
   }
 
   slices

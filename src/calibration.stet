@@ -54,24 +54,47 @@ fn Panel.new(answers: [Answer], sampling: Sampling) -> Panel {
 
 pub fn Panel.answer_count(self) -> Int { @pools.sum(pool => pool.count) }
 
+// Only identical answers tie in this order, so it keeps no trace of the order of the rows.
+fn in_order(answers: [Answer]) -> List<Answer> {
+  answers.sorted_by(answer => answer.predicted.units * 2 + Int(answer.is_right))
+}
+
+spec fn short_answers(all: [Review], long_from: Days) -> [Answer] {
+  all.filter(review => review.days < long_from).map(review => review.answer)
+}
+
+spec fn long_answers(all: [Review], long_from: Days) -> [Answer] {
+  all.filter(review => review.days >= long_from).map(review => review.answer)
+}
+
 proof fn sides_add_up(all: [Review], long_from: Days) {
   claim all.count(review => review.days < long_from) + all.count(review => review.days >= long_from)
     == all.size
 }
 
+proof fn describes_any_order(panel: Panel, a: [Answer], b: [Answer]) {
+  require panel.describes(a), is_permutation(a, b)
+  claim panel.describes(b)
+}
+
 pub fn Calibration.new(all: [Review], long_from: Days, sampling: Sampling) -> Calibration {
-  claim result.short.describes(
-    all.filter(review => review.days < long_from).map(review => review.answer)
-  )
-  claim result.long.describes(
-    all.filter(review => review.days >= long_from).map(review => review.answer)
-  )
+  claim result.short.describes(short_answers(all, long_from))
+  claim result.long.describes(long_answers(all, long_from))
   claim result.short.answer_count() + result.long.answer_count() == all.size
 
-  short = all.filter(review => review.days < long_from).map(review => review.answer)
-  long = all.filter(review => review.days >= long_from).map(review => review.answer)
+  short = in_order(all.filter(review => review.days < long_from).map(review => review.answer))
+  long = in_order(all.filter(review => review.days >= long_from).map(review => review.answer))
   prove short.size + long.size == all.size by { sides_add_up(all, long_from) }
-  Calibration { long_from, sampling, short: Panel(short, sampling), long: Panel(long, sampling) }
+  findings = Calibration {
+    long_from,
+    sampling,
+    short: Panel(short, sampling),
+    long: Panel(long, sampling),
+  }
+
+  proof describes_any_order(findings.short, short, short_answers(all, long_from))
+  proof describes_any_order(findings.long, long, long_answers(all, long_from))
+  findings
 }
 
 pub fn Calibration.panel(self, gap: Gap) -> read Panel {
@@ -79,4 +102,24 @@ pub fn Calibration.panel(self, gap: Gap) -> read Panel {
     :short => @short
     :long => @long
   }
+}
+
+proof fn order_is_forgotten(a: [Answer], b: [Answer]) {
+  require is_permutation(a, b)
+  claim in_order(a) == in_order(b)
+}
+
+pub proof fn rows_can_come_in_any_order(
+  a: [Review],
+  b: [Review],
+  long_from: Days,
+  sampling: Sampling,
+) {
+  require is_permutation(a, b)
+  claim if Calibration(a, long_from, sampling) returns first {
+    if Calibration(b, long_from, sampling) returns second { identical(first, second) }
+  }
+
+  order_is_forgotten(short_answers(a, long_from), short_answers(b, long_from))
+  order_is_forgotten(long_answers(a, long_from), long_answers(b, long_from))
 }

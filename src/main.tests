@@ -1,4 +1,5 @@
 // These tests run the real main on a simulated machine.
+import random
 import server/scenarios { CommandResult, check_all_or_nothing, read_file, run_command }
 
 const answers = """
@@ -55,6 +56,23 @@ test "the chart is printed or saved, and the order of the rows doesn't change it
     reordered = "{lines[0]}\n{lines[1..].reversed().join("\n")}"
     expect run_command("-o out", input: reordered) == CommandResult {}
     expect read_file("out") == svg
+  })
+}
+
+test "shuffling many rows, with ties and shared strips, changes neither output" with scenarios {
+  set_time_limit(120s)
+  var rng = random.new(each(1, 2, 3))
+  var rows =
+    List.filled_by(600, _ => "0.9{rng.below(200).zero_pad(3)},{rng.below(2)},{rng.below(14)}")
+  original = "predicted,outcome,days\n{rows.join("\n")}"
+  rng.shuffle(edit rows)
+  shuffled = "predicted,outcome,days\n{rows.join("\n")}"
+  with_tool(() => {
+    for options in ["--seed 5", "--seed 5 --report"] {
+      expected = run_command(options, input: original)
+      expect expected.stdout.contains("Overconfident at 90")
+      expect run_command(options, input: shuffled) == expected
+    }
   })
 }
 

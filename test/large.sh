@@ -18,3 +18,6 @@ grep -q 'class="overconfident"' chart.svg
 
 # The chart doesn't grow with the number of answers.
 [ "$(wc -c < chart.svg)" -lt 300000 ]
+
+# Nor does it change if the rows are sorted by outcome.
+{ head -n 1 reviews.csv; grep wrong reviews.csv; grep right reviews.csv; } | "$PROGRAM" | cmp - chart.svg

@@ -19,6 +19,7 @@
 ## Other rules that a user would notice
 - Predictions are rounded to 15 decimal places, so `0.3`, `3e-1` and `0.30000000000000004` are
   identical. Labels round to a hundredth of a percent, so two pools may show the same prediction.
+  An overconfident range's label has more places if rounding would take in a neighboring strip.
 - Neighbors that do exactly as well as each other share a pool.
 - One bad row fails the whole run, with its line number. So does a file with no answers. If only one
   kind of gap has none, its panel says so.
@@ -33,7 +34,7 @@
 - A range or a whole band that's narrower than 5 pixels is drawn 5 pixels wide, with the band and
   the curve stretched to match. The stretching stops at the plot's edge, halfway to the next strip,
   and before a shaded strip would meet the diagonal. Shading that's still thinner gets a pointer.
-- A panel with more than two ranges gives their number in its heading, and the tooltips and the
-  report name them.
+- A panel with more than two ranges, or two whose labels don't fit, gives their number in its
+  heading, and the tooltips and the report name them.
 - Predictions that are too low aren't shaded.
 - `--out` is written whole or not at all, and is refused if it's the input.

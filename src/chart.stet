@@ -14,6 +14,9 @@ const plot_top = 180
 const plot_size = 440  // Each plot is a square, and has its own coordinates from its top left.
 const pool_stroke = 5.0
 
+// This many characters fit over a plot, and one range never needs more.
+const longest_headline = 60
+
 const ink = "#1f2933"
 const faint_ink = "#5f6b78"
 const grid_color = "#e3e7eb"
@@ -70,13 +73,12 @@ fn pointer(shade: Range) -> Html {
     """
 }
 
-// Tints the shade that stands for this range, and fills the space between the band's top and the
-// diagonal more strongly.
-fn shading(range: Range, shade: Range, strips: [Strip]) -> Html {
+// Tints the shade, and fills the space between the band's top and the diagonal more strongly.
+fn shading(label: Str, shade: Range, strips: [Strip]) -> Html {
   Range { from, to } = shade
   inside = strips.filter(strip => from <= strip.from <= to)
   """
-    <g class="overconfident" fill="{warning_color}"><title>Overconfident at {wording.range(range.from, range.to)}</title>
+    <g class="overconfident" fill="{warning_color}"><title>Overconfident at {label}</title>
     <g opacity="0.1"><rect x="{pixels(x_of(from))}" y="0.00" width="{pixels(x_of(to) - x_of(from))}" height="{pixels(y_of(0))}"/></g>
     <g opacity="0.4"><polygon points="{top_edge(inside)} {point(to, to)} {point(from, from)}"/></g>
     {pointer(shade)}</g>
@@ -125,7 +127,9 @@ fn diagonal() -> Html {
 // The report and the tooltips list every range, however many there are.
 fn headline(panel: Panel) -> Text {
   count = panel.overconfident.size
-  if count > 2 { "Overconfident in the {count} shaded ranges" } else { wording.verdict(panel) }
+  listed = wording.verdict(panel)
+  if count <= 2 and listed.size <= longest_headline { return listed }
+  "Overconfident in the {count} shaded ranges"
 }
 
 fn results(panel: Panel) -> Html {
@@ -133,7 +137,8 @@ fn results(panel: Panel) -> Html {
   color = if panel.overconfident.is_empty() { faint_ink } else { warning_color }
   drawn = Layout(panel)
   shades = List.filled_by(drawn.shaded.size, at => {
-    shading(panel.overconfident[at], drawn.shaded[at], drawn.band)
+    label = wording.overconfident_range(panel.overconfident[at], panel.band)
+    shading(label, drawn.shaded[at], drawn.band)
   })
 
   """

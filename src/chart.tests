@@ -202,3 +202,40 @@ test "so it does for every mix of three poor, fair and perfect neighbors" {
     expect_a_true_picture(cluster(middle, spacing, groups))
   }
 }
+
+test "a range's label isn't rounded onto an honest neighbor" {
+  cases: List<(Chance, Chance, Str)> = [
+    (0.99999, 1, "99.999%"),
+    (0.899999999999999, 0.9, "89.9999999999999%"),
+    (0.89999, 0.91, "90%"),
+  ]
+  (poor, honest, label) = each(cases)
+  (svg, _) = panels(repeated(poor, 50, 100, 1.0) + repeated(honest, 100, 100, 1.0))
+  expect svg.count(">Overconfident at {label}<") == 2  // The heading and the tooltip have it.
+}
+
+test "a heading counts the ranges if they're many or long, and each tooltip names its own" {
+  scores: List<(Chance, Size)> = [
+    (0.2, 100),
+    (0.21, 250),
+    (0.5, 400),
+    (0.51, 550),
+    (0.8, 700),
+    (0.81, 850),
+  ]
+  all = scores.flat_map(((predicted, right)) => repeated(predicted, right, 1000, 1.0))
+  expect_a_true_picture(all)
+  (svg, _) = panels(all)
+  expect svg.contains(">Overconfident in the 3 shaded ranges<")
+  expect svg.split_text("<title>Overconfident at ").list()[1..].map(rest => rest.cut('<').0)
+    == ["20%", "50%", "80%"]
+
+  (wordy, _) = panels(
+    repeated(0.412345678901234, 100, 1000, 1.0)
+      + repeated(0.499999999999999, 100, 1000, 1.0)
+      + repeated(0.5, 550, 1000, 1.0)
+      + repeated(0.899999999999999, 700, 1000, 1.0)
+      + repeated(0.9, 950, 1000, 1.0)
+  )
+  expect wordy.contains(">Overconfident in the 2 shaded ranges<")
+}

@@ -79,3 +79,26 @@ pub fn overconfident(strips: Band) -> List<Range> {
 
   ranges
 }
+
+fn Range.touches(self, strip: Strip) -> Bool { strip.from <= @to and @from <= strip.to }
+
+// Rounds a range for its label, to a hundredth of a percent, or to as many more places as keep it
+// clear of its neighbors. Otherwise a poor 99.999% would be blamed on a perfect 100%.
+pub fn Range.rounded(self, strips: [Strip]) -> Range {
+  claim every strip in strips {
+    if strip.from <= result.to and result.from <= strip.to {
+      strip.from <= @to and @from <= strip.to
+    }
+  }
+
+  claim (result.from - @from).abs() <= 0.00005 and (result.to - @to).abs() <= 0.00005
+
+  for places in 4..15 {
+    from = @from.round(places, :half_up) else panic("a chance is at most 1")
+    to = @to.round(places, :half_up) else panic("a chance is at most 1")
+    label = Range { from, to }
+    if strips.all(strip => @touches(strip) or not label.touches(strip)) { return label }
+  }
+
+  self
+}

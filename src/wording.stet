@@ -1,16 +1,26 @@
 // The phrases that the chart and the report share.
+import ./band { Strip }
 import ./calibration { Gap, Panel }
 import ./pools { Chance }
 import ./reviews { Days }
+import ./verdict as verdicts { Range }
+
+fn exact_percent(chance: Chance) -> Text { "{(chance * 100).text().without_trailing_zeros()}%" }
 
 // Rounds to a hundredth of a percent, which is finer than anyone reads a chart.
 pub fn percent(chance: Chance) -> Text {
-  rounded = chance.round(4, :half_up) else panic("a chance is at most 1")
-  "{(rounded * 100).text().without_trailing_zeros()}%"
+  exact_percent(chance.round(4, :half_up) else panic("a chance is at most 1"))
 }
 
-pub fn range(from: Chance, to: Chance) -> Text {
-  if percent(from) == percent(to) { percent(from) } else { "{percent(from)} to {percent(to)}" }
+fn between(from: Str, to: Str) -> Text {
+  if from == to { from } else { "{from} to {to}" }
+}
+
+pub fn range(from: Chance, to: Chance) -> Text { between(percent(from), percent(to)) }
+
+pub fn overconfident_range(found: Range, strips: [Strip]) -> Text {
+  label = found.rounded(strips)
+  between(exact_percent(label.from), exact_percent(label.to))
 }
 
 pub fn heading(gap: Gap, long_from: Days) -> Text {
@@ -33,7 +43,8 @@ pub fn totals(panel: Panel) -> Text {
 // Finding no range doesn't show that the predictions are honest, since the band may just be wide.
 pub fn verdict(panel: Panel) -> Text {
   if panel.overconfident.is_empty() { return "No range is clearly overconfident" }
-  "Overconfident at {panel.overconfident.map(found => range(found.from, found.to)).join(", ")}"
+  labels = panel.overconfident.map(found => overconfident_range(found, panel.band))
+  "Overconfident at {labels.join(", ")}"
 }
 
 expect percent(0) == "0%" and percent(1) == "100%" and percent(0.123456) == "12.35%"

@@ -34,3 +34,7 @@ expect_text err 'no such file or folder'
 
 expect_exit 0 "$PROGRAM" --help
 expect_text out usage
+
+# The chart in README.md is what these reviews and this seed still give.
+examples="$(dirname "$0")/../examples"
+sh "$examples/reviews.sh" | "$PROGRAM" | cmp - "$examples/chart.svg"

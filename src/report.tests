@@ -1,0 +1,38 @@
+import ./band { Sampling }
+import ./pools { Answer, Chance, Fraction }
+import ./reviews { Review }
+
+type Thousandths = Int where 490 <= it <= 512
+type Few = Int where 0 <= it <= 30
+
+fn repeated(predicted: Chance, right: Size, count: Size) -> List<Review> {
+  List.filled_by(count, i => Review {
+    answer: Answer { predicted, is_right: i < right },
+    days: 1.0,
+  })
+}
+
+test "each pool's row has its counts, and the band's extremes over its predictions" (
+  groups: List<(Thousandths, Few, Few)>,
+) {
+  // With this many other answers, the groups share strips.
+  all = repeated(0.1, 200, 2000) + groups.flat_map(((thousandths, right, wrong)) => {
+    repeated(Fraction.units(thousandths * 1_000_000_000_000), right, right + wrong)
+  })
+
+  panel = Calibration(all, 7.0, Sampling { seed: 1, redraws: 400 }).short
+  rows = pool_table(panel).lines()[1..]
+  expect rows.size == panel.pools.size
+  for i, pool in panel.pools {
+    own = all
+      .map(review => review.answer)
+      .filter(answer => pool.from <= answer.predicted <= pool.to)
+    strips =
+      panel.band.filter(strip => own.any(answer => strip.from <= answer.predicted <= strip.to))
+    low = strips.map(strip => strip.low).min() else panic("a pool has a strip")
+    high = strips.map(strip => strip.high).max() else panic("a pool has a strip")
+    cells = rows[i].split_text("  ").filter(cell => not cell.is_blank()).map(cell => cell.trim())
+    expect cells[1] == "{own.size}" and cells[2] == "{own.count(answer => answer.is_right)}"
+    expect cells[4] == wording.range(low, high)
+  }
+}

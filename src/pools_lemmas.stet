@@ -11,10 +11,6 @@ proof fn shares_chain(a: Int, b: Int, c: Int, d: Int, e: Int, f: Int) {
   require b >= 0, d > 0, f >= 0
   require a * d <= c * b, c * f <= e * d
   claim a * f <= e * b
-
-  scaling_keeps_order(a * d, c * b, f)
-  scaling_keeps_order(c * f, e * d, b)
-  scaling_keeps_order(a * f, e * b, d)
 }
 
 // The counts of a range are those of its two parts, if no answer lies between them.
@@ -23,11 +19,6 @@ proof fn parts_add_up(answers: [Answer], from: Chance, end: Chance, start: Chanc
   require every answer in answers { not (end < answer.predicted < start) }
   claim count_in(answers, from, to) == count_in(answers, from, end) + count_in(answers, start, to)
   claim right_in(answers, from, to) == right_in(answers, from, end) + right_in(answers, start, to)
-}
-
-proof fn a_part_has_fewer(answers: [Answer], from: Chance, end: Chance, to: Chance) {
-  require end <= to
-  claim count_in(answers, from, end) <= count_in(answers, from, to)
 }
 
 proof fn a_gap_adds_nothing(answers: [Answer], from: Chance, end: Chance, to: Chance) {
@@ -55,18 +46,12 @@ proof fn joining_a_fall_cannot_split(low: Pool, high: Pool, both: Pool, answers:
   } by {
     if cut < high.from {
       // What's below the cut does as well as `low`, and so as well as `high`.
-      count = count_in(answers, low.from, cut)
-      right = right_in(answers, low.from, cut)
       if cut > low.to { a_gap_adds_nothing(answers, low.from, low.to, cut) }
-      shares_chain(high.right, high.count, low.right, low.count, right, count)
     } else {
       // What's above the cut does no better than `high`, and so no better than `low`.
       count = high.count - count_in(answers, high.from, cut)
       right = high.right - right_in(answers, high.from, cut)
       parts_add_up(answers, low.from, low.to, high.from, cut)
-      a_part_has_fewer(answers, high.from, cut, high.to)
-      prove high.count == count_in(answers, high.from, high.to)
-      prove right * high.count <= high.right * count
       shares_chain(right, count, high.right, high.count, low.right, low.count)
     }
   }
@@ -77,7 +62,6 @@ proof fn rounding_keeps_order(low: Pool, high: Pool) {
   claim low.recalled() <= high.recalled()
 
   shares_chain(low.right, low.count, high.right, high.count, high.recalled().units, whole)
-  scaling_keeps_order(low.recalled().units - 1, high.recalled().units, low.count)
 }
 
 pub proof fn a_rising_curve_never_falls(pools: [Pool]) {

@@ -39,22 +39,35 @@ the whole true curve in at least 19 studies of 20, supposing that answers are in
 true recall doesn't fall as predictions rise. Many answers from one learner aren't independent, and
 make it too narrow. An unshaded range isn't shown to be honest, since it may just have few answers.
 The band is drawn in level strips, at most half a percent wide, and shows nothing finer than that.
+Very thin shading is widened where there's room, and otherwise gets a red pointer above the plot.
 src/bounds.stet explains the method.
 
 ## What's proved and what's tested
 
-Proved of the findings for each panel, from any reviews that were read:
+The proofs begin with the reviews that were read, and end with the exact numbers that are drawn or
+printed. They cover runs that finish, and don't rule out a crash. For each panel:
 - Identical predictions are in the same pool. Pools don't overlap, and each has the counts of exactly
   the answers in its range.
 - The pool counts add up to the number of answers, and each answer is in the panel for its gap.
 - The share of right answers rises from each pool to the next.
-- A range is called overconfident only if every strip of the band that it touches is wholly below
-  the diagonal, and every such strip is in one of those ranges.
+- No more is pooled than has to be: no pool can be cut in two so that its lower part does worse.
+- Every prediction is in one strip of the band. Each strip runs from a prediction to a prediction, is
+  under half a percent wide, and holds the height of every pool that it meets.
+- An overconfident range runs from the start of a strip to the end of one, and every strip that it
+  touches is wholly below the diagonal. Every such strip is in a range, and neighbors share one.
+- No prediction is called overconfident if its pool did as well as it said.
+- Widening thin strips for the picture changes neither their heights nor which are below the
+  diagonal, and just those are shaded. A range's rounded label takes in no other strip.
+- The same reviews and options give the same findings, in any order.
 
 Only tested:
-- That the pools give the closest rising curve, and so that no more is pooled than has to be.
-- That the band covers every prediction and holds the curve. That its strips are in order is checked
-  on every run.
-- The band's 95%, and that honest predictions are seldom shaded, both by simulated studies.
-- That the same answers and seed give the same chart, in any order.
-- Reading the CSV, and turning the findings into the SVG and the report.
+- How high and low the band goes. The counts that it's worked out from are proved to be those of the
+  right answers, but the limits use floats. They're compared with exact binomial limits.
+- The band's 95%, and that honest predictions are seldom shaded. Those are tested by exact odds on
+  small studies of two predictions, and by simulated studies of smooth, flat, steep and stepped
+  curves. The redraws only estimate how much bad luck to allow for, so the true rate varies a little
+  with the seed.
+- That clearly overconfident predictions are found, and that the band's edges never fall.
+- That the pools match the textbook formula for the closest rising curve.
+- Reading the CSV, and writing the SVG and the report. Tests read both back and compare them with the
+  findings, including thin bands and close neighbors.

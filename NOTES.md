@@ -29,7 +29,7 @@
 - A strip's top rests only on answers at or above its highest prediction, and its bottom on those at
   or below its lowest. So where predictions seldom tie, the band flares at both ends, and the last
   strip isn't shaded.
- other prediction between them make one range. Where there are no
+- Overconfident strips with no other prediction between them make one range. Where there are no
   predictions, the curve and the band are joined by straight lines, which decide nothing.
 - A range or a whole band that's narrower than 5 pixels is drawn 5 pixels wide, with the band and
   the curve stretched to match. The stretching stops at the plot's edge, halfway to the next strip,

@@ -44,8 +44,8 @@ src/bounds.stet explains the method.
 
 ## What's proved and what's tested
 
-The proofs begin with the reviews that were read, and end with the exact numbers that are drawn or
-printed. They cover runs that finish, and don't rule out a crash. For each panel:
+The proofs begin with the reviews that were read, and stop before the findings become pixels or text.
+They cover runs that finish, and don't rule out a crash. Proved of each panel:
 - Identical predictions are in the same pool. Pools don't overlap, and each has the counts of exactly
   the answers in its range.
 - The pool counts add up to the number of answers, and each answer is in the panel for its gap.
@@ -61,8 +61,8 @@ printed. They cover runs that finish, and don't rule out a crash. For each panel
 - The same reviews and options give the same findings, in any order.
 
 Only tested:
-- How high and low the band goes. The counts that it's worked out from are proved to be those of the
-  right answers, but the limits use floats. They're compared with exact binomial limits.
+- How high and low the band goes. Counting the answers for each strip's edges is proved, but turning
+  the counts into limits isn't. Tests compare those with exact binomial limits.
 - The band's 95%, and that honest predictions are seldom shaded. Those are tested by exact odds on
   small studies of two predictions, and by simulated studies of smooth, flat, steep and stepped
   curves. The redraws only estimate how much bad luck to allow for, so the true rate varies a little

@@ -82,3 +82,16 @@ test "predictions that run ahead of what learners can do are found, and only tho
   [range] = judge(study(edit rng, 10_000, 600)) else panic("expected one range")
   expect 0.6 < range.from < 0.7 and range.to > 0.98
 }
+
+fn tie(predicted: Chance, right: Size, count: Size) -> List<Answer> {
+  List.filled_by(count, i => Answer { predicted, is_right: i < right })
+}
+
+test "a few wrong answers at a high prediction don't get honest lower ones blamed" {
+  expect judge(tie(0.8, 8000, 10_000) + all_wrong(0.99, 5)) == [Range { from: 0.99, to: 0.99 }]
+
+  // A model that's honest, but for a fallback of 100% on a few words.
+  var rng = random.new(1)
+  ranges = judge(study(edit rng, 20_000, 1000) + tie(1, 9, 30))
+  expect not ranges.is_empty() and ranges.all(range => range.from > 0.97)
+}

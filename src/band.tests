@@ -186,3 +186,56 @@ test "with few answers, each edge misses any true curve in at most 1 study of 40
     }
   }
 }
+
+type Few = Int where 0 <= it <= 30
+
+// No pool is known better than if all the panel's answers were in it.
+test "however the answers rise and fall, both edges leave room for luck" (scores: [(Few, Few); 6]) {
+  var answers = List<Answer>()
+  for i, (right, wrong) in scores {
+    answers.append(tie(Fraction.units(i * 200_000_000_000_000), right, right + wrong))
+  }
+
+  count = answers.size
+  curve = pools.fit(answers)
+  for strip in band_of(answers, 1) {
+    pool = curve.first_where(pool => strip.to <= pool.to) else panic("a strip has a pool")
+    var as_few = 0.0, as_many = 0.0
+    for right in 0..=count {
+      lead = right * pool.count - pool.right * count
+      if lead <= 0 { as_few += binomial(right, count, F64(strip.high)) }
+      if lead >= 0 { as_many += binomial(right, count, F64(strip.low)) }
+    }
+
+    expect strip.high == 1 or as_few <= 0.025
+    expect strip.low == 0 or as_many <= 0.025
+  }
+}
+
+test "where true recall falls, the band holds the closest rising curve in 19 of 20 studies" {
+  set_time_limit(120s)
+  faults = each(1, 3, 20)
+  var rng = random.new(faults), misses = 0
+  for study in 0..200 {
+    // The truth is in percent. It's as predicted, but for a few places where it's anything at all.
+    var truths = List.filled_by(21, i => 5 * i)
+    for _ in 0..faults { truths[rng.below(21)] = rng.between(0, 100) }
+
+    var expected = List<Answer>(), answers = List<Answer>()
+    for i, truth in truths {
+      predicted = Fraction.units(i * 50_000_000_000_000)
+      hundreds = rng.between(1, 4)
+      expected.append(tie(predicted, hundreds * truth, hundreds * 100))
+      for _ in 0..hundreds * 100 {
+        answers.push(Answer { predicted, is_right: rng.below(100) < truth })
+      }
+    }
+
+    closest = pools.fit(expected)
+    holds =
+      band_of(answers, study).all(strip => strip.low <= height_at(strip.to, closest) <= strip.high)
+    if not holds { misses += 1 }
+  }
+
+  expect misses <= 10
+}

@@ -35,9 +35,11 @@ write the output.
 ## Reading the chart
 
 Each thick stroke is a pool. In a browser, hover over one for its counts. The band is meant to hold
-the whole true curve in at least 19 studies of 20, supposing that answers are independent and that
-true recall doesn't fall as predictions rise. Many answers from one learner aren't independent, and
-make it too narrow. An unshaded range isn't shown to be honest, since it may just have few answers.
+the true recall at every prediction in the file, in at least 19 studies of 20. If true recall falls
+somewhere as predictions rise, it holds the closest rising curve instead. It supposes that answers
+are independent. Many answers from one learner aren't, and make it too narrow.
+
+An unshaded range isn't shown to be honest, since it may just have few answers.
 The band is drawn in level strips, at most half a percent wide, and shows nothing finer than that.
 Very thin shading is widened where there's room, and otherwise gets a red pointer above the plot.
 src/bounds.stet explains the method.
@@ -64,9 +66,9 @@ Only tested:
 - How high and low the band goes. Counting the answers for each strip's edges is proved, but turning
   the counts into limits isn't. Tests compare those with exact binomial limits.
 - The band's 95%, and that honest predictions are seldom shaded. Those are tested by exact odds on
-  small studies of two predictions, and by simulated studies of smooth, flat, steep and stepped
-  curves. The redraws only estimate how much bad luck to allow for, so the true rate varies a little
-  with the seed.
+  small studies of two predictions, and by simulated studies of smooth, flat, steep, stepped and
+  falling curves. The redraws only estimate how much bad luck to allow for, so the true rate varies
+  a little with the seed.
 - That clearly overconfident predictions are found, and that the band's edges never fall.
 - That the pools match the textbook formula for the closest rising curve.
 - Reading the CSV, and writing the SVG and the report. Tests read both back and compare them with the

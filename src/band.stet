@@ -73,8 +73,8 @@ pub fn around(curve: [Pool], answers: [Answer], sampling: Sampling) -> Band {
   lows = floor_of(cuts.map(slice => slice.downward), sampling)
   highs = ceiling_of(cuts.map(slice => slice.upward), sampling)
 
-  // The band is widened where it wouldn't hold the fitted curve, as where learners do clearly worse
-  // at higher predictions.
+  // The band is widened where it wouldn't hold the fitted curve, as where recall falls within a
+  // slice.
   List.filled_by(cuts.size, i => {
     Slice { from, to, .. } = cuts[i]
     fitted = height_at(to, curve)

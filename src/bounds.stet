@@ -1,9 +1,13 @@
-// Finds how high a rising true curve could be, given the answers in each slice of the predictions.
+// Finds how high the true curve could be, given the answers in each slice of the predictions.
 //
-// The curve is no higher at a slice than its average over any run of slices that starts there or
-// later. So each run's binomial limit is a ceiling for all the slices up to its start, and the
-// lowest of them is kept. Some run is always unlucky, so seeded redraws measure how much bad luck
-// to allow for. Dimitriadis, Dümbgen, Henzi, Puke and Ziegel (2023) make their band from runs too.
+// A rising curve is no higher at a slice than its average over any run of slices that starts there.
+// So each such run's binomial limit is a ceiling for the slice, and the lowest of them is kept.
+// Some run is always unlucky, so seeded redraws measure how much bad luck to allow for.
+// Dimitriadis, Dümbgen, Henzi, Puke and Ziegel (2023) make their band from runs too.
+//
+// True recall may also fall, and then the fit estimates the closest rising curve. Each level part
+// of that curve is still under the ceiling of its first slice. So no slice's ceiling is let fall
+// below an earlier one's, and a run that starts later says nothing of a slice.
 //
 // Bootstrapping the fit would give a narrower band, but one that's too sure where the curve is
 // flat.
@@ -79,17 +83,19 @@ fn tightened(run: Tally, limit: F64, allowed: F64) -> F64 {
 
 // Returns a height from 0 to 1 for each slice, which the true curve is unlikely to pass.
 pub fn ceiling(tallies: [Tally], allowed: F64) -> List<F64> {
-  var heights = List<F64>(), limit = 1.0
-  for start in reverse 0..tallies.size {
-    var right = 0, wrong = 0
+  var heights = List<F64>(), height = 0.0
+  for start in 0..tallies.size {
+    var right = 0, wrong = 0, limit = 1.0
     for tally in tallies[start..] {
       right += tally.right
       wrong += tally.wrong
       limit = tightened(Tally { right, wrong }, limit, allowed)
+      if limit <= height { break }  // The earlier height stands, whatever longer runs show.
     }
 
-    heights.push(limit)
+    height = max(height, limit)
+    heights.push(height)
   }
 
-  heights.reversed()
+  heights
 }

@@ -26,10 +26,10 @@ test "nor is it far above that limit" {
   expect limit < lone_ceiling(right, wrong) < limit + 0.008
 }
 
-test "a slice is bounded by later slices and by runs, but not by earlier slices" {
+test "a slice is bounded by the runs that start there, but never below an earlier slice" {
   good = Tally { right: 90, wrong: 10 }
   poor = Tally { right: 10, wrong: 90 }
-  expect ceiling([good, poor], 1.96) == [lone_ceiling(10, 90), lone_ceiling(10, 90)]
+  expect ceiling([good, poor], 1.96) == [lone_ceiling(100, 100), lone_ceiling(100, 100)]
   expect ceiling([poor, good], 1.96) == [lone_ceiling(10, 90), lone_ceiling(90, 10)]
   expect ceiling([poor, poor], 1.96) == [lone_ceiling(20, 180), lone_ceiling(10, 90)]
   expect ceiling([], 1.96).is_empty()

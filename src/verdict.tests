@@ -95,3 +95,9 @@ test "a few wrong answers at a high prediction don't get honest lower ones blame
   ranges = judge(study(edit rng, 20_000, 1000) + tie(1, 9, 30))
   expect not ranges.is_empty() and ranges.all(range => range.from > 0.97)
 }
+
+test "one answer just above a thousand poor ones doesn't hide them" {
+  answers = tie(0.4, 24_000, 60_000) + tie(0.98, 500, 1000)
+  expect judge(answers) == [Range { from: 0.98, to: 0.98 }]
+  expect judge(answers + tie(0.981, 1, 1)) == [Range { from: 0.98, to: 0.98 }]
+}

@@ -239,3 +239,18 @@ test "where true recall falls, the band holds the closest rising curve in 19 of 
 
   expect misses <= 10
 }
+
+test "both edges stay near the many answers of a cluster, though a stray one is beside them" {
+  (ties, size) = each((1, 1000), (10, 100), (1000, 1))
+  stray: Chance = each(0.9001, 0.9049)
+  var cluster = List<Answer>()
+  for i in 0..ties * size {
+    predicted = Fraction.units(902_000_000_000_000 + i / size * 1_000_000_000)
+    cluster.push(Answer { predicted, is_right: i % 2 == 0 })
+  }
+
+  band = band_of(tie(0.1, 6000, 60_000) + tie(stray, 1, 1) + cluster, 1)
+  near = band.filter(strip => 0.25 < strip.low and strip.high < 0.75)
+  covered = cluster.count(answer => near.any(strip => strip.from <= answer.predicted <= strip.to))
+  expect covered >= 700
+}

@@ -101,3 +101,37 @@ test "one answer just above a thousand poor ones doesn't hide them" {
   expect judge(answers) == [Range { from: 0.98, to: 0.98 }]
   expect judge(answers + tie(0.981, 1, 1)) == [Range { from: 0.98, to: 0.98 }]
 }
+
+type Thousandths = Int where 700 <= it <= 980
+
+// The units between one group of a cluster and the next.
+table Spacing | units: Int {
+  least       | 1
+  fine        | 1_000_000_000
+  coarse      | 100_000_000_000
+}
+
+// The groups are tied, and have from 1 to 1,024 answers each.
+type Doublings = Int where 0 <= it <= 10
+
+test "a cluster of poor answers is shaded, whatever its shape and however small its share" (
+  start: Thousandths,
+  spacing: Spacing,
+  groups: [Doublings; 12],
+  has_honest_above: Bool,
+) {
+  set_time_limit(120s)
+  var cluster = List<Answer>()
+  for i, doublings in groups {
+    predicted = Fraction.units(start * 1_000_000_000_000 + i * spacing.units)
+    cluster.append(all_wrong(predicted, 1 << doublings))
+  }
+
+  above = if has_honest_above { tie(0.99, 990, 1000) } else { [] }
+  ranges = judge(tie(0, 0, 50 * cluster.size) + cluster + above)
+
+  // The last few have too few answers above them to say.
+  unshaded =
+    cluster.count(answer => not ranges.any(range => range.from <= answer.predicted <= range.to))
+  expect unshaded <= 30
+}

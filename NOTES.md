@@ -26,10 +26,11 @@
 - Column names and outcomes can be in any case, and spaces around cells are ignored.
 - The band is made of strips that span at most half a percent of predictions. A strip is
   overconfident if its top is strictly below its lowest prediction, so a range may be part of a pool.
+  Strips get thinner toward the ends of a cluster of predictions, so that few answers go unjudged.
 - A strip's top rests on the answers from its highest prediction upward, and its bottom on those
-  from its lowest downward. So where predictions seldom tie, the band flares at both ends, and the
-  last strip isn't shaded. A top is then raised to match any higher one on its left, and a bottom is
-  lowered to match any lower one on its right.
+  from its lowest downward. So where predictions seldom tie, the band flares at the ends of a
+  cluster, and its last few answers aren't shaded. A top is then raised to match any higher one on
+  its left, and a bottom is lowered to match any lower one on its right.
 - Overconfident strips with no other prediction between them make one range. Where there are no
   predictions, the curve and the band are joined by straight lines, which decide nothing.
 - A range or a whole band that's narrower than 5 pixels is drawn 5 pixels wide, with the band and

@@ -3,9 +3,14 @@ import ./bounds { Tally }
 import ./pools { Answer, Chance, Fraction, Pool }
 
 // A slice spans at most half a percent, which is as fine as a chart can show. Where predictions are
-// crowded, it also ends once it has a fiftieth of the answers. So there are at most 251 slices.
+// crowded, it also ends once it has a fiftieth of the answers.
 const slice_width: Fraction = 0.005
 const crowded_slices = 50
+
+// A slice's own answers don't count toward its edges, but for those at its ends. So it may leave
+// out only this many for each nearby one that does count, and slices get thinner toward the ends of
+// a cluster. Their number grows with the logarithm of the cluster's size.
+const left_out_per_witness = 2
 
 // The true curve may climb within a slice. So only the answers at `to` or above can show how high
 // it gets there, and only those at `from` or below can show how low.
@@ -34,27 +39,39 @@ fn are_close(low: Chance, high: Chance) -> Bool {
   low.units / slice_width.units == high.units / slice_width.units
 }
 
+// Whether enough answers lie near both ends of a slice, to bound the curve for those inside it.
+// `predictions` is in order, and the slice holds those from `start` up to `end`.
+fn has_witnesses(predictions: [Chance], start: Int, end: Int, first: Pool, last: Pool) -> Bool {
+  above = (end - start - last.count).ceil_div(left_out_per_witness)
+  below = (end - start - first.count).ceil_div(left_out_per_witness)
+  some(furthest_above) = predictions.get(end - last.count + above - 1) else return false
+  some(furthest_below) = predictions.get(start + first.count - below) else return false
+  furthest_above - last.to < slice_width and first.from - furthest_below < slice_width
+}
+
 // The cuts must not depend on the outcomes, as the ends of pools do. The first pool ends where bad
 // luck ran out, so a band on that pool alone would often call honest predictions overconfident.
-fn spans_of(ties: [Pool], answer_count: Size) -> List<Span> {
+fn spans_of(ties: [Pool], predictions: [Chance]) -> List<Span> {
   proved require every tie in ties { tie.from == tie.to }
   claim fill(result, ties.size)
   claim every span in result { are_close(ties[span.first].from, ties[span.last].to) }
 
-  var spans = List<Span>(), held = 0
+  var spans = List<Span>(), start = 0, end = 0
   for at, tie in ties {
     invariant fill(spans, at)
     invariant every span in spans { are_close(ties[span.first].from, ties[span.last].to) }
 
     if edit spans.last() is some(span)
         and are_close(ties[span.first].from, tie.to)
-        and held * crowded_slices < answer_count {
+        and (end - start) * crowded_slices < predictions.size
+        and has_witnesses(predictions, start, end + tie.count, ties[span.first], tie) {
       span.last = at
-      held += tie.count
     } else {
       spans.push(Span { first: at, last: at })
-      held = tie.count
+      start = end
     }
+
+    end += tie.count
   }
 
   spans
@@ -115,7 +132,7 @@ pub fn cut(answers: [Answer]) -> List<Slice> {
   claim every at in 0..result.size { is_counted(at, result, answers) }
 
   ties = pools.by_prediction(answers)
-  spans = spans_of(ties, answers.size)
+  spans = spans_of(ties, answers.map(answer => answer.predicted).sorted())
   slices = List.filled_by(spans.size, at => slice_at(at, spans, ties))
   prove every i, tie in ties {
     any slice in slices { slice.from <= tie.from <= slice.to }

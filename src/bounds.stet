@@ -81,19 +81,31 @@ fn tightened(run: Tally, limit: F64, allowed: F64) -> F64 {
   min(high, limit)
 }
 
+// The first slice alone, then the first two together, and so on.
+fn runs_of(tallies: [Tally]) -> List<Tally> {
+  var runs = List<Tally>(), right = 0, wrong = 0
+  for tally in tallies {
+    right += tally.right
+    wrong += tally.wrong
+    runs.push(Tally { right, wrong })
+  }
+
+  runs
+}
+
 // Returns a height from 0 to 1 for each slice, which the true curve is unlikely to pass.
 pub fn ceiling(tallies: [Tally], allowed: F64) -> List<F64> {
   var heights = List<F64>(), height = 0.0
   for start in 0..tallies.size {
-    var right = 0, wrong = 0, limit = 1.0
-    for tally in tallies[start..] {
-      right += tally.right
-      wrong += tally.wrong
-      limit = tightened(Tally { right, wrong }, limit, allowed)
-      if limit <= height { break }  // The earlier height stands, whatever longer runs show.
+    runs = runs_of(tallies[start..])
+
+    // Finding a limit is slow, and isn't needed where it would be under the earlier height.
+    if not runs.any(run => rules_out(run, height, allowed)) {
+      var limit = 1.0
+      for run in runs { limit = tightened(run, limit, allowed) }
+      height = max(height, limit)
     }
 
-    height = max(height, limit)
     heights.push(height)
   }
 

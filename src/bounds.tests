@@ -63,3 +63,22 @@ test "no seed allows for less bad luck than a lone slice needs" {
     expect allowance([Tally { right: 5, wrong: 5 }], seed, 10_000) >= 1.96
   }
 }
+
+type Few = Int where 0 <= it <= 30
+
+test "each height is the greatest, up to its slice, of the least limit of the runs from there" (
+  scores: [(Few, Few); 8],
+) {
+  tallies = scores.filter(score => score != (0, 0)).map(((right, wrong)) => Tally { right, wrong })
+  var greatest = 0.0
+  for start, height in ceiling(tallies, 1.96) {
+    var least = 1.0
+    for end in start + 1..=tallies.size {
+      run = tallies[start..end]
+      least = min(least, lone_ceiling(run.sum(tally => tally.right), run.sum(tally => tally.wrong)))
+    }
+
+    greatest = max(greatest, least)
+    expect (height - greatest).abs() < 1e-12
+  }
+}

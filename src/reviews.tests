@@ -48,3 +48,7 @@ test "damaged input is read or refused, without a panic" (position: u8, new_byte
   if new_byte is some(byte) { input[index] = byte } else { input.truncate(index) }
   _ = parse(input) catch _ { return }
 }
+
+test "columns that aren't used may share a name, as after a join" {
+  expect parse("id,predicted,outcome,days,id\n7,0.5,1,2,8") == [review(0.5, true, 2.0)]
+}

@@ -52,3 +52,24 @@ test "damaged input is read or refused, without a panic" (position: u8, new_byte
 test "columns that aren't used may share a name, as after a join" {
   expect parse("id,predicted,outcome,days,id\n7,0.5,1,2,8") == [review(0.5, true, 2.0)]
 }
+
+table Extra | heading: Str | cell: Str {
+  id        | "id"         | "7"
+  loud_id   | " ID"        | "0.9"
+  unnamed   | ""           | ""
+  lookalike | "days ago"   | "wrong"
+  quoted    | `"a,b"`      | "\"0.1,\"\"\n1\""
+}
+
+test "other columns change nothing, whatever they are and wherever they go" (
+  extras: List<(Extra, u8)>,
+) {
+  var headings: List<Text> = ["predicted", "outcome", "days"], cells: List<Text> = ["0.5", "1", "2"]
+  for (extra, place) in extras {
+    at = Int(place) % (cells.size + 1)
+    headings.insert(at, extra.heading)
+    cells.insert(at, extra.cell)
+  }
+
+  expect parse("{headings.join(",")}\n{cells.join(",")}") == [review(0.5, true, 2.0)]
+}

@@ -23,7 +23,8 @@
 - Neighbors that do exactly as well as each other share a pool.
 - One bad row fails the whole run, with its line number. So does a file with no answers. If only one
   kind of gap has none, its panel says so.
-- Column names and outcomes can be in any case, and spaces around cells are ignored.
+- Column names and outcomes can be in any case. Spaces around a value are ignored, but a quoted cell
+  can have none outside its quotes. Only the three columns that are used need names of their own.
 - The band is made of strips that span at most half a percent of predictions. A strip is
   overconfident if its top is strictly below its lowest prediction, so a range may be part of a pool.
   Strips get thinner toward the ends of a cluster of predictions, so that few answers go unjudged.

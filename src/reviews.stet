@@ -47,9 +47,22 @@ fn parse_outcome(text: Str) -> Bool? {
 
 fn parse_days(text: Str) -> Days? { Days.of(try text.to_float()) }
 
-fn parse_cell<T: Plain>(rows: csv.Reader, column: Column, parser: fn(Str) -> T?) -> T {
-  cell = rows.get(column.name) else fail Problem.missing_column(column)
-  parser(cell.trim()) else fail Problem.bad_cell(rows.line, column)
+// Where a column is in each row.
+data Place { column: Column, at: Size }
+
+// Only the columns that are used need names of their own.
+fn find_column(header: csv.Reader, column: Column) -> Place {
+  names = header.row.map(name => name.trim().lower_ascii())
+  at = names.find_where(name => name == column.name) else fail Problem.missing_column(column)
+  if names.count(name => name == column.name) > 1 {
+    fail csv.ParseError { line: header.line, kind: :duplicate_column }
+  }
+
+  Place { column, at }
+}
+
+fn parse_cell<T: Plain>(rows: csv.Reader, place: Place, parser: fn(Str) -> T?) -> T {
+  parser(rows.row[place.at].trim()) else fail Problem.bad_cell(rows.line, place.column)
 }
 
 // One bad row fails the whole file, because a chart that left rows out could mislead.
@@ -57,12 +70,20 @@ pub fn parse(input: [u8]) -> List<Review> {
   text = input.utf8() else fail Problem.not_utf8
   var reviews = List<Review>()
   {
-    var rows = csv.named_reader(text, ',')
-    rows.rename_columns(name => name.trim().lower_ascii())
+    var rows = csv.reader(text, ',')
+    if not rows.next() { fail Problem.no_answers }
+    width = rows.row.size
+    predicted_place = find_column(rows, :predicted)
+    outcome_place = find_column(rows, :outcome)
+    days_place = find_column(rows, :days)
     while rows.next() {
-      predicted = parse_cell(rows, :predicted, parse_chance)
-      is_right = parse_cell(rows, :outcome, parse_outcome)
-      days = parse_cell(rows, :days, parse_days)
+      if rows.row.size != width {
+        fail csv.ParseError { line: rows.line, kind: :wrong_cell_count }
+      }
+
+      predicted = parse_cell(rows, predicted_place, parse_chance)
+      is_right = parse_cell(rows, outcome_place, parse_outcome)
+      days = parse_cell(rows, days_place, parse_days)
       reviews.push(Review { answer: Answer { predicted, is_right }, days })
     }
   } catch csv.ParseError(error) {

@@ -39,6 +39,7 @@ test "a file that isn't a table of answers is refused" {
   expect parse([0xff]) fails Problem.not_utf8
   expect parse("predicted,days\n0.5,1") fails Problem.missing_column(:outcome)
   expect parse_rows("0.5,1") fails Problem.not_csv(_)
+  expect parse_rows("0.5,1,1,1") fails Problem.not_csv(_)
   expect parse("days,predicted,outcome,Days\n1,0.5,1,9") fails Problem.not_csv(_)
 }
 

@@ -114,6 +114,16 @@ test "each failure has its message and exit code, and changes no file" with scen
   })
 }
 
+test "a word that isn't UTF-8 is refused with its line number" with scenarios {
+  with_tool(() => {
+    scenarios.write_file("latin", concat([
+      "predicted,outcome,days,word\n1,1,1,a\n1,1,1,caf",
+      [0xe9],
+    ]))
+    expect run_command("latin") == refusal(1, "line 3: the text isn't UTF-8")
+  })
+}
+
 test "whatever fails, the output is the old file or the whole new one" with scenarios {
   with_tool(() => check_all_or_nothing("in -o out"))
 }

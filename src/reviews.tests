@@ -74,3 +74,21 @@ test "other columns change nothing, whatever they are and wherever they go" (
 
   expect parse("{headings.join(",")}\n{cells.join(",")}") == [review(0.5, true, 2.0)]
 }
+
+test "whichever byte spoils a row, the refusal names its line" {
+  row = "0.25,right,10,word"
+  before = each(0, 1, 9)
+  for at in 0..row.size {
+    for byte in 0..=255 {
+      if byte == '\n' { continue }  // That would make two rows of it.
+      var damaged = copy row.bytes
+      damaged[at] = u8(byte)
+      input =
+        concat(["predicted,outcome,days,word\n", "{row}\r\n".repeat(before), damaged, "\n{row}"])
+      _ = parse(input) catch e {
+        expect e.message().contains("line {before + 2}")
+        continue
+      }
+    }
+  }
+}

@@ -14,7 +14,7 @@ pub table Column | expected: Str {
 }
 
 pub type Problem =
-  | not_utf8
+  | not_utf8(line: Int)
   | not_csv(csv.ParseError)
   | missing_column(Column)
   | bad_cell(line: Int, column: Column)
@@ -22,7 +22,7 @@ pub type Problem =
 
 pub fn Problem.message(self) -> Text {
   match self {
-    :not_utf8 => "the input isn't UTF-8"
+    :not_utf8(line) => "line {line}: the text isn't UTF-8"
     :not_csv(error) => error.text()
     :missing_column(column) => "the first row has no column called {column.name}"
     :bad_cell(line, column) => "line {line}: {column.name} should be {column.expected}"
@@ -65,9 +65,14 @@ fn parse_cell<T: Plain>(rows: csv.Reader, place: Place, parser: fn(Str) -> T?) -
   parser(rows.row[place.at].trim()) else fail Problem.bad_cell(rows.line, place.column)
 }
 
+fn first_invalid_line(input: [u8]) -> Int {
+  at = input.find_invalid_utf8() else panic("the input isn't UTF-8")
+  1 + input[..at].count(byte => byte == '\n')
+}
+
 // One bad row fails the whole file, because a chart that left rows out could mislead.
 pub fn parse(input: [u8]) -> List<Review> {
-  text = input.utf8() else fail Problem.not_utf8
+  text = input.utf8() else fail Problem.not_utf8(first_invalid_line(input))
   var reviews = List<Review>()
   {
     var rows = csv.reader(text, ',')

@@ -36,7 +36,7 @@ test "a gap that isn't a number of days is refused" {
 test "a file that isn't a table of answers is refused" {
   expect parse("") fails Problem.no_answers
   expect parse_rows("") fails Problem.no_answers
-  expect parse([0xff]) fails Problem.not_utf8
+  expect parse([0xff]) fails Problem.not_utf8(1)
   expect parse("predicted,days\n0.5,1") fails Problem.missing_column(:outcome)
   expect parse_rows("0.5,1") fails Problem.not_csv(_)
   expect parse_rows("0.5,1,1,1") fails Problem.not_csv(_)

@@ -7,19 +7,29 @@
   wider than 95% at each point, which would shade some range of most honest models by chance.
 - **Are short and long gaps pooled together?** Here each is pooled by itself, so the rules below
   hold for each panel, and one prediction may be in a pool of both.
+- **Should shading judge the pool or the single prediction?** Here it's the pooled curve. With 900
+  of 1,000 right at 50% and none of 1,000 at 99%, the pool recalls 45%, and both are shaded. The
+  alternative is to spare a prediction whose own answers met it, which would break up long ranges.
+- **Is half a percent fine enough?** Among 60,000 other answers, 500 of 1,000 right at 98.1% share a
+  strip with 1,000 honest answers at 98.2%, and aren't shaded. Thinner strips would find them, but
+  would widen the band.
+- **Should a range span predictions that were never made?** Here poor predictions at 30% and 100%,
+  with none between, are "overconfident at 30% to 100%". The alternative is two ranges.
 
 ## Rules that must always hold
 1. Identical predictions always land in the same pool.
 2. Every answer is counted once: the pool counts add up to the number of answers.
 3. The fitted curve never falls as predictions rise.
 4. A range is called overconfident only when its whole band lies below the diagonal.
-5. A few unlucky answers don't get honest predictions called overconfident.
+5. A few unlucky answers don't get honest predictions called overconfident. Nor do a few poor answers
+   at a much higher prediction.
 6. The same answers and seed give the same chart, in whatever order the rows come.
 
 ## Other rules that a user would notice
 - Predictions are rounded to 15 decimal places, so `0.3`, `3e-1` and `0.30000000000000004` are
-  identical. Labels round to a hundredth of a percent, so two pools may show the same prediction.
-  An overconfident range's label has more places if rounding would take in a neighboring strip.
+  identical. Labels round to a hundredth of a percent, so two pools may show the same prediction,
+  and a band that's just under the diagonal may seem in the report to touch it. An overconfident
+  range's label has more places if rounding would take in a neighboring strip.
 - Neighbors that do exactly as well as each other share a pool.
 - One bad row fails the whole run, with its line number. So does a file with no answers. If only one
   kind of gap has none, its panel says so.

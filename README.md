@@ -39,10 +39,11 @@ the true recall at every prediction in the file, in at least 19 studies of 20. I
 somewhere as predictions rise, it holds the closest rising curve instead. It supposes that answers
 are independent. Many answers from one learner aren't, and make it too narrow.
 
-An unshaded range isn't shown to be honest, since it may just have few answers.
-The band is drawn in level strips, at most half a percent wide, and shows nothing finer than that.
-Very thin shading is widened where there's room, and otherwise gets a red pointer above the plot.
-src/bounds.stet explains the method.
+Shading judges the pooled curve. So where many poor answers drag a pool down, its honest predictions
+may be shaded too. An unshaded range isn't shown to be honest, since it may just have few answers.
+The band is drawn in level strips, at most half a percent wide, so poor predictions may go unshaded
+if good ones lie that close above them. Very thin shading is widened where there's room, and
+otherwise gets a red pointer above the plot. src/bounds.stet explains the method.
 
 ## What's proved and what's tested
 
@@ -69,7 +70,8 @@ Only tested:
   small studies of two predictions, and by simulated studies of smooth, flat, steep, stepped and
   falling curves. The redraws only estimate how much bad luck to allow for, so the true rate varies
   a little with the seed.
-- That clearly overconfident predictions are found, and that the band's edges never fall.
+- That clearly overconfident predictions are found, even in a small cluster.
+- That the band's edges never fall, and leave room for luck around the curve.
 - That the pools match the textbook formula for the closest rising curve.
 - Reading the CSV, and writing the SVG and the report. Tests read both back and compare them with the
   findings, including thin bands and close neighbors.

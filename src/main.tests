@@ -127,3 +127,141 @@ test "a word that isn't UTF-8 is refused with its line number" with scenarios {
 test "whatever fails, the output is the old file or the whole new one" with scenarios {
   with_tool(() => check_all_or_nothing("in -o out"))
 }
+
+// Each group is a prediction, the number right and the number of answers.
+fn rows_of(groups: [(Str, Int, Int)], days: Int = 1) -> Text {
+  var rows = ""
+  for (predicted, right, count) in groups {
+    for i in 0..count { rows.add("{predicted},{Int(i < right)},{days}\n") }
+  }
+
+  rows
+}
+
+fn expect_report(rows: Str, stdout: Str) {
+  with_tool(() => {
+    expect run_command("--report", input: "predicted,outcome,days\n{rows}")
+      == CommandResult { stdout }
+  })
+}
+
+test "a prediction that was met isn't blamed for a poor one in its pool" with scenarios {
+  rows = rows_of([("0.5", 90, 100), ("0.99", 0, 200)])
+  expect_report(rows, """
+    Short gaps: under 7 days
+    300 answers in 1 pool
+    Overconfident at 99%
+
+    predicted   answers  right  recalled  95% band
+    50% to 99%      300     90       30%  23.87% to 36.64%
+
+    Long gaps: 7 days or more
+    No answers
+
+    """)
+}
+
+test "one that's short by exactly two standard deviations is spared" with scenarios {
+  rows = rows_of([("0.5", 40, 100), ("0.99", 0, 200)])
+  expect_report(rows, """
+    Short gaps: under 7 days
+    300 answers in 1 pool
+    Overconfident at 99%
+
+    predicted   answers  right  recalled  95% band
+    50% to 99%      300     40    13.33%  8.98% to 18.64%
+
+    Long gaps: 7 days or more
+    No answers
+
+    """)
+}
+
+test "with one more wrong answer, it isn't" with scenarios {
+  rows = rows_of([("0.5", 39, 100), ("0.99", 0, 200)])
+  expect_report(rows, """
+    Short gaps: under 7 days
+    300 answers in 1 pool
+    Overconfident at 50% to 99%
+
+    predicted   answers  right  recalled  95% band
+    50% to 99%      300     39       13%  8.7% to 18.26%
+
+    Long gaps: 7 days or more
+    No answers
+
+    """)
+}
+
+test "the longest low end that isn't clearly short is spared, though a shorter one is"
+    with scenarios {
+  rows = rows_of([("0.5", 39, 100), ("0.6", 70, 100), ("0.99", 0, 200)])
+  expect_report(rows, """
+    Short gaps: under 7 days
+    400 answers in 1 pool
+    Overconfident at 99%
+
+    predicted   answers  right  recalled  95% band
+    50% to 99%      400    109    27.25%  21.65% to 33.37%
+
+    Long gaps: 7 days or more
+    No answers
+
+    """)
+}
+
+test "two strips may be clearly short together, though neither is alone" with scenarios {
+  rows = rows_of([("0.5", 42, 100), ("0.6", 52, 100), ("0.99", 0, 200)])
+  expect_report(rows, """
+    Short gaps: under 7 days
+    400 answers in 1 pool
+    Overconfident at 60% to 99%
+
+    predicted   answers  right  recalled  95% band
+    50% to 99%      400     94     23.5%  18.21% to 29.39%
+
+    Long gaps: 7 days or more
+    No answers
+
+    """)
+}
+
+test "each panel is spared by its own answers" with scenarios {
+  rows = rows_of([("0.8", 80, 100), ("1", 20, 100)])
+    + rows_of([("0.8", 50, 100), ("1", 20, 100)], days: 9)
+  expect_report(rows, """
+    Short gaps: under 7 days
+    200 answers in 1 pool
+    Overconfident at 100%
+
+    predicted    answers  right  recalled  95% band
+    80% to 100%      200    100       50%  41.41% to 58.59%
+
+    Long gaps: 7 days or more
+    200 answers in 1 pool
+    Overconfident at 80% to 100%
+
+    predicted    answers  right  recalled  95% band
+    80% to 100%      200     70       35%  27.07% to 43.51%
+
+    """)
+}
+
+test "so is each range" with scenarios {
+  rows =
+    rows_of([("0.3", 30, 100), ("0.4", 0, 200), ("0.5", 60, 100), ("0.9", 90, 100), ("1", 50, 100)])
+  expect_report(rows, """
+    Short gaps: under 7 days
+    600 answers in 3 pools
+    Overconfident at 40%, 100%
+
+    predicted    answers  right  recalled  95% band
+    30% to 40%       300     30       10%  5.6% to 15.91%
+    50%              100     60       60%  45.08% to 73.8%
+    90% to 100%      200    140       70%  60% to 78.89%
+
+    Long gaps: 7 days or more
+    No answers
+
+    """)
+}

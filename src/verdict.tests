@@ -135,3 +135,10 @@ test "a cluster of poor answers is shaded, whatever its shape and however small 
     cluster.count(answer => not ranges.any(range => range.from <= answer.predicted <= range.to))
   expect unshaded <= 30
 }
+
+test "a thousand poor answers at 100% don't get thousands of honest ones blamed" {
+  var rng = random.new(1)
+  [range] =
+    judge(study(edit rng, 20_000, 1000) + tie(1, 300, 1000)) else panic("expected one range")
+  expect range == Range { from: 1, to: 1 }
+}

@@ -2,6 +2,7 @@
 import ./band { Band, Sampling }
 import ./pools { Answer, Pool }
 import ./reviews { Days, Review }
+import ./shortfall
 import ./verdict { Range }
 
 pub type Gap = short | long
@@ -43,6 +44,14 @@ fn Panel.new(answers: [Answer], sampling: Sampling) -> Panel {
           and result.overconfident.any(range => range.from <= answer.predicted <= range.to) {
         pool.recalled() < answer.predicted
       }
+    }
+  }
+
+  // A range's own answers did worse than predicted. So did those of its first strip, its first two
+  // and so on, so a poor high end can't get an honest low end blamed.
+  claim every range in result.overconfident {
+    every strip in result.band {
+      if range.from <= strip.to <= range.to { shortfall.between(answers, range.from, strip.to) > 0 }
     }
   }
 

@@ -7,9 +7,6 @@
   wider than 95% at each point, which would shade some range of most honest models by chance.
 - **Are short and long gaps pooled together?** Here each is pooled by itself, so the rules below
   hold for each panel, and one prediction may be in a pool of both.
-- **Should shading judge the pool or the single prediction?** Here it's the pooled curve. With 900
-  of 1,000 right at 50% and none of 1,000 at 99%, the pool recalls 45%, and both are shaded. The
-  alternative is to spare a prediction whose own answers met it, which would break up long ranges.
 - **Is half a percent fine enough?** Among 60,000 other answers, 500 of 1,000 right at 98.1% share a
   strip with 1,000 honest answers at 98.2%, and aren't shaded. Thinner strips would find them, but
   would widen the band.
@@ -20,10 +17,13 @@
 1. Identical predictions always land in the same pool.
 2. Every answer is counted once: the pool counts add up to the number of answers.
 3. The fitted curve never falls as predictions rise.
-4. A range is called overconfident only when its whole band lies below the diagonal.
+4. A range is called overconfident only when its whole band lies below the diagonal, and its own
+   answers, taken together, did worse than predicted.
 5. A few unlucky answers don't get honest predictions called overconfident. Nor do a few poor answers
    at a much higher prediction.
 6. The same answers and seed give the same chart, in whatever order the rows come.
+7. Every strip that's wholly below the diagonal is shaded, unless it's spared as README.md says. The
+   chart and the report name the same ranges.
 
 ## Other rules that a user would notice
 - Predictions are rounded to 15 decimal places, so `0.3`, `3e-1` and `0.30000000000000004` are
@@ -35,8 +35,8 @@
   kind of gap has none, its panel says so.
 - Column names and outcomes can be in any case. Spaces around a value are ignored, but a quoted cell
   can have none outside its quotes. Only the three columns that are used need names of their own.
-- The band is made of strips that span at most half a percent of predictions. A strip is
-  overconfident if its top is strictly below its lowest prediction, so a range may be part of a pool.
+- The band is made of strips that span at most half a percent of predictions. A strip is below the
+  diagonal if its top is strictly below its lowest prediction, so a range may be part of a pool.
   Strips get thinner toward the ends of a cluster of predictions, so that few answers go unjudged.
 - A strip's top rests on the answers from its highest prediction upward, and its bottom on those
   from its lowest downward. So where predictions seldom tie, the band flares at the ends of a
@@ -44,6 +44,8 @@
   its left, and a bottom is lowered to match any lower one on its right.
 - Overconfident strips with no other prediction between them make one range. Where there are no
   predictions, the curve and the band are joined by straight lines, which decide nothing.
+- A range's low end is spared once, in exact arithmetic. What's left isn't judged again, so it did
+  worse than predicted, but may not be clearly short by itself.
 - A range or a whole band that's narrower than 5 pixels is drawn 5 pixels wide, with the band and
   the curve stretched to match. The stretching stops at the plot's edge, halfway to the next strip,
   and before a shaded strip would meet the diagonal. Shading that's still thinner gets a pointer.

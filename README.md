@@ -39,8 +39,17 @@ the true recall at every prediction in the file, in at least 19 studies of 20. I
 somewhere as predictions rise, it holds the closest rising curve instead. It supposes that answers
 are independent. Many answers from one learner aren't, and make it too narrow.
 
-Shading judges the pooled curve. So where many poor answers drag a pool down, its honest predictions
-may be shaded too. An unshaded range isn't shown to be honest, since it may just have few answers.
+A range is found where the whole band is below the diagonal. Poor answers can drag the band down over
+honest predictions below them, so the range's low end is then spared. Answers are *clearly short* if
+the sum of their predictions exceeds the number right by more than two standard deviations, where one
+is the square root of the sum of p × (1 − p). Of the range's first strip, its first two together and
+so on, the longest that isn't clearly short is neither shaded nor named. That may be the whole range.
+The pools, the curve and the band stay as they are.
+
+Only the low end is spared, so an honest stretch between two poor ones may stay shaded. Sparing also
+shrinks or removes some borderline ranges. An unshaded range isn't shown to be honest, since it may
+just have few answers.
+
 The band is drawn in level strips, at most half a percent wide, so poor predictions may go unshaded
 if good ones lie that close above them. Very thin shading is widened where there's room, and
 otherwise gets a red pointer above the plot. src/bounds.stet explains the method.

@@ -10,7 +10,7 @@
 <rect x="292" y="-7" width="28" height="14" fill="#7fb2e0" opacity="0.55"/>
 <text x="328" y="4">95% band for the whole curve</text>
 <rect x="540" y="-7" width="28" height="14" fill="#c2381f" opacity="0.45"/>
-<text x="576" y="4">Overconfident: the whole band is below the ideal</text>
+<text x="576" y="4">Overconfident: band and answers are below the ideal</text>
 </g>
 <text x="1060" y="44" font-size="12" text-anchor="end" fill="#5f6b78">Seed 1</text>
 <g class="short" transform="translate(80 180)">
@@ -116,10 +116,10 @@
 </g>
 <text x="220" y="480" text-anchor="middle">Predicted chance of remembering</text>
 <text transform="translate(-48 220) rotate(-90)" text-anchor="middle">Actually recalled</text>
-<text y="-14" fill="#c2381f">Overconfident at 69.5% to 92.49%</text>
-<g class="overconfident" fill="#c2381f"><title>Overconfident at 69.5% to 92.49%</title>
-<g opacity="0.1"><rect x="305.82" y="0.00" width="101.12" height="440.00"/></g>
-<g opacity="0.4"><polygon points="305.82,134.84 307.95,134.84 308.04,134.84 310.19,134.84 310.29,134.84 312.40,134.84 312.47,132.33 314.48,132.33 314.60,128.58 316.77,128.58 316.83,127.53 318.99,127.53 319.01,127.53 321.12,127.53 321.27,127.53 323.31,127.53 323.40,126.90 325.58,126.90 325.60,126.75 327.79,126.75 327.82,126.56 329.98,126.56 330.08,125.88 332.19,125.88 332.22,125.72 334.27,125.72 334.40,125.44 336.54,125.44 336.62,123.58 338.80,123.58 338.84,123.58 340.98,123.58 341.00,122.58 343.13,122.58 343.31,121.27 345.39,121.27 345.41,119.05 347.59,119.05 347.69,119.05 349.79,119.05 349.90,119.05 351.98,119.05 352.08,119.05 354.15,119.05 354.22,118.00 356.38,118.00 356.41,117.27 358.58,117.27 358.69,116.68 360.78,116.68 360.82,116.54 363.00,116.54 363.01,115.18 365.20,115.18 365.20,113.39 367.37,113.39 367.42,110.42 369.60,110.42 369.61,109.56 371.76,109.56 371.80,109.27 373.99,109.27 374.01,108.76 376.19,108.76 376.21,106.85 378.38,106.85 378.41,105.60 380.58,105.60 380.62,104.09 382.76,104.09 382.80,102.90 385.00,102.90 385.04,101.55 387.19,101.55 387.20,101.55 389.38,101.55 389.41,101.55 391.56,101.55 391.57,101.55 391.60,101.55 391.60,101.49 393.79,101.49 393.83,98.18 395.57,98.18 395.57,97.46 395.98,97.46 396.01,94.86 398.12,94.86 398.14,93.45 398.20,93.45 398.21,92.04 399.97,92.04 399.97,90.17 400.40,90.17 400.40,89.14 401.91,89.14 401.91,86.16 402.60,86.16 402.60,77.14 404.07,77.14 404.07,72.83 404.79,72.83 404.81,42.33 406.10,42.33 406.10,40.79 406.94,40.79 406.94,33.06 305.82,134.18"/></g>
+<text y="-14" fill="#c2381f">Overconfident at 71.02% to 92.49%</text>
+<g class="overconfident" fill="#c2381f"><title>Overconfident at 71.02% to 92.49%</title>
+<g opacity="0.1"><rect x="312.47" y="0.00" width="94.47" height="440.00"/></g>
+<g opacity="0.4"><polygon points="312.47,132.33 314.48,132.33 314.60,128.58 316.77,128.58 316.83,127.53 318.99,127.53 319.01,127.53 321.12,127.53 321.27,127.53 323.31,127.53 323.40,126.90 325.58,126.90 325.60,126.75 327.79,126.75 327.82,126.56 329.98,126.56 330.08,125.88 332.19,125.88 332.22,125.72 334.27,125.72 334.40,125.44 336.54,125.44 336.62,123.58 338.80,123.58 338.84,123.58 340.98,123.58 341.00,122.58 343.13,122.58 343.31,121.27 345.39,121.27 345.41,119.05 347.59,119.05 347.69,119.05 349.79,119.05 349.90,119.05 351.98,119.05 352.08,119.05 354.15,119.05 354.22,118.00 356.38,118.00 356.41,117.27 358.58,117.27 358.69,116.68 360.78,116.68 360.82,116.54 363.00,116.54 363.01,115.18 365.20,115.18 365.20,113.39 367.37,113.39 367.42,110.42 369.60,110.42 369.61,109.56 371.76,109.56 371.80,109.27 373.99,109.27 374.01,108.76 376.19,108.76 376.21,106.85 378.38,106.85 378.41,105.60 380.58,105.60 380.62,104.09 382.76,104.09 382.80,102.90 385.00,102.90 385.04,101.55 387.19,101.55 387.20,101.55 389.38,101.55 389.41,101.55 391.56,101.55 391.57,101.55 391.60,101.55 391.60,101.49 393.79,101.49 393.83,98.18 395.57,98.18 395.57,97.46 395.98,97.46 396.01,94.86 398.12,94.86 398.14,93.45 398.20,93.45 398.21,92.04 399.97,92.04 399.97,90.17 400.40,90.17 400.40,89.14 401.91,89.14 401.91,86.16 402.60,86.16 402.60,77.14 404.07,77.14 404.07,72.83 404.79,72.83 404.81,42.33 406.10,42.33 406.10,40.79 406.94,40.79 406.94,33.06 312.47,127.53"/></g>
 </g>
 <g class="band" fill="#7fb2e0" opacity="0.55"><polygon points="14.98,402.00 15.01,402.00 15.03,401.34 15.19,401.34 15.19,401.34 15.39,401.34 15.46,397.31 16.21,397.31 16.22,391.80 17.60,391.80 17.60,388.34 19.73,388.34 19.84,382.40 22.00,382.40 22.06,378.32 24.20,378.32 24.20,375.66 26.39,375.66 26.46,371.60 28.54,371.60 28.61,371.60 30.79,371.60 30.82,370.70 32.98,370.70 33.07,368.57 35.08,368.57 35.25,363.39 37.37,363.39 37.46,359.62 39.50,359.62 39.62,352.94 41.78,352.94 41.80,347.94 43.89,347.94 44.04,347.94 46.08,347.94 46.26,340.68 48.38,340.68 48.44,336.64 50.60,336.64 50.66,335.09 52.59,335.09 52.83,332.95 54.97,332.95 55.05,326.98 57.08,326.98 57.23,326.98 59.29,326.98 59.41,326.29 61.59,326.29 61.64,324.77 63.58,324.77 63.82,322.71 65.94,322.71 66.08,320.20 67.95,320.20 68.23,316.73 70.14,316.73 70.44,316.45 72.29,316.45 72.66,316.45 74.76,316.45 74.83,316.45 76.95,316.45 77.07,316.06 79.16,316.06 79.23,313.12 81.23,313.12 81.41,310.88 83.50,310.88 83.79,310.88 85.76,310.88 86.03,308.61 87.98,308.61 88.17,308.61 90.20,308.61 90.47,303.51 92.37,303.51 92.56,300.72 94.56,300.72 94.65,300.59 96.78,300.59 96.85,300.57 98.84,300.57 99.01,300.57 101.07,300.57 101.28,299.79 103.36,299.79 103.49,295.55 105.54,295.55 105.64,292.83 107.75,292.83 107.87,292.83 109.86,292.83 110.04,286.46 112.09,286.46 112.28,284.43 114.28,284.43 114.52,284.43 116.58,284.43 116.78,284.43 118.79,284.43 118.92,284.43 120.98,284.43 121.11,277.93 123.14,277.93 123.46,271.25 125.34,271.25 125.47,263.61 127.41,263.61 127.68,257.51 129.79,257.51 129.99,255.33 131.88,255.33 132.04,253.72 134.08,253.72 134.21,253.72 136.34,253.72 136.50,251.55 138.57,251.55 138.72,237.97 140.69,237.97 140.81,232.82 142.98,232.82 143.06,230.94 145.11,230.94 145.21,226.97 147.37,226.97 147.56,226.40 149.57,226.40 149.76,221.34 151.73,221.34 151.83,221.34 153.92,221.34 154.04,221.34 155.96,221.34 156.32,221.34 158.22,221.34 158.45,221.34 160.60,221.34 160.79,218.50 162.49,218.50 162.81,216.61 164.95,216.61 165.23,215.03 167.19,215.03 167.21,212.77 169.24,212.77 169.56,211.81 171.60,211.81 171.68,211.81 173.75,211.81 173.88,209.57 175.99,209.57 176.00,208.32 178.19,208.32 178.31,207.33 180.33,207.33 180.53,207.33 182.35,207.33 182.66,206.08 184.76,206.08 184.88,201.98 186.82,201.98 187.01,199.32 189.19,199.32 189.23,198.36 191.33,198.36 191.43,195.74 193.36,195.74 193.67,193.99 195.80,193.99 195.80,189.69 197.40,189.69 197.49,189.05 197.98,189.05 198.27,189.05 199.99,189.05 200.34,187.71 202.28,187.71 202.64,183.68 204.56,183.68 204.65,183.09 206.79,183.09 206.84,179.59 208.97,179.59 209.06,178.71 211.14,178.71 211.27,178.36 213.35,178.36 213.43,177.23 215.55,177.23 215.74,175.59 217.76,175.59 217.94,172.49 219.98,172.49 220.00,172.49 221.99,172.49 222.37,171.69 224.33,171.69 224.70,168.22 226.58,168.22 226.72,166.73 228.76,166.73 228.83,162.44 230.99,162.44 231.01,162.11 233.18,162.11 233.25,160.63 235.36,160.63 235.62,160.63 237.58,160.63 237.69,160.63 239.80,160.63 239.86,159.97 241.93,159.97 242.01,158.11 243.85,158.11 244.21,158.11 246.39,158.11 246.43,158.11 248.42,158.11 248.73,158.11 250.73,158.11 250.87,158.11 252.97,158.11 253.15,157.02 255.13,157.02 255.33,155.05 257.38,155.05 257.43,155.05 259.59,155.05 259.61,152.34 261.79,152.34 261.83,152.30 263.87,152.30 264.09,150.55 266.14,150.55 266.36,149.81 268.37,149.81 268.45,149.81 270.39,149.81 270.61,149.81 272.67,149.81 272.82,149.48 274.99,149.48 275.08,149.48 277.15,149.48 277.26,149.48 279.39,149.48 279.51,149.48 281.59,149.48 281.68,149.48 283.79,149.48 283.89,146.19 285.97,146.19 286.01,145.88 288.19,145.88 288.22,145.27 290.37,145.27 290.52,142.73 292.58,142.73 292.61,142.73 294.78,142.73 294.82,141.11 296.98,141.11 297.00,138.83 299.18,138.83 299.24,138.29 301.39,138.29 301.40,136.25 303.58,136.25 303.67,134.94 305.53,134.94 305.82,134.84 307.95,134.84 308.04,134.84 310.19,134.84 310.29,134.84 312.40,134.84 312.47,132.33 314.48,132.33 314.60,128.58 316.77,128.58 316.83,127.53 318.99,127.53 319.01,127.53 321.12,127.53 321.27,127.53 323.31,127.53 323.40,126.90 325.58,126.90 325.60,126.75 327.79,126.75 327.82,126.56 329.98,126.56 330.08,125.88 332.19,125.88 332.22,125.72 334.27,125.72 334.40,125.44 336.54,125.44 336.62,123.58 338.80,123.58 338.84,123.58 340.98,123.58 341.00,122.58 343.13,122.58 343.31,121.27 345.39,121.27 345.41,119.05 347.59,119.05 347.69,119.05 349.79,119.05 349.90,119.05 351.98,119.05 352.08,119.05 354.15,119.05 354.22,118.00 356.38,118.00 356.41,117.27 358.58,117.27 358.69,116.68 360.78,116.68 360.82,116.54 363.00,116.54 363.01,115.18 365.20,115.18 365.20,113.39 367.37,113.39 367.42,110.42 369.60,110.42 369.61,109.56 371.76,109.56 371.80,109.27 373.99,109.27 374.01,108.76 376.19,108.76 376.21,106.85 378.38,106.85 378.41,105.60 380.58,105.60 380.62,104.09 382.76,104.09 382.80,102.90 385.00,102.90 385.04,101.55 387.19,101.55 387.20,101.55 389.38,101.55 389.41,101.55 391.56,101.55 391.57,101.55 391.60,101.55 391.60,101.49 393.79,101.49 393.83,98.18 395.57,98.18 395.57,97.46 395.98,97.46 396.01,94.86 398.12,94.86 398.14,93.45 398.20,93.45 398.21,92.04 399.97,92.04 399.97,90.17 400.40,90.17 400.40,89.14 401.91,89.14 401.91,86.16 402.60,86.16 402.60,77.14 404.07,77.14 404.07,72.83 404.79,72.83 404.81,42.33 406.10,42.33 406.10,40.79 406.94,40.79 407.07,3.69 407.61,3.69 407.65,0.02 408.09,0.02 408.18,0.00 408.60,0.00 408.60,137.03 408.18,137.03 408.09,137.26 407.65,137.26 407.61,137.26 407.07,137.26 406.94,137.51 406.10,137.51 406.10,137.51 404.81,137.51 404.79,138.65 404.07,138.65 404.07,139.48 402.60,139.48 402.60,139.80 401.91,139.80 401.91,142.74 400.40,142.74 400.40,142.74 399.97,142.74 399.97,145.52 398.21,145.52 398.20,145.52 398.14,145.52 398.12,146.37 396.01,146.37 395.98,146.71 395.57,146.71 395.57,146.71 393.83,146.71 393.79,148.83 391.60,148.83 391.60,149.43 391.57,149.43 391.56,152.42 389.41,152.42 389.38,156.49 387.20,156.49 387.19,158.21 385.04,158.21 385.00,159.86 382.80,159.86 382.76,161.21 380.62,161.21 380.58,162.05 378.41,162.05 378.38,162.05 376.21,162.05 376.19,164.12 374.01,164.12 373.99,166.96 371.80,166.96 371.76,168.77 369.61,168.77 369.60,168.87 367.42,168.87 367.37,169.91 365.20,169.91 365.20,170.77 363.01,170.77 363.00,172.22 360.82,172.22 360.78,173.96 358.69,173.96 358.58,176.01 356.41,176.01 356.38,176.01 354.22,176.01 354.15,177.62 352.08,177.62 351.98,182.09 349.90,182.09 349.79,186.42 347.69,186.42 347.59,186.42 345.41,186.42 345.39,186.42 343.31,186.42 343.13,186.42 341.00,186.42 340.98,190.07 338.84,190.07 338.80,190.07 336.62,190.07 336.54,191.46 334.40,191.46 334.27,194.22 332.22,194.22 332.19,195.64 330.08,195.64 329.98,196.94 327.82,196.94 327.79,199.36 325.60,199.36 325.58,200.48 323.40,200.48 323.31,201.53 321.27,201.53 321.12,205.72 319.01,205.72 318.99,206.76 316.83,206.76 316.77,206.76 314.60,206.76 314.48,206.76 312.47,206.76 312.40,207.27 310.29,207.27 310.19,211.04 308.04,211.04 307.95,213.74 305.82,213.74 305.53,213.76 303.67,213.76 303.58,213.76 301.40,213.76 301.39,215.76 299.24,215.76 299.18,215.76 297.00,215.76 296.98,215.76 294.82,215.76 294.78,216.68 292.61,216.68 292.58,216.75 290.52,216.75 290.37,218.43 288.22,218.43 288.19,219.93 286.01,219.93 285.97,219.93 283.89,219.93 283.79,219.93 281.68,219.93 281.59,221.88 279.51,221.88 279.39,226.50 277.26,226.50 277.15,228.74 275.08,228.74 274.99,231.39 272.82,231.39 272.67,234.96 270.61,234.96 270.39,238.94 268.45,238.94 268.37,242.06 266.36,242.06 266.14,242.06 264.09,242.06 263.87,244.83 261.83,244.83 261.79,244.83 259.61,244.83 259.59,248.39 257.43,248.39 257.38,248.39 255.33,248.39 255.13,248.39 253.15,248.39 252.97,248.39 250.87,248.39 250.73,254.17 248.73,254.17 248.42,261.70 246.43,261.70 246.39,267.08 244.21,267.08 243.85,267.08 242.01,267.08 241.93,267.08 239.86,267.08 239.80,270.31 237.69,270.31 237.58,275.12 235.62,275.12 235.36,277.38 233.25,277.38 233.18,282.04 231.01,282.04 230.99,282.04 228.83,282.04 228.76,282.04 226.72,282.04 226.58,282.04 224.70,282.04 224.33,283.80 222.37,283.80 221.99,287.28 220.00,287.28 219.98,287.58 217.94,287.58 217.76,288.57 215.74,288.57 215.55,290.93 213.43,290.93 213.35,291.50 211.27,291.50 211.14,295.99 209.06,295.99 208.97,295.99 206.84,295.99 206.79,299.44 204.65,299.44 204.56,299.93 202.64,299.93 202.28,299.93 200.34,299.93 199.99,303.49 198.27,303.49 197.98,303.49 197.49,303.49 197.40,303.57 195.80,303.57 195.80,306.02 193.67,306.02 193.36,306.87 191.43,306.87 191.33,310.06 189.23,310.06 189.19,312.02 187.01,312.02 186.82,312.02 184.88,312.02 184.76,312.02 182.66,312.02 182.35,313.99 180.53,313.99 180.33,313.99 178.31,313.99 178.19,316.89 176.00,316.89 175.99,318.32 173.88,318.32 173.75,323.53 171.68,323.53 171.60,328.00 169.56,328.00 169.24,328.00 167.21,328.00 167.19,330.33 165.23,330.33 164.95,331.75 162.81,331.75 162.49,331.75 160.79,331.75 160.60,334.53 158.45,334.53 158.22,334.53 156.32,334.53 155.96,357.08 154.04,357.08 153.92,363.91 151.83,363.91 151.73,364.52 149.76,364.52 149.57,368.58 147.56,368.58 147.37,368.65 145.21,368.65 145.11,369.69 143.06,369.69 142.98,369.69 140.81,369.69 140.69,369.75 138.72,369.75 138.57,370.56 136.50,370.56 136.34,372.36 134.21,372.36 134.08,374.15 132.04,374.15 131.88,375.65 129.99,375.65 129.79,375.66 127.68,375.66 127.41,376.13 125.47,376.13 125.34,376.13 123.46,376.13 123.14,376.13 121.11,376.13 120.98,376.13 118.92,376.13 118.79,377.80 116.78,377.80 116.58,380.60 114.52,380.60 114.28,381.00 112.28,381.00 112.09,381.00 110.04,381.00 109.86,382.15 107.87,382.15 107.75,383.12 105.64,383.12 105.54,383.15 103.49,383.15 103.36,383.15 101.28,383.15 101.07,387.51 99.01,387.51 98.84,389.36 96.85,389.36 96.78,394.35 94.65,394.35 94.56,394.35 92.56,394.35 92.37,394.35 90.47,394.35 90.20,394.51 88.17,394.51 87.98,396.79 86.03,396.79 85.76,399.32 83.79,399.32 83.50,400.28 81.41,400.28 81.23,400.28 79.23,400.28 79.16,400.28 77.07,400.28 76.95,406.54 74.83,406.54 74.76,408.72 72.66,408.72 72.29,412.16 70.44,412.16 70.14,412.16 68.23,412.16 67.95,412.16 66.08,412.16 65.94,412.23 63.82,412.23 63.58,413.23 61.64,413.23 61.59,414.97 59.41,414.97 59.29,418.26 57.23,418.26 57.08,418.26 55.05,418.26 54.97,418.74 52.83,418.74 52.59,420.26 50.66,420.26 50.60,421.78 48.44,421.78 48.38,421.78 46.26,421.78 46.08,423.88 44.04,423.88 43.89,424.36 41.80,424.36 41.78,424.53 39.62,424.53 39.50,425.20 37.46,425.20 37.37,425.20 35.25,425.20 35.08,425.93 33.07,425.93 32.98,427.75 30.82,427.75 30.79,430.55 28.61,430.55 28.54,431.98 26.46,431.98 26.39,433.17 24.20,433.17 24.20,435.81 22.06,435.81 22.00,437.60 19.84,437.60 19.73,439.97 17.60,439.97 17.60,440.00 16.22,440.00 16.21,440.00 15.46,440.00 15.39,440.00 15.19,440.00 15.19,440.00 15.03,440.00 15.01,440.00 14.98,440.00"/></g>
 <path d="M0,440 L440,0" stroke="#5f6b78" stroke-width="1.25" stroke-dasharray="6 4"/>

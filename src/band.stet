@@ -4,9 +4,15 @@ import ./pools { Answer, Chance, Fraction, Pool }
 import ./slices { Slice }
 
 // The band runs from `low` to `high` over the predictions `from` to `to`, where the fitted curve
-// reaches `fitted`.
-pub data Strip { from: Chance, to: Chance, low: Chance, fitted: Chance, high: Chance }
-  where from <= to, low <= fitted <= high
+// reaches `fitted`. A strip that's spared isn't shaded, though it's below the diagonal.
+pub data Strip {
+  from: Chance,
+  to: Chance,
+  low: Chance,
+  fitted: Chance,
+  high: Chance,
+  is_spared: Bool = false,
+} where from <= to, low <= fitted <= high
 
 pub type Band = List<Strip> where every i in 1..it.size { it[i - 1].to < it[i].from }
 

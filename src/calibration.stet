@@ -3,6 +3,7 @@ import ./band { Band, Sampling }
 import ./pools { Answer, Pool }
 import ./reviews { Days, Review }
 import ./shortfall
+import ./sparing
 import ./verdict { Range }
 
 pub type Gap = short | long
@@ -35,6 +36,7 @@ spec fn Panel.describes(self, answers: [Answer]) -> Bool {
 }
 
 fn Panel.new(answers: [Answer], sampling: Sampling) -> Panel {
+  proved require shortfall.are_sorted(answers)
   claim result.describes(answers)
 
   // No prediction is called overconfident if the learners in its pool did as well as it said.
@@ -57,7 +59,7 @@ fn Panel.new(answers: [Answer], sampling: Sampling) -> Panel {
 
   curve = pools.fit(answers)
   proof pools.a_rising_curve_never_falls(curve)
-  strips = band.around(curve, answers, sampling)
+  strips = sparing.spare(band.around(curve, answers, sampling), answers)
   Panel { pools: curve, band: strips, overconfident: verdict.overconfident(strips) }
 }
 

@@ -42,3 +42,10 @@ test "each run of strips below the diagonal is named, less its longest low end t
 
   expect panel.overconfident == expected
 }
+
+test "a whole range goes if its answers aren't clearly short" {
+  // Only the first three have enough wrong answers above them to bring the band down.
+  answers = List.filled_by(15, i => Answer { predicted: 0.5 + Fraction.units(i), is_right: false })
+  panel = Panel(answers, Sampling { seed: 1 })
+  expect panel.band.any(strip => strip.high < strip.from) and panel.overconfident.is_empty()
+}

@@ -172,7 +172,7 @@ fn legend(seed: Int) -> Html {
     <rect x="292" y="-7" width="28" height="14" fill="{band_color}" opacity="0.55"/>
     <text x="328" y="4">95% band for the whole curve</text>
     <rect x="540" y="-7" width="28" height="14" fill="{warning_color}" opacity="0.45"/>
-    <text x="576" y="4">Overconfident: the whole band is below the ideal</text>
+    <text x="576" y="4">Overconfident: band and answers are below the ideal</text>
     </g>
     <text x="{plot_left(:long) + plot_size}" y="44" font-size="12" text-anchor="end" fill="{faint_ink}">Seed {seed}</text>
     """

@@ -239,3 +239,14 @@ test "a heading counts the ranges if they're many or long, and each tooltip name
   )
   expect wordy.contains(">Overconfident in the 2 shaded ranges<")
 }
+
+test "what's spared is neither shaded nor named, though its band is below the diagonal" {
+  all = repeated(each(0.5, 0.988), 99, 100, 1.0) + repeated(0.99, 0, 200, 1.0)
+  expect_a_true_picture(all)
+  (svg, _) = panels(all)
+  spared = findings_of(all).short.band[0]
+  [(left, _)] = tints(svg) else panic("expected one tint")
+  expect spared.high < spared.from and left > max(F64(spared.to), 0.98)
+  expect svg.count(">Overconfident at 99%<") == 2
+  expect svg.contains(">Overconfident: band and answers are below the ideal<")
+}

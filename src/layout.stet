@@ -21,6 +21,7 @@ spec fn is_faithful(drawn: Strip, strip: Strip) -> Bool {
     and drawn.low == strip.low
     and drawn.high == strip.high
     and (drawn.high < drawn.from) == (strip.high < strip.from)
+    and drawn.is_spared == strip.is_spared
 }
 
 // How much to add on each side, so that the strip's range, or else the whole band, can be seen.
@@ -61,7 +62,9 @@ pub fn Layout.new(panel: Panel) -> Layout {
   // Nobody sees shading over a prediction that the findings don't call overconfident.
   claim every shade in result.shaded {
     every strip in panel.band {
-      if strip.from <= shade.to and shade.from <= strip.to { strip.high < strip.from }
+      if strip.from <= shade.to and shade.from <= strip.to {
+        strip.high < strip.from and not strip.is_spared
+      }
     }
   }
 

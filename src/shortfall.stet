@@ -1,9 +1,63 @@
-// Measures how far some answers fell short of their own predictions.
+// Measures how far some answers fell short of their own predictions. It's all in whole units, since
+// rounding would decide the answers that are short by exactly two standard deviations.
+import big { Integer }
 import ./pools { Answer, Chance, whole }
 
 // How far the sum of the predictions from `from` to `to` exceeds the number right, in units.
 pub spec fn between(answers: [Answer], from: Chance, to: Chance) -> Int {
   answers.sum(answer => {
-    if from <= answer.predicted <= to { answer.predicted.units - Int(answer.is_right) * whole } else { 0 }
+    if from <= answer.predicted <= to {
+      answer.predicted.units - Int(answer.is_right) * whole
+    } else {
+      0
+    }
   })
+}
+
+// The sum of p × (1 − p) over those predictions, in units squared.
+pub spec fn variance_between(answers: [Answer], from: Chance, to: Chance) -> Int {
+  answers.sum(answer => {
+    if from <= answer.predicted <= to {
+      answer.predicted.units * (whole - answer.predicted.units)
+    } else {
+      0
+    }
+  })
+}
+
+// The answers from `from` to `to` are short by more than two standard deviations.
+pub spec fn is_clear_between(answers: [Answer], from: Chance, to: Chance) -> Bool {
+  excess = between(answers, from, to)
+  excess > 0 and excess * excess > 4 * variance_between(answers, from, to)
+}
+
+pub spec fn are_sorted(answers: [Answer]) -> Bool {
+  every j in 0..answers.size {
+    every i in 0..j { answers[i].predicted <= answers[j].predicted }
+  }
+}
+
+// These have room for at least 680 million answers.
+pub data Shortfall { excess: i128 = 0, variance: i128 = 0 }
+
+// Adds the answers from `from` to `to`.
+pub fn Shortfall.add(edit self, answers: [Answer], from: Chance, to: Chance) {
+  proved require are_sorted(answers)
+  claim @excess == old @excess + between(answers, from, to)
+  claim @variance == old @variance + variance_between(answers, from, to)
+
+  start = answers.partition_point(answer => answer.predicted < from)
+  end = answers.partition_point(answer => answer.predicted <= to)
+  for answer in answers[start..end] {
+    predicted = i128(answer.predicted.units)
+    @excess += if answer.is_right { predicted - whole } else { predicted }
+    @variance += predicted * (whole - predicted)
+  }
+}
+
+pub fn Shortfall.is_clear(self) -> Bool {
+  claim result == (@excess > 0 and @excess * @excess > 4 * @variance)
+
+  excess = Integer.from_i128(@excess)
+  @excess > 0 and excess.mul(excess).compare(Integer.from_i128(@variance).mul_int(4)) > 0
 }

@@ -8,39 +8,48 @@ pub data Range { from: Chance, to: Chance } where from <= to
 // The diagonal is lowest at a strip's left end, so that's where the band's top has to clear it.
 pub fn is_below_diagonal(strip: Strip) -> Bool { strip.high < strip.from }
 
+fn is_blamed(strip: Strip) -> Bool { is_below_diagonal(strip) and not strip.is_spared }
+
 // The range begins where a strip begins and ends where one ends, so it never runs past the band.
 spec fn ends_on_strips(range: Range, strips: [Strip]) -> Bool {
   strips.any(strip => strip.from == range.from) and strips.any(strip => strip.to == range.to)
 }
 
-// Each range runs from a strip to a strip, and all that it touches are wholly below the diagonal.
+// Each range runs from a strip to a strip, and all that it touches are wholly below the diagonal
+// and not spared.
 pub spec fn is_justified(ranges: [Range], strips: [Strip]) -> Bool {
   every range in ranges {
     ends_on_strips(range, strips) and every strip in strips {
-      if strip.from <= range.to and range.from <= strip.to { strip.high < strip.from }
+      if strip.from <= range.to and range.from <= strip.to {
+        strip.high < strip.from and not strip.is_spared
+      }
     }
   }
 }
 
-// The ranges are in order, and only a strip that reaches the diagonal keeps two of them apart.
+// The ranges are in order, and only a strip that reaches the diagonal or is spared keeps two of
+// them apart.
 pub spec fn are_longest(ranges: [Range], strips: [Strip]) -> Bool {
   every i in 1..ranges.size {
     any strip in strips {
-      ranges[i - 1].to < strip.from and strip.to < ranges[i].from and strip.high >= strip.from
+      ranges[i - 1].to < strip.from
+        and strip.to < ranges[i].from
+        and (strip.high >= strip.from or strip.is_spared)
     }
   }
 }
 
-// Every strip that's wholly below the diagonal is in one of the ranges.
+// Every strip that's wholly below the diagonal is in one of the ranges, unless it's spared.
 pub spec fn is_complete(ranges: [Range], strips: [Strip]) -> Bool {
   every strip in strips {
-    if strip.high < strip.from {
+    if strip.high < strip.from and not strip.is_spared {
       any range in ranges { range.from <= strip.from and strip.to <= range.to }
     }
   }
 }
 
-// Returns the longest ranges over which the whole band is below the diagonal, in order.
+// Returns the longest ranges over which the whole band is below the diagonal and not spared, in
+// order.
 pub fn overconfident(strips: Band) -> List<Range> {
   claim is_justified(result, strips)
   claim is_complete(result, strips)
@@ -59,18 +68,18 @@ pub fn overconfident(strips: Band) -> List<Range> {
 
   var ranges = List<Range>()
   for at, strip in strips {
-    invariant if at > 0 and is_below_diagonal(strips[at - 1]) {
+    invariant if at > 0 and is_blamed(strips[at - 1]) {
       ranges.size > 0 and ranges[ranges.size - 1].to == strips[at - 1].to
     }
 
     invariant are_longest(ranges, strips)
     invariant if at == 0 { ranges.size == 0 }
-    invariant if at > 0 and ranges.size > 0 and not is_below_diagonal(strips[at - 1]) {
+    invariant if at > 0 and ranges.size > 0 and not is_blamed(strips[at - 1]) {
       ranges[ranges.size - 1].to < strips[at - 1].from
     }
 
-    if not is_below_diagonal(strip) { continue }
-    if at > 0 and is_below_diagonal(strips[at - 1]) {
+    if not is_blamed(strip) { continue }
+    if at > 0 and is_blamed(strips[at - 1]) {
       ranges[ranges.size - 1].to = strip.to
     } else {
       ranges.push(Range { from: strip.from, to: strip.to })

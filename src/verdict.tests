@@ -1,6 +1,8 @@
 import random
 import ./band { Sampling }
+import ./calibration { Calibration }
 import ./pools { Answer, Fraction }
+import ./reviews { Review }
 
 fn strip(from: Chance, to: Chance, high: Chance) -> Strip {
   Strip { from, to, low: 0, fitted: 0, high }
@@ -17,7 +19,8 @@ test "neighbors join, and a doubtful strip keeps ranges apart" {
 }
 
 fn judge(answers: [Answer]) -> List<Range> {
-  overconfident(band.around(pools.fit(answers), answers, Sampling { seed: 1, redraws: 1000 }))
+  all = answers.map(answer => Review { answer, days: 1.0 })
+  Calibration(all, 7.0, Sampling { seed: 1, redraws: 1000 }).short.overconfident
 }
 
 fn all_wrong(predicted: Chance, count: Size) -> List<Answer> {
@@ -141,4 +144,19 @@ test "a thousand poor answers at 100% don't get thousands of honest ones blamed"
   [range] =
     judge(study(edit rng, 20_000, 1000) + tie(1, 300, 1000)) else panic("expected one range")
   expect range == Range { from: 1, to: 1 }
+}
+
+test "exactly two standard deviations isn't clearly short, and the least bit more is" {
+  // In floats, a hundred 0.1s or 0.9s don't add up to a whole number.
+  cases: List<(Chance, Size, Size)> = [
+    (0.1, 4, 100),
+    (0.8, 72, 100),
+    (0.9, 84, 100),
+    (0.9, 35_880, 40_000),
+  ]
+  (predicted, right, count) = each(cases)
+  poor = all_wrong(0.99, count)
+  expect judge(tie(predicted, right, count) + poor) == [Range { from: 0.99, to: 0.99 }]
+  higher = predicted + Fraction.units(1)
+  expect judge(tie(higher, right, count) + poor) == [Range { from: higher, to: 0.99 }]
 }

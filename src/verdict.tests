@@ -160,3 +160,14 @@ test "exactly two standard deviations isn't clearly short, and the least bit mor
   higher = predicted + Fraction.units(1)
   expect judge(tie(higher, right, count) + poor) == [Range { from: higher, to: 0.99 }]
 }
+
+test "the one poor prediction among two hundred is named, and its neighbors aren't" {
+  set_time_limit(120s)
+  var answers = List<Answer>()
+  for thousandths in 800..1000 {
+    right = if thousandths == 900 { 400 } else { thousandths }
+    answers.append(tie(Fraction.units(thousandths * 1_000_000_000_000), right, 1000))
+  }
+
+  expect judge(answers) == [Range { from: 0.9, to: 0.9 }]
+}

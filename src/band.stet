@@ -58,6 +58,11 @@ pub spec fn covers(strips: [Strip], answers: [Answer]) -> Bool {
     })
 }
 
+// A prediction with at least 100 answers, and at least one in 200 of them all, shares no strip.
+pub spec fn isolates_common(strips: [Strip], answers: [Answer]) -> Bool {
+  every strip in strips { slices.hides_none(strip.from, strip.to, answers) }
+}
+
 // Each strip holds the height of every pool that it meets, and `fitted` is the last of those.
 pub spec fn holds_curve(strips: [Strip], curve: [Pool]) -> Bool {
   every strip in strips {
@@ -73,6 +78,7 @@ pub spec fn holds_curve(strips: [Strip], curve: [Pool]) -> Bool {
 pub fn around(curve: [Pool], answers: [Answer], sampling: Sampling) -> Band {
   proved require pools.divides(curve, answers) and pools.never_falls(curve)
   claim covers(result, answers)
+  claim isolates_common(result, answers)
   claim holds_curve(result, curve)
 
   cuts = slices.cut(answers)

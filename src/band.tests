@@ -254,3 +254,24 @@ test "both edges stay near the many answers of a cluster, though a stray one is 
   covered = cluster.count(answer => near.any(strip => strip.from <= answer.predicted <= strip.to))
   expect covered >= 700
 }
+
+test "a prediction gets a strip to itself just when it has 100 answers and one in 200" {
+  (count, total, is_alone) = each(
+    (100, 20_000, true),
+    (99, 19_000, false),
+    (100, 20_001, false),
+    (300, 60_000, true),
+    (299, 60_000, false),
+  )
+  place = each(0..5)
+  var answers = List<Answer>()
+  for i in 0..5 {
+    answers.append(tie(0.9 + Fraction.units(i), 20, if i == place { count } else { 60 }))
+  }
+
+  // With this many answers close on both sides, nothing else would part the five.
+  answers.append(tie(0.899, 5000, 9000))
+  band = band_of(answers + tie(0.904, 5000, total - answers.size), 1)
+  predicted = 0.9 + Fraction.units(place)
+  expect band.any(strip => strip.from == predicted and strip.to == predicted) == is_alone
+}

@@ -33,6 +33,7 @@ spec fn Panel.describes(self, answers: [Answer]) -> Bool {
   pools.divides(@pools, answers)
     and pools.are_finest(@pools, answers)
     and band.covers(@band, answers)
+    and band.isolates_common(@band, answers)
 }
 
 fn Panel.new(answers: [Answer], sampling: Sampling) -> Panel {

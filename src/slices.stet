@@ -117,6 +117,14 @@ spec fn is_counted(at: Int, slices: [Slice], answers: [Answer]) -> Bool {
     and is_tally_of(slice.downward, answers, lowest(at, slices), slice.from.units)
 }
 
+// If the range has several predictions, each has under 100 answers, or under one in 200 of them all.
+pub spec fn hides_none(from: Chance, to: Chance, answers: [Answer]) -> Bool {
+  every answer in answers {
+    count = pools.count_in(answers, answer.predicted, answer.predicted)
+    if from < to and from <= answer.predicted <= to { count < 100 or count * 200 < answers.size }
+  }
+}
+
 pub fn cut(answers: [Answer]) -> List<Slice> {
   claim every i in 1..result.size { result[i - 1].to < result[i].from }
   claim every answer in answers {

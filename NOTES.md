@@ -7,9 +7,6 @@
   wider than 95% at each point, which would shade some range of most honest models by chance.
 - **Are short and long gaps pooled together?** Here each is pooled by itself, so the rules below
   hold for each panel, and one prediction may be in a pool of both.
-- **Is half a percent fine enough?** Among 60,000 other answers, 500 of 1,000 right at 98.1% share a
-  strip with 1,000 honest answers at 98.2%, and aren't shaded. Thinner strips would find them, but
-  would widen the band.
 - **Should a range span predictions that were never made?** Here poor predictions at 30% and 100%,
   with none between, are "overconfident at 30% to 100%". The alternative is two ranges.
 

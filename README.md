@@ -50,9 +50,10 @@ Only the low end is spared, so an honest stretch between two poor ones may stay 
 shrinks or removes some borderline ranges. An unshaded range isn't shown to be honest, since it may
 just have few answers.
 
-The band is drawn in level strips, at most half a percent wide, so poor predictions may go unshaded
-if good ones lie that close above them. Very thin shading is widened where there's room, and
-otherwise gets a red pointer above the plot. src/bounds.stet explains the method.
+The band is drawn in level strips, at most half a percent wide. A prediction that has at least 100
+answers, and at least one in 200 of its panel's, gets a strip to itself. Rarer poor predictions may
+still hide, if good ones lie within half a percent above them. Very thin shading is widened where
+there's room, and otherwise gets a red pointer above the plot. src/bounds.stet explains the method.
 
 ## What's proved and what's tested
 

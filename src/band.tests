@@ -116,7 +116,7 @@ fn tie(predicted: Chance, right: Size, count: Size) -> List<Answer> {
 }
 
 test "a strip that a poor and an honest prediction share holds the truth of both" {
-  answers = tie(0.3, 3000, 10_000) + tie(0.9, 52, 100) + tie(0.904, 89, 100)
+  answers = tie(0.3, 6000, 20_000) + tie(0.9, 52, 100) + tie(0.904, 89, 100)
   [_, shared] = band_of(answers, 1) else panic("expected two strips")
   expect shared.from == 0.9 and shared.to == 0.904
   expect 0.35 < shared.low < 0.5 and 0.904 < shared.high < 0.96

@@ -7,6 +7,11 @@ import ./pools { Answer, Chance, Fraction, Pool }
 const slice_width: Fraction = 0.005
 const crowded_slices = 50
 
+// A prediction with this many answers, and one in this many of its panel's, gets a slice to itself.
+// Otherwise a poor one could hide behind the honest ones just above it.
+const common_count = 100
+const common_one_in = 200
+
 // A slice's own answers don't count toward its edges, but for those at its ends. So it may leave
 // out only this many for each nearby one that does count, and slices get thinner toward the ends of
 // a cluster. Their number grows with the logarithm of the cluster's size.
@@ -39,6 +44,10 @@ fn are_close(low: Chance, high: Chance) -> Bool {
   low.units / slice_width.units == high.units / slice_width.units
 }
 
+fn is_common(tie: Pool, total: Size) -> Bool {
+  tie.count >= common_count and tie.count * common_one_in >= total
+}
+
 // Whether enough answers lie near both ends of a slice, to bound the curve for those inside it.
 // `predictions` is in order, and the slice holds those from `start` up to `end`.
 fn has_witnesses(predictions: [Chance], start: Int, end: Int, first: Pool, last: Pool) -> Bool {
@@ -63,6 +72,8 @@ fn spans_of(ties: [Pool], predictions: [Chance]) -> List<Span> {
 
     if edit spans.last() is some(span)
         and are_close(ties[span.first].from, tie.to)
+        and not is_common(ties[span.last], predictions.size)
+        and not is_common(tie, predictions.size)
         and (end - start) * crowded_slices < predictions.size
         and has_witnesses(predictions, start, end + tie.count, ties[span.first], tie) {
       span.last = at
@@ -117,7 +128,8 @@ spec fn is_counted(at: Int, slices: [Slice], answers: [Answer]) -> Bool {
     and is_tally_of(slice.downward, answers, lowest(at, slices), slice.from.units)
 }
 
-// If the range has several predictions, each has under 100 answers, or under one in 200 of them all.
+// If the range has several predictions, each has under 100 answers, or under one in 200 of them
+// all.
 pub spec fn hides_none(from: Chance, to: Chance, answers: [Answer]) -> Bool {
   every answer in answers {
     count = pools.count_in(answers, answer.predicted, answer.predicted)

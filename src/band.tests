@@ -275,3 +275,9 @@ test "a prediction gets a strip to itself just when it has 100 answers and one i
   predicted = 0.9 + Fraction.units(place)
   expect band.any(strip => strip.from == predicted and strip.to == predicted) == is_alone
 }
+
+test "ninety answers whose recall falls inside one strip get a band as wide as ninety deserve" {
+  answers = tie(0.3, 3000, 10_000) + tie(0.8, 48, 60) + tie(0.801, 0, 30)
+  [_, shared] = band_of(answers, 1) else panic("expected two strips")
+  expect 0.38 < shared.low <= 0.43 and 0.63 <= shared.high < 0.68
+}

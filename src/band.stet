@@ -75,11 +75,24 @@ pub spec fn holds_curve(strips: [Strip], curve: [Pool]) -> Bool {
   }
 }
 
+// Each strip reaches above and below every pool that it meets, unless that's at 100% or 0%.
+pub spec fn leaves_room(strips: [Strip], curve: [Pool]) -> Bool {
+  every strip in strips {
+    every pool in curve {
+      if pool.from <= strip.to and strip.from <= pool.to {
+        (strip.low < pool.recalled() or pool.recalled() == 0)
+          and (pool.recalled() < strip.high or pool.recalled() == 1)
+      }
+    }
+  }
+}
+
 pub fn around(curve: [Pool], answers: [Answer], sampling: Sampling) -> Band {
   proved require pools.divides(curve, answers) and pools.never_falls(curve)
   claim covers(result, answers)
   claim isolates_common(result, answers)
   claim holds_curve(result, curve)
+  claim leaves_room(result, curve)
 
   cuts = slices.cut(answers)
   lows = floor_of(cuts.map(slice => slice.downward), sampling)

@@ -281,3 +281,55 @@ test "ninety answers whose recall falls inside one strip get a band as wide as n
   [_, shared] = band_of(answers, 1) else panic("expected two strips")
   expect 0.38 < shared.low <= 0.43 and 0.63 <= shared.high < 0.68
 }
+
+// Whether so few successes are 1.96 standard deviations under what this chance would give.
+fn are_too_few(successes: Int, count: Int, chance: F64) -> Bool {
+  F64(count) * chance - F64(successes) >= 1.96 * (F64(count) * chance * (1.0 - chance)).sqrt()
+}
+
+test "however recall falls inside strips, some run from each prediction justifies each edge" (
+  scores: [(Few, Few); 12],
+) {
+  // With this many other answers, the groups share strips.
+  var answers = tie(0.1, 2000, 20_000)
+  for i, (right, wrong) in scores {
+    answers.append(tie(0.8 + Fraction.units(i * 1_000_000_000_000), right, right + wrong))
+  }
+
+  ties = pools.by_prediction(answers)
+  band = band_of(answers, 1)
+  for at, own in ties {
+    strip = band.first_where(strip => own.to <= strip.to) else panic("a prediction has a strip")
+    upward = List.filled_by(ties.size - at, i => ties[at..at + i + 1])
+    downward = List.filled_by(at + 1, i => ties[i..at + 1])
+    expect upward.any(
+      run => are_too_few(run.sum(t => t.right), run.sum(t => t.count), F64(strip.high))
+    )
+    expect downward.any(run => {
+      are_too_few(run.sum(t => t.count - t.right), run.sum(t => t.count), F64(1 - strip.low))
+    })
+  }
+}
+
+test "where true recall falls inside a strip, it holds the closest rising curve 19 times in 20" {
+  set_time_limit(120s)
+
+  truths = each([80, 80, 5], [50, 100, 10], [10, 90, 20], [100, 10, 55])  // in percent
+  others = tie(0.3, 5000, 10_000)
+  predictions = List.filled_by(3, i => 0.8 + Fraction.units(i))
+  closest =
+    pools.fit(others + [0, 1, 2].flat_map(i => tie(predictions[i], truths[i] * 40 / 100, 40)))
+  var rng = random.new(1), misses = 0
+  for study in 0..200 {
+    answers = others + List.filled_by(120, i => {
+      Answer { predicted: predictions[i / 40], is_right: rng.below(100) < truths[i / 40] }
+    })
+
+    [_, shared] = band_of(answers, study) else panic("expected two strips")
+    if not predictions.all(at => shared.low <= height_at(at, closest) <= shared.high) {
+      misses += 1
+    }
+  }
+
+  expect misses <= 10
+}

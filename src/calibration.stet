@@ -17,6 +17,7 @@ pub type Panel {
   claim pools.rises(@pools)
   claim pools.never_falls(@pools)
   claim band.holds_curve(@band, @pools)
+  claim band.leaves_room(@band, @pools)
   claim verdict.is_justified(@overconfident, @band)
   claim verdict.is_complete(@overconfident, @band)
   claim verdict.are_longest(@overconfident, @band)

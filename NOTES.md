@@ -21,6 +21,7 @@
 6. The same answers and seed give the same chart, in whatever order the rows come.
 7. Every strip that's wholly below the diagonal is shaded, unless it's spared as README.md says. The
    chart and the report name the same ranges.
+8. The band leaves room above and below the curve, unless the curve is at 100% or 0% on that side.
 
 ## Other rules that a user would notice
 - Predictions are rounded to 15 decimal places, so `0.3`, `3e-1` and `0.30000000000000004` are
@@ -35,10 +36,11 @@
 - The band is made of strips that span at most half a percent of predictions. A strip is below the
   diagonal if its top is strictly below its lowest prediction, so a range may be part of a pool.
   Strips get thinner toward the ends of a cluster of predictions, so that few answers go unjudged.
-- A strip's top rests on the answers from its highest prediction upward, and its bottom on those
-  from its lowest downward. So where predictions seldom tie, the band flares at the ends of a
-  cluster, and its last few answers aren't shaded. A top is then raised to match any higher one on
-  its left, and a bottom is lowered to match any lower one on its right.
+- Only the answers from a strip's highest prediction upward can bring its top down, and only those
+  from its lowest downward can bring its bottom up. So where predictions seldom tie, the band flares
+  at the ends of a cluster, and its last few answers aren't shaded. The strip's other answers widen
+  it where recall falls among them. A top is then raised to match any higher one on its left, and a
+  bottom is lowered to match any lower one on its right.
 - Overconfident strips with no other prediction between them make one range. Where there are no
   predictions, the curve and the band are joined by straight lines, which decide nothing.
 - A range's low end is spared once, in exact arithmetic. What's left isn't judged again, so it did

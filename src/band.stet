@@ -1,5 +1,5 @@
 // The uncertainty band around the fitted curve.
-import ./bounds { Tally }
+import ./bounds { Evidence, Tally }
 import ./pools { Answer, Chance, Fraction, Pool }
 import ./slices { Slice }
 
@@ -29,20 +29,33 @@ fn height_at(predicted: Chance, curve: [Pool]) -> Chance {
   curve[curve.partition_point(pool => pool.to < predicted)].recalled()
 }
 
-fn heights_of(tallies: [Tally], allowed: F64) -> List<Chance> {
-  bounds.ceiling(tallies, allowed).map(height => {
+fn heights_of(evidence: [Evidence], allowed: F64) -> List<Chance> {
+  bounds.ceiling(evidence, allowed).map(height => {
     Fraction.from_float(height, :ceiling) else panic("a height is from 0 to 1")
   })
 }
 
-fn ceiling_of(tallies: [Tally], sampling: Sampling) -> List<Chance> {
-  heights_of(tallies, bounds.allowance(tallies, sampling.seed, sampling.redraws))
+fn flipped(tally: Tally) -> Tally { Tally { right: tally.wrong, wrong: tally.right } }
+
+fn ceiling_of(cuts: [Slice], sampling: Sampling) -> List<Chance> {
+  allowed = bounds.allowance(cuts.map(slice => slice.upward), sampling.seed, sampling.redraws)
+  evidence = cuts.map(slice => Evidence {
+    beyond: slice.upward,
+    inside: slice.ties[..slice.ties.size - 1].reversed(),
+  })
+
+  heights_of(evidence, allowed)
 }
 
 // The floor of remembering is the ceiling of forgetting, which rises as predictions fall.
-fn floor_of(tallies: [Tally], sampling: Sampling) -> List<Chance> {
-  allowed = bounds.allowance(tallies, sampling.seed, sampling.redraws)
-  mirrored = tallies.reversed().map(tally => Tally { right: tally.wrong, wrong: tally.right })
+fn floor_of(cuts: [Slice], sampling: Sampling) -> List<Chance> {
+  allowed = bounds.allowance(cuts.map(slice => slice.downward), sampling.seed, sampling.redraws)
+  var mirrored = cuts.map(slice => Evidence {
+    beyond: flipped(slice.downward),
+    inside: slice.ties[1..].map(flipped),
+  })
+
+  mirrored.reverse()
   heights_of(mirrored, allowed).reversed().map(forgotten => 1 - forgotten)
 }
 
@@ -87,6 +100,11 @@ pub spec fn leaves_room(strips: [Strip], curve: [Pool]) -> Bool {
   }
 }
 
+// The curve enters the strip at the height `start`.
+fn has_room(strip: Strip, start: Chance) -> Bool {
+  (strip.low < start or strip.low == 0) and (strip.fitted < strip.high or strip.high == 1)
+}
+
 pub fn around(curve: [Pool], answers: [Answer], sampling: Sampling) -> Band {
   proved require pools.divides(curve, answers) and pools.never_falls(curve)
   claim covers(result, answers)
@@ -95,20 +113,18 @@ pub fn around(curve: [Pool], answers: [Answer], sampling: Sampling) -> Band {
   claim leaves_room(result, curve)
 
   cuts = slices.cut(answers)
-  lows = floor_of(cuts.map(slice => slice.downward), sampling)
-  highs = ceiling_of(cuts.map(slice => slice.upward), sampling)
-
-  // The band is widened where it wouldn't hold the fitted curve, as where recall falls within a
-  // slice.
+  lows = floor_of(cuts, sampling)
+  highs = ceiling_of(cuts, sampling)
   List.filled_by(cuts.size, i => {
     Slice { from, to, .. } = cuts[i]
-    fitted = height_at(to, curve)
-    Strip {
-      from,
-      to,
-      low: min(lows[i], height_at(from, curve)),
-      fitted,
-      high: max(highs[i], fitted),
+    strip = Strip { from, to, low: lows[i], fitted: height_at(to, curve), high: highs[i] }
+
+    // Every run from a pool's first prediction does as well as the pool, so its limit is higher.
+    // Moving an edge onto the curve here would only hide a bug in the limits.
+    if not has_room(strip, height_at(from, curve)) {
+      panic("the limits leave room around the curve")
     }
+
+    strip
   })
 }

@@ -129,7 +129,7 @@ fn plain_tally(answers: [Answer], counts: fn(Chance) -> Bool) -> Tally {
   }
 }
 
-test "each edge is the limit from the answers beyond that end of its strip, or else the fit" (
+test "each edge is the limit from the answers in its strip and beyond that end" (
   rows: List<(Thousandths, Bool)>,
   seed: Int,
 ) {
@@ -144,12 +144,16 @@ test "each edge is the limit from the answers beyond that end of its strip, or e
     plain_tally(answers, at => at <= band[i].from and band[..i].all(earlier => earlier.from < at))
   })
 
-  highs = ceiling_of(upward, Sampling { seed, redraws: 400 })
-  lows = floor_of(downward, Sampling { seed, redraws: 400 })
-  for i, strip in band {
-    expect strip.high == max(highs[i], strip.fitted)
-    expect strip.low == min(lows[i], height_at(strip.from, pools.fit(answers)))
-  }
+  cuts = List.filled_by(band.size, i => {
+    Strip { from, to, .. } = band[i]
+    var inside = answers.map(answer => answer.predicted).filter(at => from <= at <= to).sorted()
+    inside.dedup()
+    ties = inside.map(predicted => plain_tally(answers, at => at == predicted))
+    Slice { from, to, upward: upward[i], downward: downward[i], ties }
+  })
+
+  expect band.map(strip => strip.high) == ceiling_of(cuts, Sampling { seed, redraws: 400 })
+  expect band.map(strip => strip.low) == floor_of(cuts, Sampling { seed, redraws: 400 })
 }
 
 // The exact chance of getting `right` of `count` right.

@@ -6,16 +6,20 @@
 // Dimitriadis, Dümbgen, Henzi, Puke and Ziegel (2023) make their band from runs too.
 //
 // True recall may also fall, and then the fit estimates the closest rising curve. Each level part
-// of that curve is still under the ceiling of its first slice. So no slice's ceiling is let fall
-// below an earlier one's, and a run that starts later says nothing of a slice.
+// of that curve is still under the limits of the runs from its first prediction, which may be
+// anywhere in a slice. So a slice's ceiling is the highest that any start in it or before it gives,
+// and a run that starts later says nothing of a slice.
 //
 // Bootstrapping the fit would give a narrower band, but one that's too sure where the curve is
 // flat.
 import parallel
 import random { Rng }
 
-// The answers that count toward one slice.
 pub data Tally { right: Size, wrong: Size } where right + wrong >= 1
+
+// The answers that bound the curve in one slice. `beyond` has those from its last prediction up to
+// the next slice's last. `inside` has those at each of its other predictions, from last to first.
+pub data Evidence { beyond: Tally, inside: List<Tally> = [] }
 
 // One redraw in this many may be unluckier than is allowed for. With a floor as well as a ceiling,
 // that leaves 95% inside.
@@ -93,19 +97,62 @@ fn runs_of(tallies: [Tally]) -> List<Tally> {
   runs
 }
 
-// Returns a height from 0 to 1 for each slice, which the true curve is unlikely to pass.
-pub fn ceiling(tallies: [Tally], allowed: F64) -> List<F64> {
-  var heights = List<F64>(), height = 0.0
-  for start in 0..tallies.size {
-    runs = runs_of(tallies[start..])
+// The answers that a run gains by starting before its slice's last prediction.
+data Lead { right: Size = 0, wrong: Size = 0 }
 
-    // Finding a limit is slow, and isn't needed where it would be under the earlier height.
-    if not runs.any(run => rules_out(run, height, allowed)) {
-      var limit = 1.0
-      for run in runs { limit = tightened(run, limit, allowed) }
-      height = max(height, limit)
+fn Lead.before(self, run: Tally) -> Tally {
+  Tally { right: @right + run.right, wrong: @wrong + run.wrong }
+}
+
+// Leaves out the starts that a neighbor is sure to beat, by dropping only wrong answers or gaining
+// only right ones.
+fn leads_of(inside: [Tally]) -> List<Lead> {
+  var lead = Lead {}
+  var leads: List<Lead> = [lead]
+  for at, tie in inside {
+    lead.right += tie.right
+    lead.wrong += tie.wrong
+    if tie.right > 0 and (at + 1 == inside.size or inside[at + 1].wrong > 0) { leads.push(lead) }
+  }
+
+  // The order changes no height. But in a random one, few leads beat all those before them, and
+  // only those few need their limits found.
+  var rng = random.new(0)
+  rng.shuffle(edit leads)
+  leads
+}
+
+// Finds the lowest limit of the runs after each lead, and returns the highest of those and `least`.
+fn raised(least: F64, leads: [Lead], runs: [Tally], allowed: F64) -> F64 {
+  var height = least
+  var tightest = runs[0]  // The run that settled one lead usually settles the next.
+  for lead in leads {
+    // Finding a limit is slow, and isn't needed where it would be under the height so far.
+    if rules_out(lead.before(tightest), height, allowed) { continue }
+    if runs.first_where(run => rules_out(lead.before(run), height, allowed)) is some(run) {
+      tightest = run
+      continue
     }
 
+    var limit = tightened(lead.before(tightest), 1.0, allowed)
+    for run in runs {
+      lower = tightened(lead.before(run), limit, allowed)
+      if lower < limit { tightest = run }
+      limit = lower
+    }
+
+    height = max(height, limit)
+  }
+
+  height
+}
+
+// Returns a height from 0 to 1 for each slice, which the true curve is unlikely to pass.
+pub fn ceiling(slices: [Evidence], allowed: F64) -> List<F64> {
+  tallies = slices.map(slice => slice.beyond)
+  var heights = List<F64>(), height = 0.0
+  for start, slice in slices {
+    height = raised(height, leads_of(slice.inside), runs_of(tallies[start..]), allowed)
     heights.push(height)
   }
 

@@ -1,4 +1,9 @@
-fn lone_ceiling(right: Size, wrong: Size) -> F64 { ceiling([Tally { right, wrong }], 1.96)[0] }
+// Each slice has one prediction.
+fn ceiling_of(tallies: [Tally]) -> List<F64> {
+  ceiling(tallies.map(beyond => Evidence { beyond }), 1.96)
+}
+
+fn lone_ceiling(right: Size, wrong: Size) -> F64 { ceiling_of([Tally { right, wrong }])[0] }
 
 // The exact chance of getting at most `right` of `count` right.
 fn binomial_tail(right: Int, count: Int, chance: F64) -> F64 {
@@ -29,10 +34,10 @@ test "nor is it far above that limit" {
 test "a slice is bounded by the runs that start there, but never below an earlier slice" {
   good = Tally { right: 90, wrong: 10 }
   poor = Tally { right: 10, wrong: 90 }
-  expect ceiling([good, poor], 1.96) == [lone_ceiling(100, 100), lone_ceiling(100, 100)]
-  expect ceiling([poor, good], 1.96) == [lone_ceiling(10, 90), lone_ceiling(90, 10)]
-  expect ceiling([poor, poor], 1.96) == [lone_ceiling(20, 180), lone_ceiling(10, 90)]
-  expect ceiling([], 1.96).is_empty()
+  expect ceiling_of([good, poor]) == [lone_ceiling(100, 100), lone_ceiling(100, 100)]
+  expect ceiling_of([poor, good]) == [lone_ceiling(10, 90), lone_ceiling(90, 10)]
+  expect ceiling_of([poor, poor]) == [lone_ceiling(20, 180), lone_ceiling(10, 90)]
+  expect ceiling_of([]).is_empty()
 }
 
 test "a lone slice gets the usual 1.96 standard deviations, and more slices get more" {
@@ -71,7 +76,7 @@ test "each height is the greatest, up to its slice, of the least limit of the ru
 ) {
   tallies = scores.filter(score => score != (0, 0)).map(((right, wrong)) => Tally { right, wrong })
   var greatest = 0.0
-  for start, height in ceiling(tallies, 1.96) {
+  for start, height in ceiling_of(tallies) {
     var least = 1.0
     for end in start + 1..=tallies.size {
       run = tallies[start..end]
@@ -79,6 +84,32 @@ test "each height is the greatest, up to its slice, of the least limit of the ru
     }
 
     greatest = max(greatest, least)
+    expect (height - greatest).abs() < 1e-12
+  }
+}
+
+test "so it is where slices have several predictions, and runs may start at any of them" (
+  scores: [[(Few, Few); 5]; 4],
+) {
+  groups = scores
+    .map(group => group
+      .filter(score => score != (0, 0))
+      .map(((right, wrong)) => Tally { right, wrong }))
+    .filter(group => not group.is_empty())
+  slices = groups.map(group => Evidence { beyond: group[0], inside: group[1..] })
+  var greatest = 0.0
+  for start, height in ceiling(slices, 1.96) {
+    for taken in 1..=groups[start].size {
+      var least = 1.0
+      for end in start + 1..=slices.size {
+        run = groups[start][..taken] + slices[start + 1..end].map(slice => slice.beyond)
+        least =
+          min(least, lone_ceiling(run.sum(tally => tally.right), run.sum(tally => tally.wrong)))
+      }
+
+      greatest = max(greatest, least)
+    }
+
     expect (height - greatest).abs() < 1e-12
   }
 }

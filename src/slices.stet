@@ -12,18 +12,20 @@ const crowded_slices = 50
 const common_count = 100
 const common_one_in = 200
 
-// A slice's own answers don't count toward its edges, but for those at its ends. So it may leave
-// out only this many for each nearby one that does count, and slices get thinner toward the ends of
+// A slice's own answers can't narrow its band, but for those at its ends. So it may leave
+// out only this many for each nearby one that can, and slices get thinner toward the ends of
 // a cluster. Their number grows with the logarithm of the cluster's size.
 const left_out_per_witness = 2
 
 // The true curve may climb within a slice. So only the answers at `to` or above can show how high
-// it gets there, and only those at `from` or below can show how low.
+// it gets there, and only those at `from` or below can show how low. It may also fall, so the
+// slice's other answers can widen those limits.
 pub data Slice {
   from: Chance,
   to: Chance,
-  upward: Tally,    // the answers at `to` and above, short of the next slice's `to`
-  downward: Tally,  // the answers at `from` and below, short of the previous slice's `from`
+  upward: Tally,      // the answers at `to` and above, short of the next slice's `to`
+  downward: Tally,    // the answers at `from` and below, short of the previous slice's `from`
+  ties: List<Tally>,  // the answers at each prediction from `from` to `to`
 } where from <= to
 
 // The positions of a slice's first and last ties.
@@ -102,6 +104,10 @@ fn slice_at(at: Size, spans: [Span], ties: [Pool]) -> Slice {
     to: ties[last].to,
     upward: tally_of(ties[last..end]),
     downward: tally_of(ties[start..first + 1]),
+    ties: ties[first..last + 1].map(tie => Tally {
+      right: tie.right,
+      wrong: tie.count - tie.right,
+    }),
   }
 }
 

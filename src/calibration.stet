@@ -35,6 +35,7 @@ spec fn Panel.describes(self, answers: [Answer]) -> Bool {
     and pools.are_finest(@pools, answers)
     and band.covers(@band, answers)
     and band.isolates_common(@band, answers)
+    and sparing.is_fair(@band, answers)
 }
 
 fn Panel.new(answers: [Answer], sampling: Sampling) -> Panel {
@@ -62,7 +63,9 @@ fn Panel.new(answers: [Answer], sampling: Sampling) -> Panel {
   curve = pools.fit(answers)
   proof pools.a_rising_curve_never_falls(curve)
   strips = sparing.spare(band.around(curve, answers, sampling), answers)
-  Panel { pools: curve, band: strips, overconfident: verdict.overconfident(strips) }
+  overconfident = verdict.overconfident(strips)
+  proof sparing.ranges_did_worse(overconfident, strips, answers)
+  Panel { pools: curve, band: strips, overconfident }
 }
 
 pub fn Panel.answer_count(self) -> Int { @pools.sum(pool => pool.count) }
@@ -88,6 +91,8 @@ proof fn sides_add_up(all: [Review], long_from: Days) {
 proof fn describes_any_order(panel: Panel, a: [Answer], b: [Answer]) {
   require panel.describes(a), is_permutation(a, b)
   claim panel.describes(b)
+
+  sparing.is_fair_in_any_order(panel.band, a, b)
 }
 
 pub fn Calibration.new(all: [Review], long_from: Days, sampling: Sampling) -> Calibration {

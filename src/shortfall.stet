@@ -61,3 +61,42 @@ pub fn Shortfall.is_clear(self) -> Bool {
   excess = Integer.from_i128(@excess)
   @excess > 0 and excess.mul(excess).compare(Integer.from_i128(@variance).mul_int(4)) > 0
 }
+
+pub spec fn Shortfall.is_of(self, answers: [Answer], from: Chance, to: Chance) -> Bool {
+  @excess == between(answers, from, to) and @variance == variance_between(answers, from, to)
+}
+
+// The sums from `from` to `to` are those up to `end` plus those from `start`.
+pub spec fn adds_up(
+  answers: [Answer],
+  from: Chance,
+  end: Chance,
+  start: Chance,
+  to: Chance,
+) -> Bool {
+  between(answers, from, to) == between(answers, from, end) + between(answers, start, to)
+    and variance_between(answers, from, to)
+      == variance_between(answers, from, end) + variance_between(answers, start, to)
+}
+
+pub proof fn parts_add_up(answers: [Answer], from: Chance, end: Chance, start: Chance, to: Chance) {
+  require from <= end < start <= to
+  require every answer in answers { not (end < answer.predicted < start) }
+  claim adds_up(answers, from, end, start, to)
+}
+
+// The whole has at least its low part's variance. So if only the whole is clearly short, it has
+// more excess than that part.
+pub proof fn the_rest_is_short(
+  answers: [Answer],
+  from: Chance,
+  end: Chance,
+  start: Chance,
+  to: Chance,
+) {
+  require adds_up(answers, from, end, start, to)
+  require is_clear_between(answers, from, to), not is_clear_between(answers, from, end)
+  claim between(answers, start, to) > 0
+
+  prove variance_between(answers, start, to) >= 0
+}

@@ -47,7 +47,13 @@ fn are_close(low: Chance, high: Chance) -> Bool {
 }
 
 fn is_common(tie: Pool, total: Size) -> Bool {
-  tie.count >= common_count and tie.count * common_one_in >= total
+  tie.count >= common_count and tie.count >= total.ceil_div(common_one_in)
+}
+
+spec fn is_lone_or_rare(span: Span, ties: [Pool], total: Size) -> Bool {
+  every at, tie in ties {
+    if span.first < span.last and span.first <= at <= span.last { not is_common(tie, total) }
+  }
 }
 
 // Whether enough answers lie near both ends of a slice, to bound the curve for those inside it.
@@ -65,11 +71,13 @@ fn has_witnesses(predictions: [Chance], start: Int, end: Int, first: Pool, last:
 fn spans_of(ties: [Pool], predictions: [Chance]) -> List<Span> {
   proved require every tie in ties { tie.from == tie.to }
   claim fill(result, ties.size)
+  claim every span in result { is_lone_or_rare(span, ties, predictions.size) }
   claim every span in result { are_close(ties[span.first].from, ties[span.last].to) }
 
   var spans = List<Span>(), start = 0, end = 0
   for at, tie in ties {
     invariant fill(spans, at)
+    invariant every span in spans { is_lone_or_rare(span, ties, predictions.size) }
     invariant every span in spans { are_close(ties[span.first].from, ties[span.last].to) }
 
     if edit spans.last() is some(span)
@@ -155,6 +163,7 @@ pub fn cut(answers: [Answer]) -> List<Slice> {
       and slice.to - slice.from < 0.005
   }
 
+  claim every slice in result { hides_none(slice.from, slice.to, answers) }
   claim every at in 0..result.size { is_counted(at, result, answers) }
 
   ties = pools.by_prediction(answers)

@@ -3,21 +3,81 @@
 import ./band { Band, Strip }
 import ./pools { Answer }
 import ./shortfall { Shortfall }
-import ./verdict
+import ./verdict { Range }
+
+part sparing_lemmas
+
+// A run of strips below the diagonal begins at `first`, and goes on at least to `last`.
+spec fn is_low_end(first: Int, last: Int, strips: [Strip]) -> Bool {
+  0 <= first <= last < strips.size
+    and (first == 0 or strips[first - 1].high >= strips[first - 1].from)
+    and (every at in first..last + 1 { strips[at].high < strips[at].from })
+}
+
+// A low end is spared just if its answers aren't clearly short, or a longer one is spared.
+pub spec fn is_fair(strips: [Strip], answers: [Answer]) -> Bool {
+  (every strip in strips { strip.high < strip.from or not strip.is_spared })
+    and (every first in 0..strips.size {
+      every last in first..strips.size {
+        if is_low_end(first, last, strips) {
+          strips[last].is_spared
+            == (not shortfall.is_clear_between(answers, strips[first].from, strips[last].to)
+              or (last + 1 < strips.size and strips[last + 1].is_spared))
+        }
+      }
+    })
+}
+
+// Says of each strip whether it closes a low end that isn't clearly short.
+fn passable_ends(strips: Band, answers: [Answer]) -> List<Bool> {
+  proved require shortfall.are_sorted(answers) and band.covers(strips, answers)
+  claim result.size == strips.size
+  claim are_passable_ends(result, strips, answers)
+
+  var ends = List<Bool>(), total = Shortfall {}
+  spec var first = 0
+  for at, strip in strips {
+    invariant ends.size == at and are_passable_ends(ends, strips, answers)
+    invariant if first == at {
+      total == Shortfall {} and (at == 0 or strips[at - 1].high >= strips[at - 1].from)
+    } else {
+      is_low_end(first, at - 1, strips)
+        and total.is_of(answers, strips[first].from, strips[at - 1].to)
+    }
+
+    if verdict.is_below_diagonal(strip) {
+      total.add(answers, strip.from, strip.to)
+      prove total.is_of(answers, strips[first].from, strip.to) by {
+        if first < at { strips_add_up(strips, answers, first, at, at) }
+      }
+
+      ends.push(not total.is_clear())
+    } else {
+      total = Shortfall {}
+      spec first = at + 1
+      ends.push(false)
+    }
+  }
+
+  ends
+}
 
 // In each run of strips below the diagonal, marks the longest low end that isn't clearly short.
 pub fn spare(strips: Band, answers: [Answer]) -> Band {
-  proved require shortfall.are_sorted(answers)
+  proved require shortfall.are_sorted(answers) and band.covers(strips, answers)
+  claim is_fair(result, answers)
+  claim result.size == strips.size
+  claim every at, strip in result { strip == Strip { ..strips[at], is_spared: strip.is_spared } }
 
-  var marks = List.filled(strips.size, false), first = 0, total = Shortfall {}
-  for at, strip in strips {
-    if verdict.is_below_diagonal(strip) {
-      total.add(answers, strip.from, strip.to)
-      if not total.is_clear() { marks[first..at + 1].fill(true) }
-    } else {
-      first = at + 1
-      total = Shortfall {}
+  ends = passable_ends(strips, answers)
+  var marks = List.filled(strips.size + 1, false)
+  for at in reverse 0..strips.size {
+    invariant not marks[strips.size]
+    invariant every i in at..strips.size {
+      marks[i] == (ends[i] or (marks[i + 1] and strips[i].high < strips[i].from))
     }
+
+    marks[at] = ends[at] or (marks[at + 1] and verdict.is_below_diagonal(strips[at]))
   }
 
   List.filled_by(strips.size, at => Strip { ..strips[at], is_spared: marks[at] })

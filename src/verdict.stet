@@ -8,7 +8,7 @@ pub data Range { from: Chance, to: Chance } where from <= to
 // The diagonal is lowest at a strip's left end, so that's where the band's top has to clear it.
 pub fn is_below_diagonal(strip: Strip) -> Bool { strip.high < strip.from }
 
-fn is_blamed(strip: Strip) -> Bool { is_below_diagonal(strip) and not strip.is_spared }
+pub fn is_blamed(strip: Strip) -> Bool { is_below_diagonal(strip) and not strip.is_spared }
 
 // The range begins where a strip begins and ends where one ends, so it never runs past the band.
 spec fn ends_on_strips(range: Range, strips: [Strip]) -> Bool {
@@ -39,6 +39,15 @@ pub spec fn are_longest(ranges: [Range], strips: [Strip]) -> Bool {
   }
 }
 
+// No range begins just after a strip that's blamed.
+pub spec fn begin_runs(ranges: [Range], strips: [Strip]) -> Bool {
+  every range in ranges {
+    every at in 1..strips.size {
+      if strips[at].from == range.from { not is_blamed(strips[at - 1]) }
+    }
+  }
+}
+
 // Every strip that's wholly below the diagonal is in one of the ranges, unless it's spared.
 pub spec fn is_complete(ranges: [Range], strips: [Strip]) -> Bool {
   every strip in strips {
@@ -54,6 +63,7 @@ pub fn overconfident(strips: Band) -> List<Range> {
   claim is_justified(result, strips)
   claim is_complete(result, strips)
   claim are_longest(result, strips)
+  claim begin_runs(result, strips)
 
   // Nobody is told that a prediction is too high where the curve shows that it was met.
   claim every range in result {

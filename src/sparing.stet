@@ -37,6 +37,7 @@ fn passable_ends(strips: Band, answers: [Answer]) -> List<Bool> {
   var ends = List<Bool>(), total = Shortfall {}
   spec var first = 0
   for at, strip in strips {
+    // The strips so far are judged, and `total` has the answers of the run that began at `first`.
     invariant ends.size == at and are_passable_ends(ends, strips, answers)
     invariant if first == at {
       total == Shortfall {} and (at == 0 or strips[at - 1].high >= strips[at - 1].from)

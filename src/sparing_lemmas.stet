@@ -60,9 +60,7 @@ proof fn blamed_strips_did_worse(strips: Band, answers: [Answer], start: Int, la
 
   first = start_of_run(start, strips)
   prove is_low_end(first, last, strips)
-  prove shortfall.is_clear_between(answers, strips[first].from, strips[last].to)
   if first < start {
-    prove is_low_end(first, start - 1, strips)
     strips_add_up(strips, answers, first, start, last)
     shortfall.the_rest_is_short(
       answers,
@@ -99,11 +97,4 @@ pub proof fn ranges_did_worse(ranges: [Range], strips: Band, answers: [Answer]) 
 pub proof fn is_fair_in_any_order(strips: [Strip], a: [Answer], b: [Answer]) {
   require is_fair(strips, a), is_permutation(a, b)
   claim is_fair(strips, b)
-
-  prove every first in 0..strips.size {
-    every last in first..strips.size {
-      shortfall.is_clear_between(a, strips[first].from, strips[last].to)
-        == shortfall.is_clear_between(b, strips[first].from, strips[last].to)
-    }
-  }
 }

@@ -1,14 +1,7 @@
 # Notes
 
 ## Open questions about the spec
-- **Where does a long gap begin?** The spec doesn't say. Here it's 7 days or more, unless
-  `--long-from` says otherwise. A fixed default keeps charts of different weeks comparable.
-- **How sure is the band?** The spec doesn't say. Here it's 95% for the whole curve at once. That's
-  wider than 95% at each point, which would shade some range of most honest models by chance.
-- **Are short and long gaps pooled together?** Here each is pooled by itself, so the rules below
-  hold for each panel, and one prediction may be in a pool of both.
-- **Should a range span predictions that were never made?** Here poor predictions at 30% and 100%,
-  with none between, are "overconfident at 30% to 100%". The alternative is two ranges.
+None.
 
 ## Rules that must always hold
 1. Identical predictions always land in the same pool.
@@ -28,6 +21,8 @@
   identical. Labels round to a hundredth of a percent, so two pools may show the same prediction,
   and a band that's just under the diagonal may seem in the report to touch it. An overconfident
   range's label has more places if rounding would take in a neighboring strip.
+- Each panel is pooled by itself, so the rules above hold for each, and one prediction may be in a
+  pool of both.
 - Neighbors that do exactly as well as each other share a pool.
 - One bad row fails the whole run, with its line number. So does a file with no answers. If only one
   kind of gap has none, its panel says so.
@@ -41,8 +36,9 @@
   at the ends of a cluster, and its last few answers aren't shaded. The strip's other answers widen
   it where recall falls among them. A top is then raised to match any higher one on its left, and a
   bottom is lowered to match any lower one on its right.
-- Overconfident strips with no other prediction between them make one range. Where there are no
-  predictions, the curve and the band are joined by straight lines, which decide nothing.
+- Overconfident strips with no other prediction between them make one range, which may span
+  predictions that were never made. There the curve and the band are joined by straight lines, which
+  decide nothing.
 - A range's low end is spared once, in exact arithmetic. What's left isn't judged again, so it did
   worse than predicted, but may not be clearly short by itself.
 - A range or a whole band that's narrower than 5 pixels is drawn 5 pixels wide, with the band and

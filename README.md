@@ -64,24 +64,33 @@ They cover runs that finish, and don't rule out a crash. Proved of each panel:
 - The pool counts add up to the number of answers, and each answer is in the panel for its gap.
 - The share of right answers rises from each pool to the next.
 - No more is pooled than has to be: no pool can be cut in two so that its lower part does worse.
-- Every prediction is in one strip of the band. Each strip runs from a prediction to a prediction, is
-  under half a percent wide, and holds the height of every pool that it meets.
+- Every prediction is in one strip of the band. Each strip runs from a prediction to a prediction, and
+  is under half a percent wide. A prediction with at least 100 answers and one in 200 shares none.
+- Just those strips are spared that the rule above spares, in exact arithmetic.
 - An overconfident range runs from the start of a strip to the end of one, and every strip that it
-  touches is wholly below the diagonal. Every such strip is in a range, and neighbors share one.
-- No prediction is called overconfident if its pool did as well as it said.
+  touches is wholly below the diagonal and not spared. Every such strip is in a range, and neighbors
+  share one.
+- A range's own answers, taken together, did worse than predicted. So did those of its first strip,
+  its first two, and so on.
 - Widening thin strips for the picture changes neither their heights nor which are below the
-  diagonal, and just those are shaded. A range's rounded label takes in no other strip.
+  diagonal or spared, so the same strips are shaded. A range's rounded label takes in no other strip.
 - The same reviews and options give the same findings, in any order.
 
+Checked on every run, and proved only in that a run stops rather than break them:
+- The band holds the curve, and reaches above and below it unless it's at 100% or 0% on that side.
+- So no prediction is called overconfident if its pool did as well as it said.
+
 Only tested:
-- How high and low the band goes. Counting the answers for each strip's edges is proved, but turning
-  the counts into limits isn't. Tests compare those with exact binomial limits.
+- How high and low the band goes. Counting the answers from each end of a strip outward is proved.
+  Counting those inside it isn't, and nor is turning the counts into limits. Tests compare those with
+  exact binomial limits.
 - The band's 95%, and that honest predictions are seldom shaded. Those are tested by exact odds on
   small studies of two predictions, and by simulated studies of smooth, flat, steep, stepped and
   falling curves. The redraws only estimate how much bad luck to allow for, so the true rate varies
   a little with the seed.
 - That clearly overconfident predictions are found, even in a small cluster.
-- That the band's edges never fall, and leave room for luck around the curve.
+- That the band's edges never fall, and that the room they leave is enough for luck, even where
+  recall falls inside a strip.
 - That the pools match the textbook formula for the closest rising curve.
 - Reading the CSV, and writing the SVG and the report. Tests read both back and compare them with the
   findings, including thin bands and close neighbors.

@@ -12,9 +12,14 @@ None.
 5. A few unlucky answers don't get honest predictions called overconfident. Nor do a few poor answers
    at a much higher prediction.
 6. The same answers and seed give the same chart, in whatever order the rows come.
-7. Every strip that's wholly below the diagonal is shaded, unless it's spared as README.md says. The
-   chart and the report name the same ranges.
+7. Every strip that's wholly below the diagonal is shaded where it's in view, unless it's spared as
+   README.md says. The chart, the report and the summary name the same ranges.
 8. The band leaves room above and below the curve, unless the curve is at 100% or 0% on that side.
+9. A panel's `overconfident` and `unshaded` rows count each answer exactly once. Filtering its answers
+   by a row's `from` and `to` gives that row's figures, and the chart agrees.
+10. The bars add up to the answers in view.
+11. Zooming changes no finding, and never shades a prediction that isn't overconfident. A range in
+    view is always visible or pointed at.
 
 ## Other rules that a user would notice
 - Predictions are rounded to 15 decimal places, so `0.3`, `3e-1` and `0.30000000000000004` are
@@ -41,9 +46,18 @@ None.
   decide nothing.
 - A range's low end is spared once, in exact arithmetic. What's left isn't judged again, so it did
   worse than predicted, but may not be clearly short by itself.
-- A range or a whole band that's narrower than 5 pixels is drawn 5 pixels wide, with the band and
-  the curve stretched to match. The stretching stops at the plot's edge, halfway to the next strip,
-  and before a shaded strip would meet the diagonal. Shading that's still thinner gets a pointer.
+- A range or a whole band with under 5 pixels in view is drawn 5 pixels wide, with the band and the
+  curve stretched to match. The stretching stops at the plot's edge, halfway to the next strip, and
+  before a shaded strip would meet the diagonal. Nothing is stretched into view from outside it.
+  Shading that's still thinner gets a pointer, which the legend then explains. Close pointers merge.
+- A range or a pool is in view if any of it is, even just an end, or a part where no prediction was
+  made. A pool on the frame keeps its whole thickness. The ranges that are wholly outside are named
+  in the tooltip of the line that counts them.
+- Ticks are 1, 2 or 5 times a power of ten apart, so an axis may have none at its ends.
+- Ranges are ranked by their rounded shortfalls, so two that look tied are.
+- A bar's red part is its share of the bar's height, however thin. If several bars are tallest, the
+  first is labeled. A panel with no answers has no bars or sizes.
+- `--zoom 0,1` is refused beside `--summary` or `--report`, though it's the default.
 - A panel with more than two ranges, or two whose labels don't fit, gives their number in its
   heading, and the tooltips and the report name them.
 - Predictions that are too low aren't shaded.

@@ -1,4 +1,4 @@
-// Works out all that the chart and the report show.
+// Works out all that the chart, the report and the summary show.
 import ./band { Band, Sampling }
 import ./pools { Answer, Pool }
 import ./reviews { Days, Review }
@@ -10,10 +10,12 @@ pub type Gap = short | long
 
 // The findings for one kind of review gap.
 pub type Panel {
+  pub readonly answers: List<Answer>,
   pub readonly pools: List<Pool>,
   pub readonly band: Band,
   pub readonly overconfident: List<Range>,
 }
+  claim shortfall.are_sorted(@answers)
   claim pools.rises(@pools)
   claim pools.never_falls(@pools)
   claim band.holds_curve(@band, @pools)
@@ -38,9 +40,9 @@ spec fn Panel.describes(self, answers: [Answer]) -> Bool {
     and sparing.is_fair(@band, answers)
 }
 
-fn Panel.new(answers: [Answer], sampling: Sampling) -> Panel {
+fn Panel.new(take answers: List<Answer>, sampling: Sampling) -> Panel {
   proved require shortfall.are_sorted(answers)
-  claim result.describes(answers)
+  claim result.answers == answers and result.describes(answers)
 
   // No prediction is called overconfident if the learners in its pool did as well as it said.
   claim every answer in answers {
@@ -65,7 +67,7 @@ fn Panel.new(answers: [Answer], sampling: Sampling) -> Panel {
   strips = sparing.spare(band.around(curve, answers, sampling), answers)
   overconfident = verdict.overconfident(strips)
   proof sparing.ranges_did_worse(overconfident, strips, answers)
-  Panel { pools: curve, band: strips, overconfident }
+  Panel { answers, pools: curve, band: strips, overconfident }
 }
 
 pub fn Panel.answer_count(self) -> Int { @pools.sum(pool => pool.count) }
@@ -110,8 +112,8 @@ pub fn Calibration.new(all: [Review], long_from: Days, sampling: Sampling) -> Ca
     long: Panel(long, sampling),
   }
 
-  proof describes_any_order(findings.short, short, short_answers(all, long_from))
-  proof describes_any_order(findings.long, long, long_answers(all, long_from))
+  proof describes_any_order(findings.short, findings.short.answers, short_answers(all, long_from))
+  proof describes_any_order(findings.long, findings.long.answers, long_answers(all, long_from))
   findings
 }
 

@@ -7,6 +7,7 @@ import ./calibration { Calibration }
 import ./chart
 import ./report
 import ./reviews { Days }
+import ./summary
 
 // Charts predicted chances of remembering a word against what learners recalled, as SVG. FILE, or
 // standard input, is CSV with the columns predicted (0 to 1), outcome (right or wrong) and days.
@@ -14,9 +15,10 @@ data Options {
   file: cli.FileOrDash?,
   out: cli.File?,         // save to this file instead of printing
   report: Bool,           // list the pools as text instead of drawing the chart
+  summary: Bool,          // list the size of each range as CSV instead of drawing the chart
   long_from: Days = 7.0,  // a gap of this many days or more is long
   seed: Int = 1,          // the same seed gives the same bands
-}
+} where not (summary and report), "--summary can't be used with --report"
 
 Options is cli.Cli {
   file as "FILE", out as "-o --out", long_from as "--long-from DAYS"
@@ -53,11 +55,17 @@ fn read_input(options: Options) -> List<u8> {
   redirected.read_all()
 }
 
+fn render(findings: Calibration, options: Options) -> Text {
+  if options.report { return report.write(findings) }
+  if options.summary { return summary.write(findings) }
+  chart.draw(findings)
+}
+
 fn run(options: Options) {
   input = read_input(options) catch io.Error(e) { fail Failure { step: :opening, message: "{e}" } }
   all = reviews.parse(input) catch e { fail Failure { step: :parsing, message: e.message() } }
   findings = Calibration(all, options.long_from, Sampling { seed: options.seed })
-  output = if options.report { report.write(findings) } else { chart.draw(findings) }
+  output = render(findings, options)
   io.save_or_print(options.out?.path(), add => add(output)) catch e {
     fail Failure { step: :writing, message: "couldn't write the output: {e}" }
   }

@@ -265,3 +265,77 @@ test "so is each range" with scenarios {
 
     """)
 }
+
+fn expect_summary(rows: Str, lines: Str, options: Str = "") {
+  stdout = "gaps,part,from,to,answers,right,expected,shortfall,luck\n{lines}\n"
+  with_tool(() => {
+    expect run_command("--summary {options}", input: "predicted,outcome,days\n{rows}")
+      == CommandResult { stdout }
+  })
+}
+
+test "the summary cuts across a pool, and counts spared answers as unshaded" with scenarios {
+  rows = rows_of([("0.5", 90, 100), ("0.99", 0, 200)])
+  expect_summary(rows, """
+    short,unshaded,0.5,0.5,100,90,50.0,-40.0,10.0
+    short,overconfident,0.99,0.99,200,0,198.0,198.0,2.8
+    short,all,0.5,0.99,300,90,248.0,158.0,10.4
+    """)
+}
+
+test "it has each range and each stretch around them, with short gaps first" with scenarios {
+  short = [("0.3", 30, 100), ("0.4", 0, 200), ("0.5", 60, 100), ("0.9", 90, 100), ("1", 50, 100)]
+  long = [("0.8", 40, 100), ("0.9", 50, 100), ("0.95", 95, 100)]
+  rows = rows_of(short, days: 10) + rows_of(long, days: 14)
+  expect_summary(
+    rows,
+    """
+      short,unshaded,0.3,0.3,100,30,30.0,0.0,9.2
+      short,overconfident,0.4,0.4,200,0,80.0,80.0,13.9
+      short,unshaded,0.5,0.9,200,150,140.0,-10.0,11.7
+      short,overconfident,1,1,100,50,100.0,50.0,0.0
+      short,all,0.3,1,600,230,350.0,120.0,20.3
+      long,overconfident,0.8,0.9,200,90,170.0,80.0,10.0
+      long,unshaded,0.95,0.95,100,95,95.0,0.0,4.4
+      long,all,0.8,0.95,300,185,265.0,80.0,10.9
+      """,
+    "--long-from 14",
+  )
+}
+
+test "its halves go up, and no shortfall is -0.0" with scenarios {
+  rows = "0,0,1\n1e-05,0,1\n0.30000000000000004,1,1\n0.66,0,1\n0.15,1,7\n1,1,7\n"
+  expect_summary(rows, """
+    short,unshaded,0,0.66,4,1,1.0,0.0,1.3
+    short,all,0,0.66,4,1,1.0,0.0,1.3
+    long,unshaded,0.15,1,2,2,1.2,-0.8,0.7
+    long,all,0.15,1,2,2,1.2,-0.8,0.7
+    """)
+}
+
+test "it gives predictions in full" with scenarios {
+  rows = rows_of([("0.6", 60, 100), ("0.814446", 3, 30)])
+  expect_summary(rows, """
+    short,unshaded,0.6,0.6,100,60,60.0,0.0,9.8
+    short,overconfident,0.814446,0.814446,30,3,24.4,21.4,4.3
+    short,all,0.6,0.814446,130,63,84.4,21.4,10.7
+    """)
+}
+
+test "it calls nothing overconfident, though the shortfall is more than luck" with scenarios {
+  rows = List.filled_by(9, i => rows_of([("0.{50 + 5 * i}", 8 + i, 20)], days: 30)).join("")
+  expect_summary(rows, """
+    long,unshaded,0.5,0.9,180,108,126.0,18.0,11.8
+    long,all,0.5,0.9,180,108,126.0,18.0,11.8
+    """)
+}
+
+test "the summary can be saved, but doesn't go with the report" with scenarios {
+  with_tool(() => {
+    refused = run_command("in --summary --report -o out")
+    expect refused.exit_code == 2 and read_file("out") == "old"
+    expect refused.stderr.contains("--summary can't be used with --report")
+    expect run_command("in --summary -o out") == CommandResult {}
+    expect read_file("out") == run_command("in --summary").stdout
+  })
+}

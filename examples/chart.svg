@@ -1,6 +1,6 @@
-<svg xmlns="http://www.w3.org/2000/svg" width="1100" height="690" viewBox="0 0 1100 690" role="img" font-family="Helvetica, Arial, sans-serif" font-size="14" fill="#1f2933">
+<svg xmlns="http://www.w3.org/2000/svg" width="1100" height="894" viewBox="0 0 1100 894" role="img" font-family="Helvetica, Arial, sans-serif" font-size="14" fill="#1f2933">
 <title>Are the predictions honest?</title>
-<rect width="1100" height="690" fill="white"/>
+<rect width="1100" height="894" fill="white"/>
 <text x="80" y="44" font-size="26" font-weight="bold">Are the predictions honest?</text>
 <g transform="translate(80 74)" font-size="13">
 <path d="M2,0 h24" stroke="#14508c" stroke-width="5.00" stroke-linecap="round"/>
@@ -13,7 +13,7 @@
 <text x="576" y="4">Overconfident: band and answers are below the ideal</text>
 </g>
 <text x="1060" y="44" font-size="12" text-anchor="end" fill="#5f6b78">Seed 1</text>
-<g class="short" transform="translate(80 180)">
+<g class="short" transform="translate(80 204)">
 <text y="-54" font-size="18" font-weight="bold">Short gaps: under 7 days</text>
 <text y="-33" fill="#5f6b78">10,622 answers in 47 pools</text>
 <g font-size="12" fill="#5f6b78"><path d="M0,0 V440 M0,0 H440" stroke="#e3e7eb"/>
@@ -92,7 +92,11 @@
 <path class="pool" d="M421.37,0.00 421.79,0.00"><title>Predicted 95.77% to 95.86%, recalled 100% (72 of 72)</title></path>
 </g>
 </g>
-</g><g class="long" transform="translate(620 180)">
+<text class="caption" y="520" font-weight="bold" fill="#1f2933">All answers together</text>
+<text class="caption" y="540" font-weight="normal" fill="#1f2933">Mean prediction 70.55%, recall 70.66%</text>
+<text class="caption" y="560" font-weight="normal" fill="#1f2933">Shortfall -11.9, give or take 76.6 for luck</text>
+</g>
+<g class="long" transform="translate(620 204)">
 <text y="-54" font-size="18" font-weight="bold">Long gaps: 7 days or more</text>
 <text y="-33" fill="#5f6b78">9,378 answers in 40 pools</text>
 <g font-size="12" fill="#5f6b78"><path d="M0,0 V440 M0,0 H440" stroke="#e3e7eb"/>
@@ -117,7 +121,7 @@
 <text x="220" y="480" text-anchor="middle">Predicted chance of remembering</text>
 <text transform="translate(-48 220) rotate(-90)" text-anchor="middle">Actually recalled</text>
 <text y="-14" fill="#c2381f">Overconfident at 71.02% to 92.29%</text>
-<g class="overconfident" fill="#c2381f"><title>Overconfident at 71.02% to 92.29%</title>
+<g class="overconfident" fill="#c2381f"><title>Overconfident at 71.02% to 92.29%: 4,969 answers, shortfall 767.5</title>
 <g opacity="0.1"><rect x="312.47" y="0.00" width="93.62" height="440.00"/></g>
 <g opacity="0.4"><polygon points="312.47,132.33 314.48,132.33 314.60,128.34 316.77,128.34 316.83,127.08 318.99,127.08 319.01,127.08 321.12,127.08 321.27,127.08 323.31,127.08 323.40,126.80 325.58,126.80 325.60,126.50 327.79,126.50 327.82,126.28 329.98,126.28 330.08,125.88 332.19,125.88 332.22,125.66 334.27,125.66 334.40,124.89 336.54,124.89 336.62,123.45 338.80,123.45 338.84,122.66 340.98,122.66 341.00,122.47 343.13,122.47 343.31,121.13 345.39,121.13 345.41,118.93 347.59,118.93 347.69,118.93 349.79,118.93 349.90,118.93 351.98,118.93 352.08,118.93 354.15,118.93 354.22,118.00 356.38,118.00 356.41,116.58 358.58,116.58 358.69,116.57 360.78,116.57 360.82,115.83 363.00,115.83 363.01,115.18 365.20,115.18 365.20,112.71 367.37,112.71 367.42,110.17 369.60,110.17 369.61,109.29 371.76,109.29 371.80,108.97 373.99,108.97 374.01,108.38 376.19,108.38 376.21,106.81 378.38,106.81 378.41,105.09 380.58,105.09 380.62,103.68 382.76,103.68 382.80,102.90 385.00,102.90 385.04,101.05 387.19,101.05 387.20,101.05 389.38,101.05 389.41,100.99 391.56,100.99 391.57,100.99 391.60,100.99 391.60,100.99 393.79,100.99 393.83,98.02 395.57,98.02 395.57,96.78 395.98,96.78 396.01,93.73 398.12,93.73 398.14,93.45 398.20,93.45 398.21,89.80 399.97,89.80 399.97,89.80 400.40,89.80 400.40,88.21 401.91,88.21 401.91,84.48 402.60,84.48 402.60,73.70 404.07,73.70 404.07,72.47 404.79,72.47 404.81,41.72 406.10,41.72 406.10,33.90 312.47,127.53"/></g>
 </g>
@@ -167,5 +171,14 @@
 <path class="pool" d="M407.67,110.00 408.60,110.00"><title>Predicted 92.65% to 92.86%, recalled 75% (6 of 8)</title></path>
 </g>
 </g>
+<text class="caption" y="520" font-weight="bold" fill="#1f2933">All answers together</text>
+<text class="caption" y="540" font-weight="normal" fill="#1f2933">Mean prediction 61.68%, recall 52.4%</text>
+<text class="caption" y="560" font-weight="normal" fill="#1f2933">Shortfall 870.4, give or take 74.4 for luck</text>
+<text class="caption" y="590" font-weight="bold" fill="#1f2933">The overconfident range</text>
+<text class="caption" y="610" font-weight="normal" fill="#c2381f">71.02% to 92.29%: 4,969 answers, shortfall 767.5</text>
+</g>
+<g transform="translate(80 814)" font-size="13" fill="#5f6b78">
+<text y="36">Shortfall is how many fewer answers were right than predicted, and is negative if more were. Luck is two standard deviations.</text>
+<text y="54">A range is picked for doing badly, so its shortfall tends to overstate.</text>
 </g>
 </svg>

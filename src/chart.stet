@@ -2,6 +2,8 @@
 import markup
 import ./band { Strip }
 import ./calibration { Calibration, Gap, Panel }
+import ./captions { Line }
+import ./figures { Figures }
 import ./layout { Layout }
 import ./pools { Chance, Pool }
 import ./verdict { Range }
@@ -9,13 +11,12 @@ import ./wording
 
 const title = "Are the predictions honest?"
 const width = 1100
-const height = 690
-const plot_top = 180
+const plot_top = 204
 const plot_size = 440  // Each plot is a square, and has its own coordinates from its top left.
 const pool_stroke = 5.0
-
-// This many characters fit over a plot, and one range never needs more.
-const longest_headline = 60
+const captions_top = plot_size + 50
+const line_height = 20
+const heading_gap = 10
 
 const ink = "#1f2933"
 const faint_ink = "#5f6b78"
@@ -65,20 +66,22 @@ fn grid() -> Html {
     """
 }
 
-// Points from above the plot at shading that had no room to be widened, and may be too thin to see.
+// Shading that had no room to be widened may be too thin to see.
+fn needs_pointer(shade: Range) -> Bool { shade.to - shade.from < layout.thinnest }
+
 fn pointer(shade: Range) -> Html {
-  if shade.to - shade.from >= layout.thinnest { return "" }
+  if not needs_pointer(shade) { return "" }
   """
     <path class="pointer" d="M{pixels((x_of(shade.from) + x_of(shade.to)) / 2.0)},-1 l-4,-7 h8 z"/>
     """
 }
 
 // Tints the shade, and fills the space between the band's top and the diagonal more strongly.
-fn shading(label: Str, shade: Range, strips: [Strip]) -> Html {
+fn shading(tooltip: Str, shade: Range, strips: [Strip]) -> Html {
   Range { from, to } = shade
   inside = strips.filter(strip => from <= strip.from <= to)
   """
-    <g class="overconfident" fill="{warning_color}"><title>Overconfident at {label}</title>
+    <g class="overconfident" fill="{warning_color}"><title>{tooltip}</title>
     <g opacity="0.1"><rect x="{pixels(x_of(from))}" y="0.00" width="{pixels(x_of(to) - x_of(from))}" height="{pixels(y_of(0))}"/></g>
     <g opacity="0.4"><polygon points="{top_edge(inside)} {point(to, to)} {point(from, from)}"/></g>
     {pointer(shade)}</g>
@@ -124,21 +127,20 @@ fn diagonal() -> Html {
     """
 }
 
-// The report and the tooltips list every range, however many there are.
+// One range always fits. The report and the tooltips list every range, however many there are.
 fn headline(panel: Panel) -> Text {
   count = panel.overconfident.size
   listed = wording.verdict(panel)
-  if count <= 2 and listed.size <= longest_headline { return listed }
+  if count <= 2 and listed.size <= captions.longest_line { return listed }
   "Overconfident in the {count} shaded ranges"
 }
 
-fn results(panel: Panel) -> Html {
+fn results(panel: Panel, ranges: [Figures]) -> Html {
   if panel.pools.is_empty() { return diagonal() }
   color = if panel.overconfident.is_empty() { faint_ink } else { warning_color }
   drawn = Layout(panel)
   shades = List.filled_by(drawn.shaded.size, at => {
-    label = wording.overconfident_range(panel.overconfident[at], panel.band)
-    shading(label, drawn.shaded[at], drawn.band)
+    shading(captions.range_tooltip(ranges[at], panel.band), drawn.shaded[at], drawn.band)
   })
 
   """
@@ -150,19 +152,53 @@ fn results(panel: Panel) -> Html {
     """
 }
 
-fn plot(findings: Calibration, gap: Gap) -> Html {
+// Some SVG, and how far down it reaches.
+data Block { svg: Html, bottom: Int }
+
+fn sizes(panel: Panel, ranges: [Figures]) -> List<Line> {
+  all = figures.of_all(panel) else return []
+  captions.totals(all) + captions.greatest(ranges, panel.band)
+}
+
+fn caption_block(lines: [Line]) -> Block {
+  var texts = List<Html>(), y = captions_top
+  for line in lines {
+    y += if line.tone is :heading { line_height + heading_gap } else { line_height }
+    weight = if line.tone is :heading { "bold" } else { "normal" }
+    color = if line.tone is :warning { warning_color } else { ink }
+    texts.push("""
+      <text class="caption" y="{y}" font-weight="{weight}" fill="{color}">{line.text}</text>
+
+      """)
+  }
+
+  Block { svg: "{texts}", bottom: y }
+}
+
+fn plot(findings: Calibration, gap: Gap) -> Block {
   panel = findings.panel(gap)
-  """
+  ranges = figures.of_ranges(panel)
+  below = caption_block(sizes(panel, ranges))
+  svg: Html = """
     <g class="{gap.name}" transform="translate({plot_left(gap)} {plot_top})">
     <text y="-54" font-size="18" font-weight="bold">{wording.heading(gap, findings.long_from)}</text>
     <text y="-33" fill="{faint_ink}">{wording.totals(panel)}</text>
     {grid()}
-    {results(panel)}
-    </g>
+    {results(panel, ranges)}
+    {below.svg}</g>
+    """
+  Block { svg, bottom: plot_top + below.bottom }
+}
+
+fn pointer_key(findings: Calibration) -> Html {
+  if not Gap.all.any(gap => Layout(findings.panel(gap)).shaded.any(needs_pointer)) { return "" }
+  """
+    <path d="M554,28 l-4,-7 h8 z" fill="{warning_color}"/>
+    <text x="576" y="28">Points at an overconfident range that's too thin to see well</text>
     """
 }
 
-fn legend(seed: Int) -> Html {
+fn legend(findings: Calibration) -> Html {
   """
     <g transform="translate({plot_left(:short)} 74)" font-size="13">
     <path d="M2,0 h24" stroke="{curve_color}" stroke-width="{pixels(pool_stroke)}" stroke-linecap="round"/>
@@ -173,19 +209,35 @@ fn legend(seed: Int) -> Html {
     <text x="328" y="4">95% band for the whole curve</text>
     <rect x="540" y="-7" width="28" height="14" fill="{warning_color}" opacity="0.45"/>
     <text x="576" y="4">Overconfident: band and answers are below the ideal</text>
-    </g>
-    <text x="{plot_left(:long) + plot_size}" y="44" font-size="12" text-anchor="end" fill="{faint_ink}">Seed {seed}</text>
+    {pointer_key(findings)}</g>
+    <text x="{plot_left(:long) + plot_size}" y="44" font-size="12" text-anchor="end" fill="{faint_ink}">Seed {findings.sampling.seed}</text>
     """
 }
 
+fn footnote(top: Int) -> Block {
+  svg: Html = """
+    <g transform="translate({plot_left(:short)} {top})" font-size="13" fill="{faint_ink}">
+    <text y="36">Shortfall is how many fewer answers were right than predicted, and is negative if more were. Luck is two standard deviations.</text>
+    <text y="54">A range is picked for doing badly, so its shortfall tends to overstate.</text>
+    </g>
+    """
+  Block { svg, bottom: top + 54 }
+}
+
 pub fn draw(findings: Calibration) -> Text {
+  short = plot(findings, :short)
+  long = plot(findings, :long)
+  note = footnote(max(short.bottom, long.bottom))
+  height = note.bottom + 26
   picture: Html = """
     <svg xmlns="http://www.w3.org/2000/svg" width="{width}" height="{height}" viewBox="0 0 {width} {height}" role="img" font-family="Helvetica, Arial, sans-serif" font-size="14" fill="{ink}">
     <title>{title}</title>
     <rect width="{width}" height="{height}" fill="white"/>
     <text x="{plot_left(:short)}" y="44" font-size="26" font-weight="bold">{title}</text>
-    {legend(findings.sampling.seed)}
-    {Gap.all.map(gap => plot(findings, gap))}
+    {legend(findings)}
+    {short.svg}
+    {long.svg}
+    {note.svg}
     </svg>
 
     """

@@ -47,7 +47,7 @@ test "a lone prediction's band and shading can be seen, and an empty panel says 
   expect short.count(`<rect x="217.50" y="0.00" width="5.00"`) == 1
   expect shapes(short, "<polygon").map(corners => corners.map(at => pixels(at.0 * 440.0)).join(" "))
     == ["217.50 222.50 222.50 217.50", "217.50 222.50 222.50 217.50"]
-  expect not short.contains(`class="pointer"`)
+  expect not short.contains(`class="pointer"`) and not short.contains("Points at")
   expect long.contains("No answers") and not long.contains(`class="curve"`)
 }
 
@@ -162,6 +162,9 @@ test "shading that the plot's edge cuts short gets a pointer" {
   all = repeated(1, 0, 100, 1.0)
   expect_a_true_picture(all)
   expect panels(all).0.contains(`<path class="pointer" d="M438.75,-1 `)
+
+  // The legend explains it, whichever panel it's in.
+  expect panels(repeated(1, 0, 100, each(1.0, 9.0))).0.contains(">Points at an overconfident range")
 }
 
 // The units between neighboring predictions. A pixel is 0.0023.
@@ -211,7 +214,8 @@ test "a range's label isn't rounded onto an honest neighbor" {
   ]
   (poor, honest, label) = each(cases)
   (svg, _) = panels(repeated(poor, 50, 100, 1.0) + repeated(honest, 100, 100, 1.0))
-  expect svg.count(">Overconfident at {label}<") == 2  // The heading and the tooltip have it.
+  expect svg.count(">Overconfident at {label}<") == 1
+  expect svg.count("<title>Overconfident at {label}: 100 answers, shortfall ") == 1
 }
 
 test "a heading counts the ranges if they're many or long, and each tooltip names its own" {
@@ -227,8 +231,11 @@ test "a heading counts the ranges if they're many or long, and each tooltip name
   expect_a_true_picture(all)
   (svg, _) = panels(all)
   expect svg.contains(">Overconfident in the 3 shaded ranges<")
-  expect svg.split_text("<title>Overconfident at ").list()[1..].map(rest => rest.cut('<').0)
-    == ["20%", "50%", "80%"]
+  expect svg.split_text("<title>Overconfident at ").list()[1..].map(rest => rest.cut('<').0) == [
+    "20%: 1,000 answers, shortfall 100.0",
+    "50%: 1,000 answers, shortfall 100.0",
+    "80%: 1,000 answers, shortfall 100.0",
+  ]
 
   (wordy, _) = panels(
     repeated(0.412345678901234, 100, 1000, 1.0)
@@ -247,6 +254,32 @@ test "what's spared is neither shaded nor named, though its band is below the di
   spared = findings_of(all).short.band[0]
   [(left, _)] = tints(svg) else panic("expected one tint")
   expect spared.high < spared.from and left > max(F64(spared.to), 0.98)
-  expect svg.count(">Overconfident at 99%<") == 2
+  expect svg.count(">Overconfident at 99%<") == 1
+  expect svg.count("<title>Overconfident at 99%: 200 answers, shortfall 198.0<") == 1
   expect svg.contains(">Overconfident: band and answers are below the ideal<")
+}
+
+// Returns the text that follows each tag that starts with `opening`.
+fn texts(svg: Str, opening: Str) -> List<Text> {
+  svg.split_text(opening)
+    .list()[1..]
+    .map(rest => { "{(rest.cut('>').1 else panic("the tag ends")).cut('<').0}" })
+}
+
+test "each panel gives its own sizes" {
+  (short, long) = panels(
+    repeated(0.5, 90, 100, 1.0) + repeated(0.99, 0, 200, 1.0) + repeated(0.5, 6000, 9000, 9.0)
+  )
+  expect texts(short, `class="caption"`) == [
+    "All answers together",
+    "Mean prediction 82.67%, recall 30%",
+    "Shortfall 158.0, give or take 10.4 for luck",
+    "The overconfident range",
+    "99%: 200 answers, shortfall 198.0",
+  ]
+  expect texts(long, `class="caption"`) == [
+    "All answers together",
+    "Mean prediction 50%, recall 66.67%",
+    "Shortfall -1,500.0, give or take 94.9 for luck",
+  ]
 }

@@ -1,6 +1,6 @@
 // Sizes up a panel's answers, as a whole and in parts. These figures decide nothing.
 import ./calibration { Panel }
-import ./pools { Answer, whole }
+import ./pools { Answer, Chance, Fraction, whole }
 import ./shortfall { Shortfall }
 import ./verdict { Range }
 
@@ -24,6 +24,10 @@ pub fn Figures.expected(self) -> Amount {
 }
 
 pub fn Figures.shortfall(self) -> Amount { @expected() - Amount(@right) }
+
+// These two round down, so that rounding them again for a label is as good as rounding just once.
+pub fn Figures.mean_prediction(self) -> Chance { Fraction.units(Int(@predicted / @count)) }
+pub fn Figures.recall(self) -> Chance { Fraction.units(Int(i128(@right) * whole / @count)) }
 
 // Two standard deviations are √variance / (whole / 40) twentieths of an answer. Rounding that down
 // loses nothing that rounding to tenths needs, so exact halves go up.
@@ -58,6 +62,10 @@ fn spanning(answers: [Answer], start: Int, end: Int) -> Range {
 pub fn of_all(panel: Panel) -> Figures? {
   if panel.answers.is_empty() { return none }
   Figures(panel.answers, spanning(panel.answers, 0, panel.answers.size))
+}
+
+pub fn of_ranges(panel: Panel) -> List<Figures> {
+  panel.overconfident.map(range => Figures(panel.answers, range))
 }
 
 pub data Part { is_overconfident: Bool, figures: Figures }

@@ -1,0 +1,52 @@
+// Words the sizes that the chart gives under each plot.
+import ./band { Strip }
+import ./figures { Amount, Figures }
+import ./wording
+
+// This many characters fit across a plot.
+pub const longest_line = 60
+
+const most_listed = 3
+
+pub type Tone = heading | plain | warning
+pub data Line { text: Text, tone: Tone = :plain }
+
+fn amount(value: Amount) -> Text { value.text().with_commas() }
+
+fn size_of(range: Figures) -> Text {
+  "{wording.counted(range.count, "answer")}, shortfall {amount(range.shortfall())}"
+}
+
+pub fn range_tooltip(range: Figures, strips: [Strip]) -> Text {
+  "Overconfident at {wording.overconfident_range(range.range, strips)}: {size_of(range)}"
+}
+
+pub fn totals(all: Figures) -> List<Line> {
+  mean = wording.percent(all.mean_prediction())
+  [
+    Line { text: "All answers together", tone: :heading },
+    Line { text: "Mean prediction {mean}, recall {wording.percent(all.recall())}" },
+    Line { text: "Shortfall {amount(all.shortfall())}, give or take {amount(all.luck)} for luck" },
+  ]
+}
+
+fn range_lines(range: Figures, strips: [Strip]) -> List<Line> {
+  label = "{wording.overconfident_range(range.range, strips)}:"
+  joined = "{label} {size_of(range)}"
+  texts: List<Text> = if joined.size <= longest_line { [joined] } else { [label, size_of(range)] }
+  texts.map(text => Line { text, tone: :warning })
+}
+
+// `ranges` is in rising order, and the sort keeps that order in a tie.
+pub fn greatest(ranges: [Figures], strips: [Strip]) -> List<Line> {
+  text = match ranges.size {
+    0 => return []
+    1 => "The overconfident range"
+    count if count <= most_listed => "Overconfident ranges, greatest shortfall first"
+    else => "The {most_listed} ranges of greatest shortfall, out of {ranges.size}"
+  }
+
+  ranked = ranges.sorted_by(range => -range.shortfall().units)
+  [Line { text, tone: :heading }]
+    + ranked.first_items(most_listed).flat_map(range => range_lines(range, strips))
+}

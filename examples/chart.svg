@@ -1,6 +1,6 @@
-<svg xmlns="http://www.w3.org/2000/svg" width="1100" height="894" viewBox="0 0 1100 894" role="img" font-family="Helvetica, Arial, sans-serif" font-size="14" fill="#1f2933">
+<svg xmlns="http://www.w3.org/2000/svg" width="1100" height="966" viewBox="0 0 1100 966" role="img" font-family="Helvetica, Arial, sans-serif" font-size="14" fill="#1f2933">
 <title>Are the predictions honest?</title>
-<rect width="1100" height="894" fill="white"/>
+<rect width="1100" height="966" fill="white"/>
 <text x="80" y="44" font-size="26" font-weight="bold">Are the predictions honest?</text>
 <g transform="translate(80 74)" font-size="13">
 <path d="M2,0 h24" stroke="#14508c" stroke-width="5.00" stroke-linecap="round"/>
@@ -11,6 +11,10 @@
 <text x="328" y="4">95% band for the whole curve</text>
 <rect x="540" y="-7" width="28" height="14" fill="#c2381f" opacity="0.45"/>
 <text x="576" y="4">Overconfident: band and answers are below the ideal</text>
+<rect y="17" width="28" height="14" fill="#8793a1"/>
+<text x="36" y="28">Answers at each prediction</text>
+<rect x="292" y="17" width="28" height="14" fill="#c2381f"/>
+<text x="328" y="28">Those in overconfident ranges</text>
 </g>
 <text x="1060" y="44" font-size="12" text-anchor="end" fill="#5f6b78">Seed 1</text>
 <g class="short" transform="translate(80 204)">
@@ -92,9 +96,214 @@
 <path class="pool" d="M421.37,0.00 421.79,0.00"><title>Predicted 95.77% to 95.86%, recalled 100% (72 of 72)</title></path>
 </g>
 </g>
-<text class="caption" y="520" font-weight="bold" fill="#1f2933">All answers together</text>
-<text class="caption" y="540" font-weight="normal" fill="#1f2933">Mean prediction 70.55%, recall 70.66%</text>
-<text class="caption" y="560" font-weight="normal" fill="#1f2933">Shortfall -11.9, give or take 76.6 for luck</text>
+<g transform="translate(0 558)">
+<g class="bar" transform="translate(0.50 0)"><title>Predicted 0% to under 2%: 0 answers, 0 in overconfident ranges</title>
+<rect y="-50" width="7.80" height="50" fill-opacity="0"/>
+<rect y="0.00" width="7.80" height="0.00" fill="#8793a1"/>
+<rect y="0.00" width="7.80" height="0.00" fill="#c2381f"/></g>
+<g class="bar" transform="translate(9.30 0)"><title>Predicted 2% to under 4%: 0 answers, 0 in overconfident ranges</title>
+<rect y="-50" width="7.80" height="50" fill-opacity="0"/>
+<rect y="0.00" width="7.80" height="0.00" fill="#8793a1"/>
+<rect y="0.00" width="7.80" height="0.00" fill="#c2381f"/></g>
+<g class="bar" transform="translate(18.10 0)"><title>Predicted 4% to under 6%: 37 answers, 0 in overconfident ranges</title>
+<rect y="-50" width="7.80" height="50" fill-opacity="0"/>
+<rect y="-1.53" width="7.80" height="1.53" fill="#8793a1"/>
+<rect y="0.00" width="7.80" height="0.00" fill="#c2381f"/></g>
+<g class="bar" transform="translate(26.90 0)"><title>Predicted 6% to under 8%: 103 answers, 0 in overconfident ranges</title>
+<rect y="-50" width="7.80" height="50" fill-opacity="0"/>
+<rect y="-4.26" width="7.80" height="4.26" fill="#8793a1"/>
+<rect y="0.00" width="7.80" height="0.00" fill="#c2381f"/></g>
+<g class="bar" transform="translate(35.70 0)"><title>Predicted 8% to under 10%: 82 answers, 0 in overconfident ranges</title>
+<rect y="-50" width="7.80" height="50" fill-opacity="0"/>
+<rect y="-3.39" width="7.80" height="3.39" fill="#8793a1"/>
+<rect y="0.00" width="7.80" height="0.00" fill="#c2381f"/></g>
+<g class="bar" transform="translate(44.50 0)"><title>Predicted 10% to under 12%: 109 answers, 0 in overconfident ranges</title>
+<rect y="-50" width="7.80" height="50" fill-opacity="0"/>
+<rect y="-4.51" width="7.80" height="4.51" fill="#8793a1"/>
+<rect y="0.00" width="7.80" height="0.00" fill="#c2381f"/></g>
+<g class="bar" transform="translate(53.30 0)"><title>Predicted 12% to under 14%: 82 answers, 0 in overconfident ranges</title>
+<rect y="-50" width="7.80" height="50" fill-opacity="0"/>
+<rect y="-3.39" width="7.80" height="3.39" fill="#8793a1"/>
+<rect y="0.00" width="7.80" height="0.00" fill="#c2381f"/></g>
+<g class="bar" transform="translate(62.10 0)"><title>Predicted 14% to under 16%: 67 answers, 0 in overconfident ranges</title>
+<rect y="-50" width="7.80" height="50" fill-opacity="0"/>
+<rect y="-2.77" width="7.80" height="2.77" fill="#8793a1"/>
+<rect y="0.00" width="7.80" height="0.00" fill="#c2381f"/></g>
+<g class="bar" transform="translate(70.90 0)"><title>Predicted 16% to under 18%: 169 answers, 0 in overconfident ranges</title>
+<rect y="-50" width="7.80" height="50" fill-opacity="0"/>
+<rect y="-6.99" width="7.80" height="6.99" fill="#8793a1"/>
+<rect y="0.00" width="7.80" height="0.00" fill="#c2381f"/></g>
+<g class="bar" transform="translate(79.70 0)"><title>Predicted 18% to under 20%: 202 answers, 0 in overconfident ranges</title>
+<rect y="-50" width="7.80" height="50" fill-opacity="0"/>
+<rect y="-8.35" width="7.80" height="8.35" fill="#8793a1"/>
+<rect y="0.00" width="7.80" height="0.00" fill="#c2381f"/></g>
+<g class="bar" transform="translate(88.50 0)"><title>Predicted 20% to under 22%: 150 answers, 0 in overconfident ranges</title>
+<rect y="-50" width="7.80" height="50" fill-opacity="0"/>
+<rect y="-6.20" width="7.80" height="6.20" fill="#8793a1"/>
+<rect y="0.00" width="7.80" height="0.00" fill="#c2381f"/></g>
+<g class="bar" transform="translate(97.30 0)"><title>Predicted 22% to under 24%: 127 answers, 0 in overconfident ranges</title>
+<rect y="-50" width="7.80" height="50" fill-opacity="0"/>
+<rect y="-5.25" width="7.80" height="5.25" fill="#8793a1"/>
+<rect y="0.00" width="7.80" height="0.00" fill="#c2381f"/></g>
+<g class="bar" transform="translate(106.10 0)"><title>Predicted 24% to under 26%: 115 answers, 0 in overconfident ranges</title>
+<rect y="-50" width="7.80" height="50" fill-opacity="0"/>
+<rect y="-4.76" width="7.80" height="4.76" fill="#8793a1"/>
+<rect y="0.00" width="7.80" height="0.00" fill="#c2381f"/></g>
+<g class="bar" transform="translate(114.90 0)"><title>Predicted 26% to under 28%: 110 answers, 0 in overconfident ranges</title>
+<rect y="-50" width="7.80" height="50" fill-opacity="0"/>
+<rect y="-4.55" width="7.80" height="4.55" fill="#8793a1"/>
+<rect y="0.00" width="7.80" height="0.00" fill="#c2381f"/></g>
+<g class="bar" transform="translate(123.70 0)"><title>Predicted 28% to under 30%: 95 answers, 0 in overconfident ranges</title>
+<rect y="-50" width="7.80" height="50" fill-opacity="0"/>
+<rect y="-3.93" width="7.80" height="3.93" fill="#8793a1"/>
+<rect y="0.00" width="7.80" height="0.00" fill="#c2381f"/></g>
+<g class="bar" transform="translate(132.50 0)"><title>Predicted 30% to under 32%: 89 answers, 0 in overconfident ranges</title>
+<rect y="-50" width="7.80" height="50" fill-opacity="0"/>
+<rect y="-3.68" width="7.80" height="3.68" fill="#8793a1"/>
+<rect y="0.00" width="7.80" height="0.00" fill="#c2381f"/></g>
+<g class="bar" transform="translate(141.30 0)"><title>Predicted 32% to under 34%: 79 answers, 0 in overconfident ranges</title>
+<rect y="-50" width="7.80" height="50" fill-opacity="0"/>
+<rect y="-3.27" width="7.80" height="3.27" fill="#8793a1"/>
+<rect y="0.00" width="7.80" height="0.00" fill="#c2381f"/></g>
+<g class="bar" transform="translate(150.10 0)"><title>Predicted 34% to under 36%: 103 answers, 0 in overconfident ranges</title>
+<rect y="-50" width="7.80" height="50" fill-opacity="0"/>
+<rect y="-4.26" width="7.80" height="4.26" fill="#8793a1"/>
+<rect y="0.00" width="7.80" height="0.00" fill="#c2381f"/></g>
+<g class="bar" transform="translate(158.90 0)"><title>Predicted 36% to under 38%: 83 answers, 0 in overconfident ranges</title>
+<rect y="-50" width="7.80" height="50" fill-opacity="0"/>
+<rect y="-3.43" width="7.80" height="3.43" fill="#8793a1"/>
+<rect y="0.00" width="7.80" height="0.00" fill="#c2381f"/></g>
+<g class="bar" transform="translate(167.70 0)"><title>Predicted 38% to under 40%: 100 answers, 0 in overconfident ranges</title>
+<rect y="-50" width="7.80" height="50" fill-opacity="0"/>
+<rect y="-4.14" width="7.80" height="4.14" fill="#8793a1"/>
+<rect y="0.00" width="7.80" height="0.00" fill="#c2381f"/></g>
+<g class="bar" transform="translate(176.50 0)"><title>Predicted 40% to under 42%: 87 answers, 0 in overconfident ranges</title>
+<rect y="-50" width="7.80" height="50" fill-opacity="0"/>
+<rect y="-3.60" width="7.80" height="3.60" fill="#8793a1"/>
+<rect y="0.00" width="7.80" height="0.00" fill="#c2381f"/></g>
+<g class="bar" transform="translate(185.30 0)"><title>Predicted 42% to under 44%: 114 answers, 0 in overconfident ranges</title>
+<rect y="-50" width="7.80" height="50" fill-opacity="0"/>
+<rect y="-4.71" width="7.80" height="4.71" fill="#8793a1"/>
+<rect y="0.00" width="7.80" height="0.00" fill="#c2381f"/></g>
+<g class="bar" transform="translate(194.10 0)"><title>Predicted 44% to under 46%: 87 answers, 0 in overconfident ranges</title>
+<rect y="-50" width="7.80" height="50" fill-opacity="0"/>
+<rect y="-3.60" width="7.80" height="3.60" fill="#8793a1"/>
+<rect y="0.00" width="7.80" height="0.00" fill="#c2381f"/></g>
+<g class="bar" transform="translate(202.90 0)"><title>Predicted 46% to under 48%: 95 answers, 0 in overconfident ranges</title>
+<rect y="-50" width="7.80" height="50" fill-opacity="0"/>
+<rect y="-3.93" width="7.80" height="3.93" fill="#8793a1"/>
+<rect y="0.00" width="7.80" height="0.00" fill="#c2381f"/></g>
+<g class="bar" transform="translate(211.70 0)"><title>Predicted 48% to under 50%: 110 answers, 0 in overconfident ranges</title>
+<rect y="-50" width="7.80" height="50" fill-opacity="0"/>
+<rect y="-4.55" width="7.80" height="4.55" fill="#8793a1"/>
+<rect y="0.00" width="7.80" height="0.00" fill="#c2381f"/></g>
+<g class="bar" transform="translate(220.50 0)"><title>Predicted 50% to under 52%: 102 answers, 0 in overconfident ranges</title>
+<rect y="-50" width="7.80" height="50" fill-opacity="0"/>
+<rect y="-4.22" width="7.80" height="4.22" fill="#8793a1"/>
+<rect y="0.00" width="7.80" height="0.00" fill="#c2381f"/></g>
+<g class="bar" transform="translate(229.30 0)"><title>Predicted 52% to under 54%: 91 answers, 0 in overconfident ranges</title>
+<rect y="-50" width="7.80" height="50" fill-opacity="0"/>
+<rect y="-3.76" width="7.80" height="3.76" fill="#8793a1"/>
+<rect y="0.00" width="7.80" height="0.00" fill="#c2381f"/></g>
+<g class="bar" transform="translate(238.10 0)"><title>Predicted 54% to under 56%: 104 answers, 0 in overconfident ranges</title>
+<rect y="-50" width="7.80" height="50" fill-opacity="0"/>
+<rect y="-4.30" width="7.80" height="4.30" fill="#8793a1"/>
+<rect y="0.00" width="7.80" height="0.00" fill="#c2381f"/></g>
+<g class="bar" transform="translate(246.90 0)"><title>Predicted 56% to under 58%: 122 answers, 0 in overconfident ranges</title>
+<rect y="-50" width="7.80" height="50" fill-opacity="0"/>
+<rect y="-5.05" width="7.80" height="5.05" fill="#8793a1"/>
+<rect y="0.00" width="7.80" height="0.00" fill="#c2381f"/></g>
+<g class="bar" transform="translate(255.70 0)"><title>Predicted 58% to under 60%: 120 answers, 0 in overconfident ranges</title>
+<rect y="-50" width="7.80" height="50" fill-opacity="0"/>
+<rect y="-4.96" width="7.80" height="4.96" fill="#8793a1"/>
+<rect y="0.00" width="7.80" height="0.00" fill="#c2381f"/></g>
+<g class="bar" transform="translate(264.50 0)"><title>Predicted 60% to under 62%: 144 answers, 0 in overconfident ranges</title>
+<rect y="-50" width="7.80" height="50" fill-opacity="0"/>
+<rect y="-5.96" width="7.80" height="5.96" fill="#8793a1"/>
+<rect y="0.00" width="7.80" height="0.00" fill="#c2381f"/></g>
+<g class="bar" transform="translate(273.30 0)"><title>Predicted 62% to under 64%: 138 answers, 0 in overconfident ranges</title>
+<rect y="-50" width="7.80" height="50" fill-opacity="0"/>
+<rect y="-5.71" width="7.80" height="5.71" fill="#8793a1"/>
+<rect y="0.00" width="7.80" height="0.00" fill="#c2381f"/></g>
+<g class="bar" transform="translate(282.10 0)"><title>Predicted 64% to under 66%: 154 answers, 0 in overconfident ranges</title>
+<rect y="-50" width="7.80" height="50" fill-opacity="0"/>
+<rect y="-6.37" width="7.80" height="6.37" fill="#8793a1"/>
+<rect y="0.00" width="7.80" height="0.00" fill="#c2381f"/></g>
+<g class="bar" transform="translate(290.90 0)"><title>Predicted 66% to under 68%: 169 answers, 0 in overconfident ranges</title>
+<rect y="-50" width="7.80" height="50" fill-opacity="0"/>
+<rect y="-6.99" width="7.80" height="6.99" fill="#8793a1"/>
+<rect y="0.00" width="7.80" height="0.00" fill="#c2381f"/></g>
+<g class="bar" transform="translate(299.70 0)"><title>Predicted 68% to under 70%: 161 answers, 0 in overconfident ranges</title>
+<rect y="-50" width="7.80" height="50" fill-opacity="0"/>
+<rect y="-6.66" width="7.80" height="6.66" fill="#8793a1"/>
+<rect y="0.00" width="7.80" height="0.00" fill="#c2381f"/></g>
+<g class="bar" transform="translate(308.50 0)"><title>Predicted 70% to under 72%: 189 answers, 0 in overconfident ranges</title>
+<rect y="-50" width="7.80" height="50" fill-opacity="0"/>
+<rect y="-7.82" width="7.80" height="7.82" fill="#8793a1"/>
+<rect y="0.00" width="7.80" height="0.00" fill="#c2381f"/></g>
+<g class="bar" transform="translate(317.30 0)"><title>Predicted 72% to under 74%: 225 answers, 0 in overconfident ranges</title>
+<rect y="-50" width="7.80" height="50" fill-opacity="0"/>
+<rect y="-9.31" width="7.80" height="9.31" fill="#8793a1"/>
+<rect y="0.00" width="7.80" height="0.00" fill="#c2381f"/></g>
+<g class="bar" transform="translate(326.10 0)"><title>Predicted 74% to under 76%: 234 answers, 0 in overconfident ranges</title>
+<rect y="-50" width="7.80" height="50" fill-opacity="0"/>
+<rect y="-9.68" width="7.80" height="9.68" fill="#8793a1"/>
+<rect y="0.00" width="7.80" height="0.00" fill="#c2381f"/></g>
+<g class="bar" transform="translate(334.90 0)"><title>Predicted 76% to under 78%: 266 answers, 0 in overconfident ranges</title>
+<rect y="-50" width="7.80" height="50" fill-opacity="0"/>
+<rect y="-11.00" width="7.80" height="11.00" fill="#8793a1"/>
+<rect y="0.00" width="7.80" height="0.00" fill="#c2381f"/></g>
+<g class="bar" transform="translate(343.70 0)"><title>Predicted 78% to under 80%: 311 answers, 0 in overconfident ranges</title>
+<rect y="-50" width="7.80" height="50" fill-opacity="0"/>
+<rect y="-12.86" width="7.80" height="12.86" fill="#8793a1"/>
+<rect y="0.00" width="7.80" height="0.00" fill="#c2381f"/></g>
+<g class="bar" transform="translate(352.50 0)"><title>Predicted 80% to under 82%: 327 answers, 0 in overconfident ranges</title>
+<rect y="-50" width="7.80" height="50" fill-opacity="0"/>
+<rect y="-13.52" width="7.80" height="13.52" fill="#8793a1"/>
+<rect y="0.00" width="7.80" height="0.00" fill="#c2381f"/></g>
+<g class="bar" transform="translate(361.30 0)"><title>Predicted 82% to under 84%: 381 answers, 0 in overconfident ranges</title>
+<rect y="-50" width="7.80" height="50" fill-opacity="0"/>
+<rect y="-15.76" width="7.80" height="15.76" fill="#8793a1"/>
+<rect y="0.00" width="7.80" height="0.00" fill="#c2381f"/></g>
+<g class="bar" transform="translate(370.10 0)"><title>Predicted 84% to under 86%: 462 answers, 0 in overconfident ranges</title>
+<rect y="-50" width="7.80" height="50" fill-opacity="0"/>
+<rect y="-19.11" width="7.80" height="19.11" fill="#8793a1"/>
+<rect y="0.00" width="7.80" height="0.00" fill="#c2381f"/></g>
+<g class="bar" transform="translate(378.90 0)"><title>Predicted 86% to under 88%: 534 answers, 0 in overconfident ranges</title>
+<rect y="-50" width="7.80" height="50" fill-opacity="0"/>
+<rect y="-22.08" width="7.80" height="22.08" fill="#8793a1"/>
+<rect y="0.00" width="7.80" height="0.00" fill="#c2381f"/></g>
+<g class="bar" transform="translate(387.70 0)"><title>Predicted 88% to under 90%: 737 answers, 0 in overconfident ranges</title>
+<rect y="-50" width="7.80" height="50" fill-opacity="0"/>
+<rect y="-30.48" width="7.80" height="30.48" fill="#8793a1"/>
+<rect y="0.00" width="7.80" height="0.00" fill="#c2381f"/></g>
+<g class="bar" transform="translate(396.50 0)"><title>Predicted 90% to under 92%: 941 answers, 0 in overconfident ranges</title>
+<rect y="-50" width="7.80" height="50" fill-opacity="0"/>
+<rect y="-38.92" width="7.80" height="38.92" fill="#8793a1"/>
+<rect y="0.00" width="7.80" height="0.00" fill="#c2381f"/></g>
+<g class="bar" transform="translate(405.30 0)"><title>Predicted 92% to under 94%: 1,209 answers, 0 in overconfident ranges</title>
+<rect y="-50" width="7.80" height="50" fill-opacity="0"/>
+<rect y="-50.00" width="7.80" height="50.00" fill="#8793a1"/>
+<rect y="0.00" width="7.80" height="0.00" fill="#c2381f"/></g>
+<g class="bar" transform="translate(414.10 0)"><title>Predicted 94% to under 96%: 1,106 answers, 0 in overconfident ranges</title>
+<rect y="-50" width="7.80" height="50" fill-opacity="0"/>
+<rect y="-45.74" width="7.80" height="45.74" fill="#8793a1"/>
+<rect y="0.00" width="7.80" height="0.00" fill="#c2381f"/></g>
+<g class="bar" transform="translate(422.90 0)"><title>Predicted 96% to under 98%: 0 answers, 0 in overconfident ranges</title>
+<rect y="-50" width="7.80" height="50" fill-opacity="0"/>
+<rect y="0.00" width="7.80" height="0.00" fill="#8793a1"/>
+<rect y="0.00" width="7.80" height="0.00" fill="#c2381f"/></g>
+<g class="bar" transform="translate(431.70 0)"><title>Predicted 98% to 100%: 0 answers, 0 in overconfident ranges</title>
+<rect y="-50" width="7.80" height="50" fill-opacity="0"/>
+<rect y="0.00" width="7.80" height="0.00" fill="#8793a1"/>
+<rect y="0.00" width="7.80" height="0.00" fill="#c2381f"/></g>
+
+<path d="M0,0.5 H440" stroke="#e3e7eb"/>
+<text class="tallest" x="413.60" y="-55" text-anchor="end" font-size="12">1,209 answers</text>
+</g>
+<text class="caption" y="592" font-weight="bold" fill="#1f2933">All answers together</text>
+<text class="caption" y="612" font-weight="normal" fill="#1f2933">Mean prediction 70.55%, recall 70.66%</text>
+<text class="caption" y="632" font-weight="normal" fill="#1f2933">Shortfall -11.9, give or take 76.6 for luck</text>
 </g>
 <g class="long" transform="translate(620 204)">
 <text y="-54" font-size="18" font-weight="bold">Long gaps: 7 days or more</text>
@@ -171,13 +380,218 @@
 <path class="pool" d="M407.67,110.00 408.60,110.00"><title>Predicted 92.65% to 92.86%, recalled 75% (6 of 8)</title></path>
 </g>
 </g>
-<text class="caption" y="520" font-weight="bold" fill="#1f2933">All answers together</text>
-<text class="caption" y="540" font-weight="normal" fill="#1f2933">Mean prediction 61.68%, recall 52.4%</text>
-<text class="caption" y="560" font-weight="normal" fill="#1f2933">Shortfall 870.4, give or take 74.4 for luck</text>
-<text class="caption" y="590" font-weight="bold" fill="#1f2933">The overconfident range</text>
-<text class="caption" y="610" font-weight="normal" fill="#c2381f">71.02% to 92.29%: 4,969 answers, shortfall 767.5</text>
+<g transform="translate(0 558)">
+<g class="bar" transform="translate(0.50 0)"><title>Predicted 0% to under 2%: 0 answers, 0 in overconfident ranges</title>
+<rect y="-50" width="7.80" height="50" fill-opacity="0"/>
+<rect y="0.00" width="7.80" height="0.00" fill="#8793a1"/>
+<rect y="0.00" width="7.80" height="0.00" fill="#c2381f"/></g>
+<g class="bar" transform="translate(9.30 0)"><title>Predicted 2% to under 4%: 176 answers, 0 in overconfident ranges</title>
+<rect y="-50" width="7.80" height="50" fill-opacity="0"/>
+<rect y="-8.70" width="7.80" height="8.70" fill="#8793a1"/>
+<rect y="0.00" width="7.80" height="0.00" fill="#c2381f"/></g>
+<g class="bar" transform="translate(18.10 0)"><title>Predicted 4% to under 6%: 413 answers, 0 in overconfident ranges</title>
+<rect y="-50" width="7.80" height="50" fill-opacity="0"/>
+<rect y="-20.41" width="7.80" height="20.41" fill="#8793a1"/>
+<rect y="0.00" width="7.80" height="0.00" fill="#c2381f"/></g>
+<g class="bar" transform="translate(26.90 0)"><title>Predicted 6% to under 8%: 235 answers, 0 in overconfident ranges</title>
+<rect y="-50" width="7.80" height="50" fill-opacity="0"/>
+<rect y="-11.61" width="7.80" height="11.61" fill="#8793a1"/>
+<rect y="0.00" width="7.80" height="0.00" fill="#c2381f"/></g>
+<g class="bar" transform="translate(35.70 0)"><title>Predicted 8% to under 10%: 164 answers, 0 in overconfident ranges</title>
+<rect y="-50" width="7.80" height="50" fill-opacity="0"/>
+<rect y="-8.10" width="7.80" height="8.10" fill="#8793a1"/>
+<rect y="0.00" width="7.80" height="0.00" fill="#c2381f"/></g>
+<g class="bar" transform="translate(44.50 0)"><title>Predicted 10% to under 12%: 134 answers, 0 in overconfident ranges</title>
+<rect y="-50" width="7.80" height="50" fill-opacity="0"/>
+<rect y="-6.62" width="7.80" height="6.62" fill="#8793a1"/>
+<rect y="0.00" width="7.80" height="0.00" fill="#c2381f"/></g>
+<g class="bar" transform="translate(53.30 0)"><title>Predicted 12% to under 14%: 129 answers, 0 in overconfident ranges</title>
+<rect y="-50" width="7.80" height="50" fill-opacity="0"/>
+<rect y="-6.37" width="7.80" height="6.37" fill="#8793a1"/>
+<rect y="0.00" width="7.80" height="0.00" fill="#c2381f"/></g>
+<g class="bar" transform="translate(62.10 0)"><title>Predicted 14% to under 16%: 99 answers, 0 in overconfident ranges</title>
+<rect y="-50" width="7.80" height="50" fill-opacity="0"/>
+<rect y="-4.89" width="7.80" height="4.89" fill="#8793a1"/>
+<rect y="0.00" width="7.80" height="0.00" fill="#c2381f"/></g>
+<g class="bar" transform="translate(70.90 0)"><title>Predicted 16% to under 18%: 94 answers, 0 in overconfident ranges</title>
+<rect y="-50" width="7.80" height="50" fill-opacity="0"/>
+<rect y="-4.64" width="7.80" height="4.64" fill="#8793a1"/>
+<rect y="0.00" width="7.80" height="0.00" fill="#c2381f"/></g>
+<g class="bar" transform="translate(79.70 0)"><title>Predicted 18% to under 20%: 98 answers, 0 in overconfident ranges</title>
+<rect y="-50" width="7.80" height="50" fill-opacity="0"/>
+<rect y="-4.84" width="7.80" height="4.84" fill="#8793a1"/>
+<rect y="0.00" width="7.80" height="0.00" fill="#c2381f"/></g>
+<g class="bar" transform="translate(88.50 0)"><title>Predicted 20% to under 22%: 95 answers, 0 in overconfident ranges</title>
+<rect y="-50" width="7.80" height="50" fill-opacity="0"/>
+<rect y="-4.69" width="7.80" height="4.69" fill="#8793a1"/>
+<rect y="0.00" width="7.80" height="0.00" fill="#c2381f"/></g>
+<g class="bar" transform="translate(97.30 0)"><title>Predicted 22% to under 24%: 89 answers, 0 in overconfident ranges</title>
+<rect y="-50" width="7.80" height="50" fill-opacity="0"/>
+<rect y="-4.40" width="7.80" height="4.40" fill="#8793a1"/>
+<rect y="0.00" width="7.80" height="0.00" fill="#c2381f"/></g>
+<g class="bar" transform="translate(106.10 0)"><title>Predicted 24% to under 26%: 91 answers, 0 in overconfident ranges</title>
+<rect y="-50" width="7.80" height="50" fill-opacity="0"/>
+<rect y="-4.50" width="7.80" height="4.50" fill="#8793a1"/>
+<rect y="0.00" width="7.80" height="0.00" fill="#c2381f"/></g>
+<g class="bar" transform="translate(114.90 0)"><title>Predicted 26% to under 28%: 86 answers, 0 in overconfident ranges</title>
+<rect y="-50" width="7.80" height="50" fill-opacity="0"/>
+<rect y="-4.25" width="7.80" height="4.25" fill="#8793a1"/>
+<rect y="0.00" width="7.80" height="0.00" fill="#c2381f"/></g>
+<g class="bar" transform="translate(123.70 0)"><title>Predicted 28% to under 30%: 85 answers, 0 in overconfident ranges</title>
+<rect y="-50" width="7.80" height="50" fill-opacity="0"/>
+<rect y="-4.20" width="7.80" height="4.20" fill="#8793a1"/>
+<rect y="0.00" width="7.80" height="0.00" fill="#c2381f"/></g>
+<g class="bar" transform="translate(132.50 0)"><title>Predicted 30% to under 32%: 80 answers, 0 in overconfident ranges</title>
+<rect y="-50" width="7.80" height="50" fill-opacity="0"/>
+<rect y="-3.95" width="7.80" height="3.95" fill="#8793a1"/>
+<rect y="0.00" width="7.80" height="0.00" fill="#c2381f"/></g>
+<g class="bar" transform="translate(141.30 0)"><title>Predicted 32% to under 34%: 83 answers, 0 in overconfident ranges</title>
+<rect y="-50" width="7.80" height="50" fill-opacity="0"/>
+<rect y="-4.10" width="7.80" height="4.10" fill="#8793a1"/>
+<rect y="0.00" width="7.80" height="0.00" fill="#c2381f"/></g>
+<g class="bar" transform="translate(150.10 0)"><title>Predicted 34% to under 36%: 98 answers, 0 in overconfident ranges</title>
+<rect y="-50" width="7.80" height="50" fill-opacity="0"/>
+<rect y="-4.84" width="7.80" height="4.84" fill="#8793a1"/>
+<rect y="0.00" width="7.80" height="0.00" fill="#c2381f"/></g>
+<g class="bar" transform="translate(158.90 0)"><title>Predicted 36% to under 38%: 86 answers, 0 in overconfident ranges</title>
+<rect y="-50" width="7.80" height="50" fill-opacity="0"/>
+<rect y="-4.25" width="7.80" height="4.25" fill="#8793a1"/>
+<rect y="0.00" width="7.80" height="0.00" fill="#c2381f"/></g>
+<g class="bar" transform="translate(167.70 0)"><title>Predicted 38% to under 40%: 92 answers, 0 in overconfident ranges</title>
+<rect y="-50" width="7.80" height="50" fill-opacity="0"/>
+<rect y="-4.55" width="7.80" height="4.55" fill="#8793a1"/>
+<rect y="0.00" width="7.80" height="0.00" fill="#c2381f"/></g>
+<g class="bar" transform="translate(176.50 0)"><title>Predicted 40% to under 42%: 69 answers, 0 in overconfident ranges</title>
+<rect y="-50" width="7.80" height="50" fill-opacity="0"/>
+<rect y="-3.41" width="7.80" height="3.41" fill="#8793a1"/>
+<rect y="0.00" width="7.80" height="0.00" fill="#c2381f"/></g>
+<g class="bar" transform="translate(185.30 0)"><title>Predicted 42% to under 44%: 105 answers, 0 in overconfident ranges</title>
+<rect y="-50" width="7.80" height="50" fill-opacity="0"/>
+<rect y="-5.19" width="7.80" height="5.19" fill="#8793a1"/>
+<rect y="0.00" width="7.80" height="0.00" fill="#c2381f"/></g>
+<g class="bar" transform="translate(194.10 0)"><title>Predicted 44% to under 46%: 82 answers, 0 in overconfident ranges</title>
+<rect y="-50" width="7.80" height="50" fill-opacity="0"/>
+<rect y="-4.05" width="7.80" height="4.05" fill="#8793a1"/>
+<rect y="0.00" width="7.80" height="0.00" fill="#c2381f"/></g>
+<g class="bar" transform="translate(202.90 0)"><title>Predicted 46% to under 48%: 113 answers, 0 in overconfident ranges</title>
+<rect y="-50" width="7.80" height="50" fill-opacity="0"/>
+<rect y="-5.58" width="7.80" height="5.58" fill="#8793a1"/>
+<rect y="0.00" width="7.80" height="0.00" fill="#c2381f"/></g>
+<g class="bar" transform="translate(211.70 0)"><title>Predicted 48% to under 50%: 93 answers, 0 in overconfident ranges</title>
+<rect y="-50" width="7.80" height="50" fill-opacity="0"/>
+<rect y="-4.59" width="7.80" height="4.59" fill="#8793a1"/>
+<rect y="0.00" width="7.80" height="0.00" fill="#c2381f"/></g>
+<g class="bar" transform="translate(220.50 0)"><title>Predicted 50% to under 52%: 97 answers, 0 in overconfident ranges</title>
+<rect y="-50" width="7.80" height="50" fill-opacity="0"/>
+<rect y="-4.79" width="7.80" height="4.79" fill="#8793a1"/>
+<rect y="0.00" width="7.80" height="0.00" fill="#c2381f"/></g>
+<g class="bar" transform="translate(229.30 0)"><title>Predicted 52% to under 54%: 123 answers, 0 in overconfident ranges</title>
+<rect y="-50" width="7.80" height="50" fill-opacity="0"/>
+<rect y="-6.08" width="7.80" height="6.08" fill="#8793a1"/>
+<rect y="0.00" width="7.80" height="0.00" fill="#c2381f"/></g>
+<g class="bar" transform="translate(238.10 0)"><title>Predicted 54% to under 56%: 99 answers, 0 in overconfident ranges</title>
+<rect y="-50" width="7.80" height="50" fill-opacity="0"/>
+<rect y="-4.89" width="7.80" height="4.89" fill="#8793a1"/>
+<rect y="0.00" width="7.80" height="0.00" fill="#c2381f"/></g>
+<g class="bar" transform="translate(246.90 0)"><title>Predicted 56% to under 58%: 128 answers, 0 in overconfident ranges</title>
+<rect y="-50" width="7.80" height="50" fill-opacity="0"/>
+<rect y="-6.32" width="7.80" height="6.32" fill="#8793a1"/>
+<rect y="0.00" width="7.80" height="0.00" fill="#c2381f"/></g>
+<g class="bar" transform="translate(255.70 0)"><title>Predicted 58% to under 60%: 125 answers, 0 in overconfident ranges</title>
+<rect y="-50" width="7.80" height="50" fill-opacity="0"/>
+<rect y="-6.18" width="7.80" height="6.18" fill="#8793a1"/>
+<rect y="0.00" width="7.80" height="0.00" fill="#c2381f"/></g>
+<g class="bar" transform="translate(264.50 0)"><title>Predicted 60% to under 62%: 139 answers, 0 in overconfident ranges</title>
+<rect y="-50" width="7.80" height="50" fill-opacity="0"/>
+<rect y="-6.87" width="7.80" height="6.87" fill="#8793a1"/>
+<rect y="0.00" width="7.80" height="0.00" fill="#c2381f"/></g>
+<g class="bar" transform="translate(273.30 0)"><title>Predicted 62% to under 64%: 153 answers, 0 in overconfident ranges</title>
+<rect y="-50" width="7.80" height="50" fill-opacity="0"/>
+<rect y="-7.56" width="7.80" height="7.56" fill="#8793a1"/>
+<rect y="0.00" width="7.80" height="0.00" fill="#c2381f"/></g>
+<g class="bar" transform="translate(282.10 0)"><title>Predicted 64% to under 66%: 152 answers, 0 in overconfident ranges</title>
+<rect y="-50" width="7.80" height="50" fill-opacity="0"/>
+<rect y="-7.51" width="7.80" height="7.51" fill="#8793a1"/>
+<rect y="0.00" width="7.80" height="0.00" fill="#c2381f"/></g>
+<g class="bar" transform="translate(290.90 0)"><title>Predicted 66% to under 68%: 161 answers, 0 in overconfident ranges</title>
+<rect y="-50" width="7.80" height="50" fill-opacity="0"/>
+<rect y="-7.95" width="7.80" height="7.95" fill="#8793a1"/>
+<rect y="0.00" width="7.80" height="0.00" fill="#c2381f"/></g>
+<g class="bar" transform="translate(299.70 0)"><title>Predicted 68% to under 70%: 174 answers, 0 in overconfident ranges</title>
+<rect y="-50" width="7.80" height="50" fill-opacity="0"/>
+<rect y="-8.60" width="7.80" height="8.60" fill="#8793a1"/>
+<rect y="0.00" width="7.80" height="0.00" fill="#c2381f"/></g>
+<g class="bar" transform="translate(308.50 0)"><title>Predicted 70% to under 72%: 221 answers, 123 in overconfident ranges</title>
+<rect y="-50" width="7.80" height="50" fill-opacity="0"/>
+<rect y="-10.92" width="7.80" height="10.92" fill="#8793a1"/>
+<rect y="-6.08" width="7.80" height="6.08" fill="#c2381f"/></g>
+<g class="bar" transform="translate(317.30 0)"><title>Predicted 72% to under 74%: 225 answers, 225 in overconfident ranges</title>
+<rect y="-50" width="7.80" height="50" fill-opacity="0"/>
+<rect y="-11.12" width="7.80" height="11.12" fill="#8793a1"/>
+<rect y="-11.12" width="7.80" height="11.12" fill="#c2381f"/></g>
+<g class="bar" transform="translate(326.10 0)"><title>Predicted 74% to under 76%: 218 answers, 218 in overconfident ranges</title>
+<rect y="-50" width="7.80" height="50" fill-opacity="0"/>
+<rect y="-10.77" width="7.80" height="10.77" fill="#8793a1"/>
+<rect y="-10.77" width="7.80" height="10.77" fill="#c2381f"/></g>
+<g class="bar" transform="translate(334.90 0)"><title>Predicted 76% to under 78%: 285 answers, 285 in overconfident ranges</title>
+<rect y="-50" width="7.80" height="50" fill-opacity="0"/>
+<rect y="-14.08" width="7.80" height="14.08" fill="#8793a1"/>
+<rect y="-14.08" width="7.80" height="14.08" fill="#c2381f"/></g>
+<g class="bar" transform="translate(343.70 0)"><title>Predicted 78% to under 80%: 284 answers, 284 in overconfident ranges</title>
+<rect y="-50" width="7.80" height="50" fill-opacity="0"/>
+<rect y="-14.03" width="7.80" height="14.03" fill="#8793a1"/>
+<rect y="-14.03" width="7.80" height="14.03" fill="#c2381f"/></g>
+<g class="bar" transform="translate(352.50 0)"><title>Predicted 80% to under 82%: 352 answers, 352 in overconfident ranges</title>
+<rect y="-50" width="7.80" height="50" fill-opacity="0"/>
+<rect y="-17.39" width="7.80" height="17.39" fill="#8793a1"/>
+<rect y="-17.39" width="7.80" height="17.39" fill="#c2381f"/></g>
+<g class="bar" transform="translate(361.30 0)"><title>Predicted 82% to under 84%: 402 answers, 402 in overconfident ranges</title>
+<rect y="-50" width="7.80" height="50" fill-opacity="0"/>
+<rect y="-19.86" width="7.80" height="19.86" fill="#8793a1"/>
+<rect y="-19.86" width="7.80" height="19.86" fill="#c2381f"/></g>
+<g class="bar" transform="translate(370.10 0)"><title>Predicted 84% to under 86%: 509 answers, 509 in overconfident ranges</title>
+<rect y="-50" width="7.80" height="50" fill-opacity="0"/>
+<rect y="-25.15" width="7.80" height="25.15" fill="#8793a1"/>
+<rect y="-25.15" width="7.80" height="25.15" fill="#c2381f"/></g>
+<g class="bar" transform="translate(378.90 0)"><title>Predicted 86% to under 88%: 618 answers, 618 in overconfident ranges</title>
+<rect y="-50" width="7.80" height="50" fill-opacity="0"/>
+<rect y="-30.53" width="7.80" height="30.53" fill="#8793a1"/>
+<rect y="-30.53" width="7.80" height="30.53" fill="#c2381f"/></g>
+<g class="bar" transform="translate(387.70 0)"><title>Predicted 88% to under 90%: 800 answers, 800 in overconfident ranges</title>
+<rect y="-50" width="7.80" height="50" fill-opacity="0"/>
+<rect y="-39.53" width="7.80" height="39.53" fill="#8793a1"/>
+<rect y="-39.53" width="7.80" height="39.53" fill="#c2381f"/></g>
+<g class="bar" transform="translate(396.50 0)"><title>Predicted 90% to under 92%: 1,012 answers, 1,012 in overconfident ranges</title>
+<rect y="-50" width="7.80" height="50" fill-opacity="0"/>
+<rect y="-50.00" width="7.80" height="50.00" fill="#8793a1"/>
+<rect y="-50.00" width="7.80" height="50.00" fill="#c2381f"/></g>
+<g class="bar" transform="translate(405.30 0)"><title>Predicted 92% to under 94%: 212 answers, 141 in overconfident ranges</title>
+<rect y="-50" width="7.80" height="50" fill-opacity="0"/>
+<rect y="-10.47" width="7.80" height="10.47" fill="#8793a1"/>
+<rect y="-6.97" width="7.80" height="6.97" fill="#c2381f"/></g>
+<g class="bar" transform="translate(414.10 0)"><title>Predicted 94% to under 96%: 0 answers, 0 in overconfident ranges</title>
+<rect y="-50" width="7.80" height="50" fill-opacity="0"/>
+<rect y="0.00" width="7.80" height="0.00" fill="#8793a1"/>
+<rect y="0.00" width="7.80" height="0.00" fill="#c2381f"/></g>
+<g class="bar" transform="translate(422.90 0)"><title>Predicted 96% to under 98%: 0 answers, 0 in overconfident ranges</title>
+<rect y="-50" width="7.80" height="50" fill-opacity="0"/>
+<rect y="0.00" width="7.80" height="0.00" fill="#8793a1"/>
+<rect y="0.00" width="7.80" height="0.00" fill="#c2381f"/></g>
+<g class="bar" transform="translate(431.70 0)"><title>Predicted 98% to 100%: 0 answers, 0 in overconfident ranges</title>
+<rect y="-50" width="7.80" height="50" fill-opacity="0"/>
+<rect y="0.00" width="7.80" height="0.00" fill="#8793a1"/>
+<rect y="0.00" width="7.80" height="0.00" fill="#c2381f"/></g>
+
+<path d="M0,0.5 H440" stroke="#e3e7eb"/>
+<text class="tallest" x="404.80" y="-55" text-anchor="end" font-size="12">1,012 answers</text>
 </g>
-<g transform="translate(80 814)" font-size="13" fill="#5f6b78">
+<text class="caption" y="592" font-weight="bold" fill="#1f2933">All answers together</text>
+<text class="caption" y="612" font-weight="normal" fill="#1f2933">Mean prediction 61.68%, recall 52.4%</text>
+<text class="caption" y="632" font-weight="normal" fill="#1f2933">Shortfall 870.4, give or take 74.4 for luck</text>
+<text class="caption" y="662" font-weight="bold" fill="#1f2933">The overconfident range</text>
+<text class="caption" y="682" font-weight="normal" fill="#c2381f">71.02% to 92.29%: 4,969 answers, shortfall 767.5</text>
+</g>
+<g transform="translate(80 886)" font-size="13" fill="#5f6b78">
 <text y="36">Shortfall is how many fewer answers were right than predicted, and is negative if more were. Luck is two standard deviations.</text>
 <text y="54">A range is picked for doing badly, so its shortfall tends to overstate.</text>
 </g>

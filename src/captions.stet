@@ -1,5 +1,6 @@
-// Words the sizes that the chart gives under each plot.
+// Words the sizes that the chart gives under each plot, and in its tooltips.
 import ./band { Strip }
+import ./bars { Bar }
 import ./figures { Amount, Figures }
 import ./wording
 
@@ -19,6 +20,12 @@ fn size_of(range: Figures) -> Text {
 
 pub fn range_tooltip(range: Figures, strips: [Strip]) -> Text {
   "Overconfident at {wording.overconfident_range(range.range, strips)}: {size_of(range)}"
+}
+
+pub fn bar_tooltip(bar: Bar, is_last: Bool) -> Text {
+  top = "{if is_last { "" } else { "under " }}{wording.exact_percent(bar.to)}"
+  "Predicted {wording.exact_percent(bar.from)} to {top}: {wording.counted(bar.count, "answer")}, "
+    + "{bar.overconfident.with_commas()} in overconfident ranges"
 }
 
 pub fn totals(all: Figures) -> List<Line> {

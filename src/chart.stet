@@ -1,12 +1,14 @@
 // Draws the findings as SVG, with a panel for short gaps beside one for long gaps.
 import markup
 import ./band { Strip }
+import ./bars { Bar }
 import ./calibration { Calibration, Gap, Panel }
 import ./captions { Line }
 import ./figures { Figures }
 import ./layout { Layout }
 import ./pools { Chance, Pool }
 import ./verdict { Range }
+import ./views
 import ./wording
 
 const title = "Are the predictions honest?"
@@ -14,7 +16,9 @@ const width = 1100
 const plot_top = 204
 const plot_size = 440  // Each plot is a square, and has its own coordinates from its top left.
 const pool_stroke = 5.0
-const captions_top = plot_size + 50
+const bars_top = plot_size + 68
+const bars_height = 50
+const captions_top = bars_top + bars_height + 4
 const line_height = 20
 const heading_gap = 10
 
@@ -23,6 +27,7 @@ const faint_ink = "#5f6b78"
 const grid_color = "#e3e7eb"
 const curve_color = "#14508c"
 const band_color = "#7fb2e0"
+const bar_color = "#8793a1"
 const warning_color = "#c2381f"
 
 table plot_left(gap: Gap) -> Int {
@@ -152,6 +157,44 @@ fn results(panel: Panel, ranges: [Figures]) -> Html {
     """
 }
 
+const bar_width = F64(plot_size) / F64(bars.bar_count)
+
+// The clear box behind a bar lets even a low one show its tooltip.
+fn bar_shape(bar: Bar, at: Size, tallest: Size) -> Html {
+  tall = if bar.count == 0 { 0.0 } else { max(F64(bars_height * bar.count) / F64(tallest), 1.0) }
+  red = if bar.count == 0 { 0.0 } else { tall * F64(bar.overconfident) / F64(bar.count) }
+  across = pixels(bar_width - 1.0)
+  """
+    <g class="bar" transform="translate({pixels(bar_width * F64(at) + 0.5)} 0)"><title>{captions.bar_tooltip(bar, at + 1 == bars.bar_count)}</title>
+    <rect y="{-bars_height}" width="{across}" height="{bars_height}" fill-opacity="0"/>
+    <rect y="{pixels(0.0 - tall)}" width="{across}" height="{pixels(tall)}" fill="{bar_color}"/>
+    <rect y="{pixels(0.0 - red)}" width="{across}" height="{pixels(red)}" fill="{warning_color}"/></g>
+
+    """
+}
+
+// The label runs from above its bar toward the middle, so it stays within the plot's width.
+fn tallest_label(at: Size, count: Size) -> Html {
+  if count == 0 { return "" }
+  (side, anchor) = if at < bars.bar_count / 2 { (at, "start") } else { (at + 1, "end") }
+  """
+    <text class="tallest" x="{pixels(bar_width * F64(side))}" y="{-bars_height - 5}" text-anchor="{anchor}" font-size="12">{wording.counted(count, "answer")}</text>
+    """
+}
+
+fn histogram(panel: Panel, counts: [Bar]) -> Html {
+  if panel.answers.is_empty() { return "" }
+  tallest = counts.find_max_by(bar => bar.count) else panic("there are always bars")
+  most = counts[tallest].count
+  """
+    <g transform="translate(0 {bars_top + bars_height})">
+    {List.filled_by(counts.size, at => bar_shape(counts[at], at, most))}
+    <path d="M0,0.5 H{plot_size}" stroke="{grid_color}"/>
+    {tallest_label(tallest, most)}
+    </g>
+    """
+}
+
 // Some SVG, and how far down it reaches.
 data Block { svg: Html, bottom: Int }
 
@@ -178,6 +221,7 @@ fn caption_block(lines: [Line]) -> Block {
 fn plot(findings: Calibration, gap: Gap) -> Block {
   panel = findings.panel(gap)
   ranges = figures.of_ranges(panel)
+  counts = bars.across(panel, views.everything)
   below = caption_block(sizes(panel, ranges))
   svg: Html = """
     <g class="{gap.name}" transform="translate({plot_left(gap)} {plot_top})">
@@ -185,6 +229,7 @@ fn plot(findings: Calibration, gap: Gap) -> Block {
     <text y="-33" fill="{faint_ink}">{wording.totals(panel)}</text>
     {grid()}
     {results(panel, ranges)}
+    {histogram(panel, counts)}
     {below.svg}</g>
     """
   Block { svg, bottom: plot_top + below.bottom }
@@ -209,6 +254,10 @@ fn legend(findings: Calibration) -> Html {
     <text x="328" y="4">95% band for the whole curve</text>
     <rect x="540" y="-7" width="28" height="14" fill="{warning_color}" opacity="0.45"/>
     <text x="576" y="4">Overconfident: band and answers are below the ideal</text>
+    <rect y="17" width="28" height="14" fill="{bar_color}"/>
+    <text x="36" y="28">Answers at each prediction</text>
+    <rect x="292" y="17" width="28" height="14" fill="{warning_color}"/>
+    <text x="328" y="28">Those in overconfident ranges</text>
     {pointer_key(findings)}</g>
     <text x="{plot_left(:long) + plot_size}" y="44" font-size="12" text-anchor="end" fill="{faint_ink}">Seed {findings.sampling.seed}</text>
     """

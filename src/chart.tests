@@ -283,3 +283,35 @@ test "each panel gives its own sizes" {
     "Shortfall -1,500.0, give or take 94.9 for luck",
   ]
 }
+
+// Returns the height of each bar and of its red part. Both stand on the baseline.
+fn bar_heights(svg: Str) -> List<(F64, F64)> {
+  svg.split_text(`class="bar"`).list()[1..].map(bar => {
+    [_, _, _, _, top, _, tall, red_top, _, red] = bar.cut_text("</g>").0
+        .split('"')
+        .filter_map(number => number.to_float())
+      else panic("a bar has three boxes")
+    expect top == -tall and red_top == -red
+    (tall, red)
+  })
+}
+
+test "bars are in proportion, but one answer is a pixel high, and the tallest is labeled" {
+  (short, long) = panels(
+    repeated(0, 0, 1, 1.0)
+      + repeated(0.5, 1000, 2000, 1.0)
+      + repeated(0.98, 600, 1000, 1.0)
+      + repeated(1, 200, 200, 1.0)
+  )
+  var expected = List.filled(50, (0.0, 0.0))
+  expected[0] = (1.0, 0.0)
+  expected[25] = (50.0, 0.0)
+  expected[49] = (30.0, 25.0)
+  expect bar_heights(short) == expected
+  expect short.contains(
+    `class="bar" transform="translate(220.50 0)"><title>Predicted 50% to under 52%: 2,000 answers, 0 in `
+  )
+  expect short.contains(">Predicted 98% to 100%: 1,200 answers, 1,000 in overconfident ranges<")
+  expect texts(short, `class="tallest" x="228.80"`) == ["2,000 answers"]
+  expect bar_heights(long).is_empty()
+}

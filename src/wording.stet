@@ -5,7 +5,7 @@ import ./pools { Chance }
 import ./reviews { Days }
 import ./verdict as verdicts { Range }
 
-fn exact_percent(chance: Chance) -> Text { "{(chance * 100).text().without_trailing_zeros()}%" }
+pub fn exact_percent(chance: Chance) -> Text { "{(chance * 100).text().without_trailing_zeros()}%" }
 
 // Rounds to a hundredth of a percent, which is finer than anyone reads a chart.
 pub fn percent(chance: Chance) -> Text {

@@ -1,0 +1,9 @@
+// The part of an axis that a plot shows.
+import ./pools { Chance, Fraction }
+
+// The chances from `from` to `to`, including both.
+pub data View { from: Chance, to: Chance } where to - from >= 0.001
+
+pub const everything = View { from: 0, to: 1 }
+
+pub fn View.width(self) -> Fraction { @to - @from }

@@ -2,6 +2,7 @@
 import ./band { Strip }
 import ./bars { Bar }
 import ./figures { Amount, Figures }
+import ./views { View }
 import ./wording
 
 // This many characters fit across a plot.
@@ -10,7 +11,7 @@ pub const longest_line = 60
 const most_listed = 3
 
 pub type Tone = heading | plain | warning
-pub data Line { text: Text, tone: Tone = :plain }
+pub data Line { text: Text, tone: Tone = :plain, tooltip: Text? = none }
 
 fn amount(value: Amount) -> Text { value.text().with_commas() }
 
@@ -26,6 +27,20 @@ pub fn bar_tooltip(bar: Bar, is_last: Bool) -> Text {
   top = "{if is_last { "" } else { "under " }}{wording.exact_percent(bar.to)}"
   "Predicted {wording.exact_percent(bar.from)} to {top}: {wording.counted(bar.count, "answer")}, "
     + "{bar.overconfident.with_commas()} in overconfident ranges"
+}
+
+pub fn in_view(counts: [Bar], all: Figures) -> Line {
+  seen = counts.sum(bar => bar.count)
+  Line { text: "{seen.with_commas()} of {wording.counted(all.count, "answer")} in view" }
+}
+
+// These ranges have no shading to hover over, so this line's tooltip names them.
+pub fn out_of_view(ranges: [Figures], strips: [Strip], view: View) -> List<Line> {
+  outside = ranges.filter(size => not view.meets(size.range.from, size.range.to))
+  if outside.is_empty() { return [] }
+  text = "{wording.counted(outside.size, "overconfident range")} wholly outside the view"
+  tooltip = outside.map(range => range_tooltip(range, strips)).join("\n")
+  [Line { text, tone: :warning, tooltip }]
 }
 
 pub fn totals(all: Figures) -> List<Line> {

@@ -1,5 +1,6 @@
 // Draws the findings as SVG, with a panel for short gaps beside one for long gaps.
 import markup
+import ./axes
 import ./band { Strip }
 import ./bars { Bar }
 import ./calibration { Calibration, Gap, Panel }
@@ -8,7 +9,7 @@ import ./figures { Figures }
 import ./layout { Layout }
 import ./pools { Chance, Pool }
 import ./verdict { Range }
-import ./views
+import ./views { View }
 import ./wording
 
 const title = "Are the predictions honest?"
@@ -35,36 +36,54 @@ table plot_left(gap: Gap) -> Int {
   :long  => 620
 }
 
-fn x_of(predicted: Chance) -> F64 { F64(predicted) * F64(plot_size) }
-fn y_of(recalled: Chance) -> F64 { F64(plot_size) - x_of(recalled) }
+// The axes that both plots share.
+data Frame { across: View, up: View }
+
 fn pixels(length: F64) -> Text { length.to_fixed(2) }
 
-fn point(predicted: Chance, recalled: Chance) -> Text {
-  "{pixels(x_of(predicted))},{pixels(y_of(recalled))}"
+// How many pixels a chance is from the start of its axis. It may be beyond either end.
+fn along(axis: View, chance: Chance) -> F64 {
+  F64(chance - axis.from) / F64(axis.width()) * F64(plot_size)
+}
+
+fn Frame.x_of(self, predicted: Chance) -> F64 { along(@across, predicted) }
+fn Frame.y_of(self, recalled: Chance) -> F64 { F64(plot_size) - along(@up, recalled) }
+
+fn Frame.point(self, predicted: Chance, recalled: Chance) -> Text {
+  "{pixels(@x_of(predicted))},{pixels(@y_of(recalled))}"
 }
 
 // The points of a level line. A list of these makes a line with steps.
-fn step(from: Chance, to: Chance, level: Chance) -> Text {
-  "{point(from, level)} {point(to, level)}"
+fn Frame.step(self, from: Chance, to: Chance, level: Chance) -> Text {
+  "{@point(from, level)} {@point(to, level)}"
 }
 
-fn top_edge(strips: [Strip]) -> Text {
-  strips.map(strip => step(strip.from, strip.to, strip.high)).join(" ")
+fn top_edge(strips: [Strip], frame: Frame) -> Text {
+  strips.map(strip => frame.step(strip.from, strip.to, strip.high)).join(" ")
 }
 
-fn grid() -> Html {
+fn grid(frame: Frame) -> Html {
   var lines = List<Html>()
-  for percent in 0..=100 by 20 {
-    at = plot_size * percent / 100
+  for tick in axes.ticks(frame.across) {
+    x = pixels(frame.x_of(tick))
     lines.push("""
-      <path d="M{at},0 V{plot_size} M0,{at} H{plot_size}" stroke="{grid_color}"/>
-      <text x="{at}" y="{plot_size + 18}" text-anchor="middle">{percent}%</text>
-      <text x="-8" y="{plot_size - at + 4}" text-anchor="end">{percent}%</text>
+      <path d="M{x},0 V{plot_size}" stroke="{grid_color}"/>
+      <text class="across" x="{x}" y="{plot_size + 18}" text-anchor="middle">{wording.percent(tick)}</text>
+
+      """)
+  }
+
+  for tick in axes.ticks(frame.up) {
+    y = frame.y_of(tick)
+    lines.push("""
+      <path d="M0,{pixels(y)} H{plot_size}" stroke="{grid_color}"/>
+      <text class="up" x="-8" y="{pixels(y + 4.0)}" text-anchor="end">{wording.percent(tick)}</text>
 
       """)
   }
 
   """
+    <rect width="{plot_size}" height="{plot_size}" fill="none" stroke="{grid_color}"/>
     <g font-size="12" fill="{faint_ink}">{lines}</g>
     <text x="{plot_size / 2}" y="{plot_size + 40}" text-anchor="middle">Predicted chance of remembering</text>
     <text transform="translate(-48 {plot_size / 2}) rotate(-90)" text-anchor="middle">Actually recalled</text>
@@ -72,63 +91,73 @@ fn grid() -> Html {
 }
 
 // Shading that had no room to be widened may be too thin to see.
-fn needs_pointer(shade: Range) -> Bool { shade.to - shade.from < layout.thinnest }
-
-fn pointer(shade: Range) -> Html {
-  if not needs_pointer(shade) { return "" }
-  """
-    <path class="pointer" d="M{pixels((x_of(shade.from) + x_of(shade.to)) / 2.0)},-1 l-4,-7 h8 z"/>
-    """
+fn needs_pointer(shade: Range, view: View) -> Bool {
+  view.cut(shade.from, shade.to) is some(seen) and seen.to - seen.from < layout.thinnest(view)
 }
 
 // Tints the shade, and fills the space between the band's top and the diagonal more strongly.
-fn shading(tooltip: Str, shade: Range, strips: [Strip]) -> Html {
+fn shading(tooltip: Str, shade: Range, strips: [Strip], frame: Frame) -> Html {
   Range { from, to } = shade
+  seen = frame.across.cut(from, to) else return ""
+  left = frame.x_of(seen.from)
+  right = frame.x_of(seen.to)
   inside = strips.filter(strip => from <= strip.from <= to)
+  pointer: Html = if needs_pointer(shade, frame.across) {
+    """
+      <path class="pointer" d="M{pixels((left + right) / 2.0)},-1 l-4,-7 h8 z"/>
+      """
+  } else {
+    ""
+  }
+
   """
     <g class="overconfident" fill="{warning_color}"><title>{tooltip}</title>
-    <g opacity="0.1"><rect x="{pixels(x_of(from))}" y="0.00" width="{pixels(x_of(to) - x_of(from))}" height="{pixels(y_of(0))}"/></g>
-    <g opacity="0.4"><polygon points="{top_edge(inside)} {point(to, to)} {point(from, from)}"/></g>
-    {pointer(shade)}</g>
+    <g opacity="0.1"><rect x="{pixels(left)}" y="0.00" width="{pixels(right - left)}" height="{pixels(F64(plot_size))}"/></g>
+    <g opacity="0.4" clip-path="url(#frame)"><polygon points="{top_edge(inside, frame)} {frame.point(to, to)} {frame.point(from, from)}"/></g>
+    {pointer}</g>
     """
 }
 
-fn band_shape(strips: [Strip]) -> Html {
-  bottom_edge = strips.reversed().map(strip => step(strip.to, strip.from, strip.low)).join(" ")
+fn band_shape(strips: [Strip], frame: Frame) -> Html {
+  bottom_edge =
+    strips.reversed().map(strip => frame.step(strip.to, strip.from, strip.low)).join(" ")
   """
-    <polygon points="{top_edge(strips)} {bottom_edge}"/>
+    <polygon points="{top_edge(strips, frame)} {bottom_edge}"/>
     """
 }
 
-fn pool_mark(pool: Pool) -> Html {
+// A mark is shortened and not clipped, since clipping would all but hide one in a corner.
+fn pool_mark(pool: Pool, frame: Frame) -> Html {
+  seen = frame.across.cut(pool.from, pool.to) else return ""
   counts = "{pool.right.with_commas()} of {pool.count.with_commas()}"
   """
-    <path class="pool" d="M{step(pool.from, pool.to, pool.recalled())}"><title>Predicted {wording.range(pool.from, pool.to)}, recalled {wording.percent(pool.recalled())} ({counts})</title></path>
+    <path class="pool" d="M{frame.step(seen.from, seen.to, pool.recalled())}"><title>Predicted {wording.range(pool.from, pool.to)}, recalled {wording.percent(pool.recalled())} ({counts})</title></path>
 
     """
 }
 
 // A pool that ends where a strip does is stretched with it, so the curve stays inside the band.
-fn curve_step(pool: Pool, strips: [Strip], drawn: [Strip]) -> Text {
+fn curve_step(pool: Pool, strips: [Strip], drawn: [Strip], frame: Frame) -> Text {
   from =
     strips.find_where(strip => strip.from == pool.from).map(at => drawn[at].from) else pool.from
   to = strips.find_where(strip => strip.to == pool.to).map(at => drawn[at].to) else pool.to
-  step(from, to, pool.recalled())
+  frame.step(from, to, pool.recalled())
 }
 
-fn fitted_curve(panel: Panel, drawn: [Strip]) -> Html {
-  points = panel.pools.map(pool => curve_step(pool, panel.band, drawn)).join(" ")
+fn fitted_curve(panel: Panel, drawn: [Strip], frame: Frame) -> Html {
+  points = panel.pools.map(pool => curve_step(pool, panel.band, drawn, frame)).join(" ")
   """
     <g fill="none" stroke="{curve_color}" stroke-linecap="round" stroke-linejoin="round">
-    <polyline class="curve" points="{points}" stroke-width="1.25"/>
-    <g stroke-width="{pixels(pool_stroke)}">{panel.pools.map(pool_mark)}</g>
+    <polyline class="curve" points="{points}" stroke-width="1.25" clip-path="url(#frame)"/>
+    <g stroke-width="{pixels(pool_stroke)}">{panel.pools.map(pool => pool_mark(pool, frame))}</g>
     </g>
     """
 }
 
-fn diagonal() -> Html {
+fn diagonal(frame: Frame) -> Html {
+  View { from, to } = frame.across
   """
-    <path d="M0,{plot_size} L{plot_size},0" stroke="{faint_ink}" stroke-width="1.25" stroke-dasharray="6 4"/>
+    <path class="ideal" d="M{frame.point(from, from)} L{frame.point(to, to)}" stroke="{faint_ink}" stroke-width="1.25" stroke-dasharray="6 4"/>
     """
 }
 
@@ -140,20 +169,20 @@ fn headline(panel: Panel) -> Text {
   "Overconfident in the {count} shaded ranges"
 }
 
-fn results(panel: Panel, ranges: [Figures]) -> Html {
-  if panel.pools.is_empty() { return diagonal() }
+fn results(panel: Panel, ranges: [Figures], frame: Frame) -> Html {
+  if panel.pools.is_empty() { return diagonal(frame) }
   color = if panel.overconfident.is_empty() { faint_ink } else { warning_color }
-  drawn = Layout(panel)
+  drawn = Layout(panel, frame.across)
   shades = List.filled_by(drawn.shaded.size, at => {
-    shading(captions.range_tooltip(ranges[at], panel.band), drawn.shaded[at], drawn.band)
+    shading(captions.range_tooltip(ranges[at], panel.band), drawn.shaded[at], drawn.band, frame)
   })
 
   """
     <text y="-14" fill="{color}">{headline(panel)}</text>
     {shades}
-    <g class="band" fill="{band_color}" opacity="0.55">{band_shape(drawn.band)}</g>
-    {diagonal()}
-    {fitted_curve(panel, drawn.band)}
+    <g class="band" fill="{band_color}" opacity="0.55" clip-path="url(#frame)">{band_shape(drawn.band, frame)}</g>
+    {diagonal(frame)}
+    {fitted_curve(panel, drawn.band, frame)}
     """
 }
 
@@ -198,9 +227,12 @@ fn histogram(panel: Panel, counts: [Bar]) -> Html {
 // Some SVG, and how far down it reaches.
 data Block { svg: Html, bottom: Int }
 
-fn sizes(panel: Panel, ranges: [Figures]) -> List<Line> {
+fn sizes(panel: Panel, ranges: [Figures], counts: [Bar], view: View) -> List<Line> {
   all = figures.of_all(panel) else return []
-  captions.totals(all) + captions.greatest(ranges, panel.band)
+  [captions.in_view(counts, all)]
+    + captions.out_of_view(ranges, panel.band, view)
+    + captions.totals(all)
+    + captions.greatest(ranges, panel.band)
 }
 
 fn caption_block(lines: [Line]) -> Block {
@@ -209,8 +241,9 @@ fn caption_block(lines: [Line]) -> Block {
     y += if line.tone is :heading { line_height + heading_gap } else { line_height }
     weight = if line.tone is :heading { "bold" } else { "normal" }
     color = if line.tone is :warning { warning_color } else { ink }
+    tooltip: Html = if line.tooltip is some(text) { "<title>{text}</title>" } else { "" }
     texts.push("""
-      <text class="caption" y="{y}" font-weight="{weight}" fill="{color}">{line.text}</text>
+      <g>{tooltip}<text class="caption" y="{y}" font-weight="{weight}" fill="{color}">{line.text}</text></g>
 
       """)
   }
@@ -218,32 +251,33 @@ fn caption_block(lines: [Line]) -> Block {
   Block { svg: "{texts}", bottom: y }
 }
 
-fn plot(findings: Calibration, gap: Gap) -> Block {
+fn plot(findings: Calibration, gap: Gap, frame: Frame) -> Block {
   panel = findings.panel(gap)
   ranges = figures.of_ranges(panel)
-  counts = bars.across(panel, views.everything)
-  below = caption_block(sizes(panel, ranges))
+  counts = bars.across(panel, frame.across)
+  below = caption_block(sizes(panel, ranges, counts, frame.across))
   svg: Html = """
     <g class="{gap.name}" transform="translate({plot_left(gap)} {plot_top})">
     <text y="-54" font-size="18" font-weight="bold">{wording.heading(gap, findings.long_from)}</text>
     <text y="-33" fill="{faint_ink}">{wording.totals(panel)}</text>
-    {grid()}
-    {results(panel, ranges)}
+    {grid(frame)}
+    {results(panel, ranges, frame)}
     {histogram(panel, counts)}
     {below.svg}</g>
     """
   Block { svg, bottom: plot_top + below.bottom }
 }
 
-fn pointer_key(findings: Calibration) -> Html {
-  if not Gap.all.any(gap => Layout(findings.panel(gap)).shaded.any(needs_pointer)) { return "" }
+fn pointer_key(findings: Calibration, view: View) -> Html {
+  shades = Layout(findings.short, view).shaded + Layout(findings.long, view).shaded
+  if not shades.any(shade => needs_pointer(shade, view)) { return "" }
   """
     <path d="M554,28 l-4,-7 h8 z" fill="{warning_color}"/>
     <text x="576" y="28">Points at an overconfident range that's too thin to see well</text>
     """
 }
 
-fn legend(findings: Calibration) -> Html {
+fn legend(findings: Calibration, view: View) -> Html {
   """
     <g transform="translate({plot_left(:short)} 74)" font-size="13">
     <path d="M2,0 h24" stroke="{curve_color}" stroke-width="{pixels(pool_stroke)}" stroke-linecap="round"/>
@@ -258,7 +292,7 @@ fn legend(findings: Calibration) -> Html {
     <text x="36" y="28">Answers at each prediction</text>
     <rect x="292" y="17" width="28" height="14" fill="{warning_color}"/>
     <text x="328" y="28">Those in overconfident ranges</text>
-    {pointer_key(findings)}</g>
+    {pointer_key(findings, view)}</g>
     <text x="{plot_left(:long) + plot_size}" y="44" font-size="12" text-anchor="end" fill="{faint_ink}">Seed {findings.sampling.seed}</text>
     """
 }
@@ -273,17 +307,23 @@ fn footnote(top: Int) -> Block {
   Block { svg, bottom: top + 54 }
 }
 
-pub fn draw(findings: Calibration) -> Text {
-  short = plot(findings, :short)
-  long = plot(findings, :long)
+pub fn draw(findings: Calibration, view: View) -> Text {
+  frame = Frame {
+    across: view,
+    up: axes.vertical(view, findings.short.pools + findings.long.pools),
+  }
+
+  short = plot(findings, :short, frame)
+  long = plot(findings, :long, frame)
   note = footnote(max(short.bottom, long.bottom))
   height = note.bottom + 26
   picture: Html = """
     <svg xmlns="http://www.w3.org/2000/svg" width="{width}" height="{height}" viewBox="0 0 {width} {height}" role="img" font-family="Helvetica, Arial, sans-serif" font-size="14" fill="{ink}">
     <title>{title}</title>
+    <clipPath id="frame"><rect width="{plot_size}" height="{plot_size}"/></clipPath>
     <rect width="{width}" height="{height}" fill="white"/>
     <text x="{plot_left(:short)}" y="44" font-size="26" font-weight="bold">{title}</text>
-    {legend(findings)}
+    {legend(findings, view)}
     {short.svg}
     {long.svg}
     {note.svg}

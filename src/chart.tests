@@ -1,6 +1,8 @@
 import ./band { Sampling }
 import ./pools { Answer, Fraction }
 import ./reviews { Review }
+import ./summary
+import ./views
 
 fn repeated(predicted: Chance, right: Size, count: Size, days: F64) -> List<Review> {
   List.filled_by(count, i => Review { answer: Answer { predicted, is_right: i < right }, days })
@@ -11,8 +13,8 @@ fn findings_of(all: [Review]) -> Calibration {
 }
 
 // Returns the SVG of the short gaps' panel and of the long gaps'.
-fn panels(all: [Review]) -> (Text, Text) {
-  svg = draw(findings_of(all))
+fn panels(all: [Review], view: View = views.everything) -> (Text, Text) {
+  svg = draw(findings_of(all), view)
   (short, long) = svg.cut_text(`<g class="long"`)
   (short, long else panic("there are always two panels"))
 }
@@ -271,6 +273,7 @@ test "each panel gives its own sizes" {
     repeated(0.5, 90, 100, 1.0) + repeated(0.99, 0, 200, 1.0) + repeated(0.5, 6000, 9000, 9.0)
   )
   expect texts(short, `class="caption"`) == [
+    "300 of 300 answers in view",
     "All answers together",
     "Mean prediction 82.67%, recall 30%",
     "Shortfall 158.0, give or take 10.4 for luck",
@@ -278,6 +281,7 @@ test "each panel gives its own sizes" {
     "99%: 200 answers, shortfall 198.0",
   ]
   expect texts(long, `class="caption"`) == [
+    "9,000 of 9,000 answers in view",
     "All answers together",
     "Mean prediction 50%, recall 66.67%",
     "Shortfall -1,500.0, give or take 94.9 for luck",
@@ -314,4 +318,129 @@ test "bars are in proportion, but one answer is a pixel high, and the tallest is
   expect short.contains(">Predicted 98% to 100%: 1,200 answers, 1,000 in overconfident ranges<")
   expect texts(short, `class="tallest" x="228.80"`) == ["2,000 answers"]
   expect bar_heights(long).is_empty()
+}
+
+test "both panels share the axes, and a pool in either one lowers the vertical axis" {
+  all = repeated(0.9, 90, 100, 1.0) + repeated(0.9, 62, 100, 9.0) + repeated(0.1, 10, 100, 9.0)
+  (short, long) = panels(all, View { from: 0.895, to: 0.905 })
+  for svg in [short, long] {
+    expect texts(svg, `class="across"`) == ["89.5%", "90%", "90.5%"]
+    expect texts(svg, `class="up"`) == ["60%", "65%", "70%", "75%", "80%", "85%", "90%", "95%"]
+    expect svg.contains(`class="across" x="220.00" y="458" text-anchor="middle">90%<`)
+    expect svg.contains(`class="up" x="-8" y="66.86" text-anchor="end">90%<`)
+    expect svg.contains(`class="ideal" d="M0.00,69.14 L440.00,56.57"`)
+  }
+
+  expect short.contains(`class="pool" d="M220.00,62.86 220.00,62.86"`)
+  expect long.count(`class="pool"`) == 1
+  expect tints(long) == [(217.5 / 440.0, 222.5 / 440.0)]
+}
+
+test "the band, the curve and the shading are clipped to the frame" {
+  (svg, _) =
+    panels(repeated(0.5, 0, 99, 1.0) + repeated(0.9, 0, 99, 1.0), View { from: 0.6, to: 0.7 })
+  expect svg.contains(`<clipPath id="frame"><rect width="440" height="440"/></clipPath>`)
+  expect svg.count(`clip-path="url(#frame)"><polygon `) == 2 and svg.count("<polygon") == 2
+  expect svg.contains(`stroke-width="1.25" clip-path="url(#frame)"/>`)
+  expect svg.contains(`class="pool" d="M0.00,440.00 440.00,440.00"`)
+  expect tints(svg) == [(0.0, 1.0)]
+
+  // The range is in view, though none of its answers is.
+  expect texts(svg, `class="caption"`)[..2] == ["0 of 198 answers in view", "All answers together"]
+  expect bar_heights(svg) == List.filled(50, (0.0, 0.0)) and not svg.contains(`class="tallest"`)
+}
+
+test "a range that only touches the view is widened and pointed at, and one just outside isn't drawn" {
+  all = repeated(0.5, 0, 100, 1.0) + repeated(0.9, 0, 100, 1.0)
+  (above, _) = panels(all, View { from: 0.9, to: 1 })
+  expect above.contains(`<rect x="0.00" y="0.00" width="2.50"`)
+  expect above.contains(`class="pointer" d="M1.25,-1 `) and above.contains(">Points at")
+  (below, _) = panels(all, View { from: 0.4, to: 0.5 })
+  expect below.contains(`<rect x="437.50" y="0.00" width="2.50"`)
+  expect below.contains(`class="pointer" d="M438.75,-1 `)
+
+  (outside, _) = panels(
+    all,
+    each(View { from: 0.900000000000001, to: 1 }, View { from: 0.4, to: 0.499999999999999 }),
+  )
+  expect tints(outside).is_empty() and not outside.contains("Points at")
+  expect outside.contains(">1 overconfident range wholly outside the view<")
+  expect outside.contains("<title>Overconfident at 50% to 90%: 200 answers, shortfall 140.0<")
+}
+
+// Returns the number of answers in each bar, and in its red part.
+fn bar_counts(svg: Str) -> List<(Int, Int)> {
+  svg.split_text(`class="bar"`).list()[1..].map(bar => {
+    [count, red] = bar.cut('/').0.replace(",", "").words().filter_map(word => word.to_int())
+      else panic("a bar's tooltip has two counts")
+    (count, red)
+  })
+}
+
+// Reads the short gaps' zoomed picture back, and compares it with the answers and the summary.
+fn expect_a_true_zoom(all: [Review], view: View) {
+  if all.is_empty() { return }
+  findings = findings_of(all)
+  ranges = findings.short.overconfident
+  (svg, _) = panels(all, view)
+  across = F64(view.to - view.from)
+
+  // Each range in view has its tint, and no tint reaches a prediction outside its range.
+  seen = ranges.filter(range => range.from <= view.to and view.from <= range.to)
+  predictions = all.map(review => review.answer.predicted).filter(p => view.from <= p <= view.to)
+  expect tints(svg).size == seen.size
+  for i, (left, right) in tints(svg) {
+    start = F64(max(seen[i].from, view.from) - view.from) / across
+    end = F64(min(seen[i].to, view.to) - view.from) / across
+    expect 0.0 <= left and -hair <= start - left <= 2.5 / 440.0 + hair
+    expect right <= 1.0 + hair and -hair <= right - end <= 2.5 / 440.0 + hair
+    group = svg.split_text(`class="overconfident"`).list()[i + 1]
+    expect right - left >= 5.0 / 440.0 - hair or group.contains(`class="pointer"`)
+    for predicted in predictions.filter(p => p < seen[i].from or p > seen[i].to) {
+      expect not (left + hair < F64(predicted - view.from) / across < right - hair)
+    }
+  }
+
+  expect svg.contains(">Points at") == svg.contains(`class="pointer"`)
+  blamed = predictions.count(p => ranges.any(range => range.from <= p <= range.to))
+  expect bar_counts(svg).sum(bar => bar.0) == predictions.size
+  expect bar_counts(svg).sum(bar => bar.1) == blamed
+
+  lines = texts(svg, `class="caption"`)
+  outside = ranges.size - seen.size
+  expect lines[0].replace(",", "").starts_with("{predictions.size} of {all.size} answer")
+  expect lines[1].starts_with(
+    if outside > 0 { "{outside} overconfident range" } else { "All answers" }
+  )
+  expect lines[1 + Int(outside > 0)..] == texts(panels(all).0, `class="caption"`)[1..]
+
+  for row in summary.write(findings).lines()[1..] {
+    [_, name, _, _, count, _, _, short, luck] = row.split(',').list() else panic("nine cells")
+    if name == "all" {
+      expect svg.contains(">Shortfall {short.with_commas()}, give or take {luck} for luck<")
+    } else if name == "overconfident" {
+      expect svg
+        .replace(",", "")
+        .replace("answers", "answer")
+        .contains("%: {count} answer shortfall {short}")
+    }
+  }
+}
+
+type Place = Int where -6 <= it <= 6
+
+test "a zoomed picture shows the findings, wherever the view's ends fall among the predictions" (
+  middle: Tenths,
+  spacing: Spacing,
+  groups: List<(Tenths, Few, Few)>,
+  place: Place,
+) {
+  edge = Fraction.units(middle * 100_000_000_000_000 + place * spacing.units)
+  widths: List<Fraction> = [0.001, 0.03, 0.4]
+  for across in widths {
+    for start in [edge, edge - across] {
+      from = start.clamp(0, 1 - across)
+      expect_a_true_zoom(cluster(middle, spacing, groups), View { from, to: from + across })
+    }
+  }
 }

@@ -4,9 +4,10 @@ import ./band { Band, Strip }
 import ./calibration { Panel }
 import ./pools { Chance, Fraction }
 import ./verdict { Range }
+import ./views { View }
 
-// This is 5 pixels of a plot's 440.
-pub const thinnest: Fraction = 0.011363636363636
+// This is 5 pixels of a plot's 440, in an even number of units.
+pub fn thinnest(view: View) -> Fraction { Fraction.units(view.width().units * 5 / 880 * 2) }
 
 // The band as it's drawn, and a shaded range for each overconfident one.
 pub type Layout { pub readonly band: Band, pub readonly shaded: List<Range> }
@@ -15,9 +16,9 @@ pub type Layout { pub readonly band: Band, pub readonly shaded: List<Range> }
   claim verdict.are_longest(@shaded, @band)
 
 // The drawn strip may be a little wider, but has the same heights and the same verdict.
-spec fn is_faithful(drawn: Strip, strip: Strip) -> Bool {
-  0 <= (strip.from - drawn.from) * 2 <= thinnest
-    and 0 <= (drawn.to - strip.to) * 2 <= thinnest
+spec fn is_faithful(drawn: Strip, strip: Strip, view: View) -> Bool {
+  0 <= (strip.from - drawn.from) * 2 <= thinnest(view)
+    and 0 <= (drawn.to - strip.to) * 2 <= thinnest(view)
     and drawn.low == strip.low
     and drawn.high == strip.high
     and (drawn.high < drawn.from) == (strip.high < strip.from)
@@ -25,26 +26,29 @@ spec fn is_faithful(drawn: Strip, strip: Strip) -> Bool {
 }
 
 // How much to add on each side, so that the strip's range, or else the whole band, can be seen.
-fn wanted_margin(panel: Panel, at: Size) -> Fraction {
+// A strip that's out of view gets nothing, so that it stays out.
+fn wanted_margin(panel: Panel, at: Size, view: View) -> Fraction {
   require at < panel.band.size
-  claim 0 <= result * 2 <= thinnest
+  claim 0 <= result * 2 <= thinnest(view)
 
   strips = panel.band
-  width = match panel.overconfident.first_where(
+  if not view.meets(strips[at].from, strips[at].to) { return 0 }
+  (from, to) = match panel.overconfident.first_where(
     range => range.from <= strips[at].from <= range.to
   ) {
-    some(range) => range.to - range.from
-    none => strips[strips.size - 1].to - strips[0].from
+    some(range) => (range.from, range.to)
+    none => (strips[0].from, strips[strips.size - 1].to)
   }
 
-  Fraction.units(max(thinnest - width, 0).units.ceil_div(2))
+  width = min(to, view.to) - max(from, view.from)
+  Fraction.units(max(thinnest(view) - width, 0).units.ceil_div(2))
 }
 
 fn halfway(left: Strip, right: Strip) -> Chance { Fraction.units((left.to + right.from).units / 2) }
 
 fn just_above(chance: Chance) -> Fraction { chance + Fraction.units(1) }
 
-// Stops at the plot's edge, halfway to a neighbor, and before the strip would meet the diagonal.
+// Stops at 0 and 1, halfway to a neighbor, and before the strip would meet the diagonal.
 fn stretched(strips: Band, at: Size, margin: Fraction) -> Strip {
   strip = strips[at]
   var from = max(strip.from - margin, 0), to = min(strip.to + margin, 1)
@@ -54,10 +58,10 @@ fn stretched(strips: Band, at: Size, margin: Fraction) -> Strip {
   Strip { ..strip, from, to }
 }
 
-pub fn Layout.new(panel: Panel) -> Layout {
+pub fn Layout.new(panel: Panel, view: View) -> Layout {
   claim never panics
   claim result.band.size == panel.band.size
-  claim every at, strip in panel.band { is_faithful(result.band[at], strip) }
+  claim every at, strip in panel.band { is_faithful(result.band[at], strip, view) }
 
   // Nobody sees shading over a prediction that the findings don't call overconfident.
   claim every shade in result.shaded {
@@ -69,6 +73,6 @@ pub fn Layout.new(panel: Panel) -> Layout {
   }
 
   drawn: Band =
-    List.filled_by(panel.band.size, at => stretched(panel.band, at, wanted_margin(panel, at)))
+    List.filled_by(panel.band.size, at => stretched(panel.band, at, wanted_margin(panel, at, view)))
   Layout { band: drawn, shaded: verdict.overconfident(drawn) }
 }

@@ -8,6 +8,7 @@ import ./chart
 import ./report
 import ./reviews { Days }
 import ./summary
+import ./views
 
 // Charts predicted chances of remembering a word against what learners recalled, as SVG. FILE, or
 // standard input, is CSV with the columns predicted (0 to 1), outcome (right or wrong) and days.
@@ -58,7 +59,7 @@ fn read_input(options: Options) -> List<u8> {
 fn render(findings: Calibration, options: Options) -> Text {
   if options.report { return report.write(findings) }
   if options.summary { return summary.write(findings) }
-  chart.draw(findings)
+  chart.draw(findings, views.everything)
 }
 
 fn run(options: Options) {

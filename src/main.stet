@@ -8,7 +8,7 @@ import ./chart
 import ./report
 import ./reviews { Days }
 import ./summary
-import ./views
+import ./views { View }
 
 // Charts predicted chances of remembering a word against what learners recalled, as SVG. FILE, or
 // standard input, is CSV with the columns predicted (0 to 1), outcome (right or wrong) and days.
@@ -17,12 +17,16 @@ data Options {
   out: cli.File?,         // save to this file instead of printing
   report: Bool,           // list the pools as text instead of drawing the chart
   summary: Bool,          // list the size of each range as CSV instead of drawing the chart
+  zoom: View?,            // chart just these predictions, as in 0.8,1 (default 0,1)
   long_from: Days = 7.0,  // a gap of this many days or more is long
   seed: Int = 1,          // the same seed gives the same bands
-} where not (summary and report), "--summary can't be used with --report"
+}
+  where not (summary and report), "--summary can't be used with --report",
+    zoom is none or not report, "--zoom can't be used with --report",
+    zoom is none or not summary, "--zoom can't be used with --summary"
 
 Options is cli.Cli {
-  file as "FILE", out as "-o --out", long_from as "--long-from DAYS"
+  file as "FILE", out as "-o --out", zoom as "--zoom FROM,TO", long_from as "--long-from DAYS"
 }
 
 table Step | exit_code: u8 {
@@ -59,7 +63,7 @@ fn read_input(options: Options) -> List<u8> {
 fn render(findings: Calibration, options: Options) -> Text {
   if options.report { return report.write(findings) }
   if options.summary { return summary.write(findings) }
-  chart.draw(findings, views.everything)
+  chart.draw(findings, options.zoom else views.everything)
 }
 
 fn run(options: Options) {

@@ -339,3 +339,58 @@ test "the summary can be saved, but doesn't go with the report" with scenarios {
     expect read_file("out") == run_command("in --summary").stdout
   })
 }
+
+test "--zoom draws part of the chart, and says what it leaves out" with scenarios {
+  rows = rows_of([("0.4", 10, 100), ("0.8", 80, 100), ("1", 170, 200)])
+  with_tool(() => {
+    expect run_command("--zoom 0.8,1 -o chart.svg", input: "predicted,outcome,days\n{rows}")
+      == CommandResult {}
+    svg = read_file("chart.svg") else panic("the chart was saved")
+    for shown in [
+      `x="0.00" y="458" text-anchor="middle">80%<`,
+      `x="440.00" y="458" text-anchor="middle">100%<`,
+      `y="444.00" text-anchor="end">80%<`,
+      `y="4.00" text-anchor="end">100%<`,
+      ">300 of 400 answers in view<",
+      ">1 overconfident range wholly outside the view<",
+      ">Predicted 80% to under 80.4%: 100 answers, 0 in overconfident ranges<",
+      ">Predicted 99.6% to 100%: 200 answers, 200 in overconfident ranges<",
+    ] {
+      expect svg.contains(shown)
+    }
+  })
+}
+
+test "a zoom's ends are read like predictions, and the default is 0,1" with scenarios {
+  with_tool(() => {
+    expect run_command("in --zoom 0,1") == run_command("in")
+    narrowest = run_command("in --zoom 0.3,0.301")
+    expect narrowest.stdout.contains(">30.02%<")
+    expect run_command("in --zoom 0.30000000000000004,301e-3") == narrowest
+    expect run_command("in --zoom ' 0.3 , 0.301'") == narrowest
+  })
+}
+
+test "a bad zoom is refused by name, and so is one beside --summary or --report" with scenarios {
+  zooms = [
+    "0.9,0.9005", "0.9,0.900999999999999", "0.9,0.9", "1,0.8", "80,100", "-0.1,0.5", "0.8", "0.8,",
+    ",1", "0,0.5,1", "nan,1", "''",
+  ]
+  with_tool(() => {
+    for zoom in zooms {
+      refused = run_command("in -o out --zoom {zoom}")
+      expect refused.exit_code == 2 and refused.stdout == ""
+      expect refused.stderr.lines()[0].contains("--zoom")
+    }
+
+    for other in ["--summary", "--report"] {
+      for zoom in ["0.8,1", "0,1"] {
+        refused = run_command("in {other} --zoom {zoom}")
+        expect refused.exit_code == 2 and refused.stdout == ""
+        expect refused.stderr.contains("--zoom can't be used with {other}")
+      }
+    }
+
+    expect read_file("out") == "old"
+  })
+}

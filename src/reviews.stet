@@ -31,7 +31,7 @@ pub fn Problem.message(self) -> Text {
 }
 
 // A float is read first, since programs export small chances with an exponent, as in 1e-05.
-fn parse_chance(text: Str) -> Chance? {
+pub fn parse_chance(text: Str) -> Chance? {
   number = try text.to_float()
   if not 0.0 <= number <= 1.0 { return none }
   Chance.of(try Fraction.from_float(number, :half_even))

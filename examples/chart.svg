@@ -13,7 +13,7 @@
 <rect x="540" y="-7" width="28" height="14" fill="#c2381f" opacity="0.45"/>
 <text x="576" y="4">Overconfident: band and answers are below the ideal</text>
 <rect y="17" width="28" height="14" fill="#8793a1"/>
-<text x="36" y="28">Answers at each prediction</text>
+<text x="36" y="28">Bars count the answers</text>
 <rect x="292" y="17" width="28" height="14" fill="#c2381f"/>
 <text x="328" y="28">Those in overconfident ranges</text>
 </g>

@@ -162,11 +162,16 @@ fn diagonal(frame: Frame) -> Html {
 }
 
 // One range always fits. The report and the tooltips list every range, however many there are.
-fn headline(panel: Panel) -> Text {
+fn headline(panel: Panel, view: View) -> Text {
   count = panel.overconfident.size
   listed = wording.verdict(panel)
   if count <= 2 and listed.size <= captions.longest_line { return listed }
-  "Overconfident in the {count} shaded ranges"
+  are_in_view = panel.overconfident.all(range => view.meets(range.from, range.to))
+  if are_in_view {
+    "Overconfident in the {count} shaded ranges"
+  } else {
+    "Overconfident in {count} ranges"
+  }
 }
 
 fn results(panel: Panel, ranges: [Figures], frame: Frame) -> Html {
@@ -178,7 +183,7 @@ fn results(panel: Panel, ranges: [Figures], frame: Frame) -> Html {
   })
 
   """
-    <text y="-14" fill="{color}">{headline(panel)}</text>
+    <text y="-14" fill="{color}">{headline(panel, frame.across)}</text>
     {shades}
     <g class="band" fill="{band_color}" opacity="0.55" clip-path="url(#frame)">{band_shape(drawn.band, frame)}</g>
     {diagonal(frame)}
@@ -289,7 +294,7 @@ fn legend(findings: Calibration, view: View) -> Html {
     <rect x="540" y="-7" width="28" height="14" fill="{warning_color}" opacity="0.45"/>
     <text x="576" y="4">Overconfident: band and answers are below the ideal</text>
     <rect y="17" width="28" height="14" fill="{bar_color}"/>
-    <text x="36" y="28">Answers at each prediction</text>
+    <text x="36" y="28">Bars count the answers</text>
     <rect x="292" y="17" width="28" height="14" fill="{warning_color}"/>
     <text x="328" y="28">Those in overconfident ranges</text>
     {pointer_key(findings, view)}</g>

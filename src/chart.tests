@@ -233,6 +233,7 @@ test "a heading counts the ranges if they're many or long, and each tooltip name
   expect_a_true_picture(all)
   (svg, _) = panels(all)
   expect svg.contains(">Overconfident in the 3 shaded ranges<")
+  expect panels(all, View { from: 0.6, to: 1 }).0.contains(">Overconfident in 3 ranges<")
   expect svg.split_text("<title>Overconfident at ").list()[1..].map(rest => rest.cut('<').0) == [
     "20%: 1,000 answers, shortfall 100.0",
     "50%: 1,000 answers, shortfall 100.0",

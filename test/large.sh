@@ -21,3 +21,32 @@ grep -q 'class="overconfident"' chart.svg
 
 # Nor does it change if the rows are sorted by outcome.
 { head -n 1 reviews.csv; grep wrong reviews.csv; grep right reviews.csv; } | "$PROGRAM" | cmp - chart.svg
+
+# The summary's parts add up to its totals, and each row is what filtering the reviews gives.
+"$PROGRAM" reviews.csv --summary > summary.csv
+awk -F, '
+  FNR == 1 { next }
+  FILENAME == "summary.csv" {
+    rows++; gaps[rows] = $1; from[rows] = $3 + 0; to[rows] = $4 + 0
+    count[rows] = $5; right[rows] = $6; expected[rows] = $7; luck[rows] = $9
+    if ($2 == "all") all += $5; else parts += $5
+    next
+  }
+  {
+    p = $1 + 0; gap = $3 < 7 ? "short" : "long"
+    for (i = 1; i <= rows; i++) if (gaps[i] == gap && from[i] <= p && p <= to[i]) {
+      count[i]--; right[i] -= $2 == "right"; sum[i] += p; variance[i] += p * (1 - p)
+    }
+  }
+  END {
+    for (i = 1; i <= rows; i++) {
+      if (count[i] || right[i] || sprintf("%.1f", sum[i]) != expected[i]) exit 1
+      if (sprintf("%.1f", 2 * sqrt(variance[i])) != luck[i]) exit 1
+    }
+    exit !(all == 2000000 && parts == all)
+  }' summary.csv reviews.csv
+
+# The bars of a zoomed chart add up to the answers in view.
+"$PROGRAM" reviews.csv --zoom 0.895,0.905 -o zoomed.svg
+in_bars=$(sed -n 's/.*class="bar".*%: \([0-9,]*\) answer.*/\1/p' zoomed.svg | tr -d , | awk '{ all += $1 } END { print all }')
+[ "$in_bars" = "$(awk -F, 'NR > 1 && $1 >= 0.895 && $1 <= 0.905' reviews.csv | wc -l | tr -d ' ')" ]

@@ -4,8 +4,20 @@ import ./views { View }
 
 const notch: Fraction = 0.05
 
-// The narrowest axis between multiples of 5% that holds the ideal and each pool that's in view.
+// An axis from `low` to `high` holds the ideal, and the height of each pool that's in view.
+spec fn holds(low: Fraction, high: Fraction, view: View, curve: [Pool]) -> Bool {
+  low <= view.from and view.to <= high and every pool in curve {
+    if pool.from <= view.to and view.from <= pool.to { low <= pool.recalled() <= high }
+  }
+}
+
+// The narrowest axis between multiples of 5% that does.
 pub fn vertical(view: View, curve: [Pool]) -> View {
+  claim result.from % 0.05 == 0 and result.to % 0.05 == 0
+  claim holds(result.from, result.to, view, curve)
+  claim not holds(result.from + 0.05, result.to, view, curve)
+  claim not holds(result.from, result.to - 0.05, view, curve)
+
   var low = view.from, high = view.to
   for pool in curve {
     if view.meets(pool.from, pool.to) {

@@ -18,6 +18,7 @@ pub type Panel {
   claim shortfall.are_sorted(@answers)
   claim pools.rises(@pools)
   claim pools.never_falls(@pools)
+  claim band.covers(@band, @answers)
   claim band.holds_curve(@band, @pools)
   claim band.leaves_room(@band, @pools)
   claim verdict.is_justified(@overconfident, @band)
@@ -100,6 +101,8 @@ proof fn describes_any_order(panel: Panel, a: [Answer], b: [Answer]) {
 pub fn Calibration.new(all: [Review], long_from: Days, sampling: Sampling) -> Calibration {
   claim result.short.describes(short_answers(all, long_from))
   claim result.long.describes(long_answers(all, long_from))
+  claim is_permutation(result.short.answers, short_answers(all, long_from))
+  claim is_permutation(result.long.answers, long_answers(all, long_from))
   claim result.short.answer_count() + result.long.answer_count() == all.size
 
   short = in_order(all.filter(review => review.days < long_from).map(review => review.answer))

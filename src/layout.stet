@@ -72,6 +72,13 @@ pub fn Layout.new(panel: Panel, view: View) -> Layout {
     }
   }
 
+  // No view takes the shading away from a strip that's overconfident.
+  claim every strip in panel.band {
+    if strip.high < strip.from and not strip.is_spared {
+      any shade in result.shaded { shade.from <= strip.from and strip.to <= shade.to }
+    }
+  }
+
   drawn: Band =
     List.filled_by(panel.band.size, at => stretched(panel.band, at, wanted_margin(panel, at, view)))
   Layout { band: drawn, shaded: verdict.overconfident(drawn) }

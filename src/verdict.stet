@@ -39,6 +39,19 @@ pub spec fn are_longest(ranges: [Range], strips: [Strip]) -> Bool {
   }
 }
 
+pub spec fn are_in_order(ranges: [Range]) -> Bool {
+  every j in 0..ranges.size {
+    every i in 0..j { ranges[i].to < ranges[j].from }
+  }
+}
+
+pub proof fn ranges_are_in_order(ranges: [Range], strips: [Strip]) {
+  require are_longest(ranges, strips)
+  claim are_in_order(ranges)
+
+  prove every i in 1..ranges.size { ranges[i - 1].to < ranges[i].from }
+}
+
 // No range begins just after a strip that's blamed.
 pub spec fn begin_runs(ranges: [Range], strips: [Strip]) -> Bool {
   every range in ranges {

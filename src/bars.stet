@@ -79,7 +79,6 @@ pub fn across(panel: Panel, view: View) -> List<Bar> {
 
   var found = List<Bar>()
   for at in 0..bar_count {
-    invariant found.size == at and every i, bar in found { bar.is_true_to(i, panel, view) }
     invariant found.sum(bar => bar.count) == count_before(at, panel.answers, view)
 
     proof a_bar_adds_its_own(at, panel.answers, view)

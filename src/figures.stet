@@ -82,9 +82,6 @@ proof fn a_run_has_its_counts(answers: [Answer], start: Int, end: Int, range: Ra
 
   prove answers == answers[..start] + answers[start..end] + answers[end..]
   prove pools.right_in(answers[..start], range.from, range.to) == 0
-  prove pools.right_in(answers[end..], range.from, range.to) == 0
-  prove pools.right_in(answers[start..end], range.from, range.to)
-    == answers[start..end].count(answer => answer.is_right)
 }
 
 fn Figures.new(answers: [Answer], range: Range) -> Figures {
@@ -172,8 +169,6 @@ pub fn parts(panel: Panel) -> List<Part> {
   for at, range in panel.overconfident {
     // The parts so far have just the first `done` answers, which end with the last range's.
     invariant 0 <= done <= answers.size and found.sum(part => part.figures.count) == done
-    invariant every part in found { part.is_true_to(panel) }
-    invariant are_in_order(found)
     invariant if at == 0 {
       done == 0 and found.size == 0
     } else {

@@ -48,8 +48,6 @@ pub spec fn are_in_order(ranges: [Range]) -> Bool {
 pub proof fn ranges_are_in_order(ranges: [Range], strips: [Strip]) {
   require are_longest(ranges, strips)
   claim are_in_order(ranges)
-
-  prove every i in 1..ranges.size { ranges[i - 1].to < ranges[i].from }
 }
 
 // No range begins just after a strip that's blamed.

@@ -12,6 +12,8 @@ predictions are overconfident. Short and long review gaps each get a panel.
     stet build                                   # writes tmp/main
     examples/reviews.sh > tmp/reviews.csv        # 20,000 made-up reviews
     tmp/main tmp/reviews.csv -o tmp/chart.svg    # the chart above
+    tmp/main tmp/reviews.csv --zoom 0.895,0.905 -o tmp/close.svg
+    tmp/main tmp/reviews.csv --summary
     tmp/main tmp/reviews.csv --report --long-from 14 --seed 2
 
 The input is a CSV file, or standard input. Its columns can be in any order, and others are ignored.
@@ -26,11 +28,13 @@ The input is a CSV file, or standard input. Its columns can be in any order, and
 |-|-|
 | `-o`, `--out PATH` | saves the output instead of printing it |
 | `--report` | lists the pools and the overconfident ranges as text, instead of drawing them |
+| `--summary` | lists the size of each range as CSV, instead of drawing the chart |
+| `--zoom FROM,TO` | charts just these predictions, including both ends (`0,1` by default). TO is at least 0.001 above FROM |
 | `--long-from DAYS` | sets where long gaps begin (7 by default) |
 | `--seed N` | seeds the bands (1 by default) |
 
-It exits with 1 for bad data, 2 for a bad option or an input that can't be opened, and 3 if it can't
-write the output.
+Give at most one of `--report`, `--summary` and `--zoom`. It exits with 1 for bad data, 2 for a bad
+option or an input that can't be opened, and 3 if it can't write the output.
 
 ## Reading the chart
 
@@ -55,6 +59,39 @@ answers, and at least one in 200 of its panel's, gets a strip to itself. Rarer p
 still hide, if good ones lie within half a percent above them. Very thin shading is widened where
 there's room, and otherwise gets a red pointer above the plot. src/bounds.stet explains the method.
 
+Under each plot, 50 bars of equal width count the answers in view, and those in overconfident ranges
+are red. A prediction on a boundary is in the higher bar, but the last bar includes the view's top. A
+bar with any answers is at least a pixel high. Below the bars are the panel's mean prediction, recall,
+shortfall and luck, and its three ranges of greatest shortfall. Hover over a bar or a range for its
+own figures.
+
+`--zoom` changes only what's in view. The pools, the band, the ranges and the sizes still come from
+all the answers, and each panel counts the ranges that lie wholly outside. Both panels share the
+narrowest vertical axis between multiples of 5% that holds the ideal and every pool in view. So the
+ideal needn't run from corner to corner.
+
+## How much each range matters
+
+`--summary` has a row for each `overconfident` range, one for each `unshaded` stretch of answers
+before, between or after them, and one for `all` of a panel. Spared answers are unshaded, and an empty
+panel has no rows.
+
+    gaps,part,from,to,answers,right,expected,shortfall,luck
+    short,unshaded,0.5,0.5,100,90,50.0,-40.0,10.0
+    short,overconfident,0.99,0.99,200,0,198.0,198.0,2.8
+    short,all,0.5,0.99,300,90,248.0,158.0,10.4
+
+| Column | Holds |
+|-|-|
+| `from`, `to` | the row's lowest and highest predictions, in full |
+| `answers`, `right` | its own answers, even where it cuts across a pool, and how many were right |
+| `expected` | the sum of its predictions, to one decimal, with exact halves going up |
+| `shortfall` | `expected` minus `right`, which is negative if learners did better than predicted |
+| `luck` | two standard deviations, as in sparing, and rounded like `expected` |
+
+These figures call nothing overconfident, even where a shortfall is more than its luck. And **a range
+is picked for doing badly, so its shortfall tends to overstate** what it would cost on new answers.
+
 ## What's proved and what's tested
 
 The proofs begin with the reviews that were read, and stop before the findings become pixels or text.
@@ -73,7 +110,16 @@ They cover runs that finish, and don't rule out a crash. Proved of each panel:
 - A range's own answers, taken together, did worse than predicted. So did those of its first strip,
   its first two, and so on.
 - Widening thin strips for the picture changes neither their heights nor which are below the
-  diagonal or spared, so the same strips are shaded. A range's rounded label takes in no other strip.
+  diagonal or spared, so the same strips are shaded at any zoom. A range's rounded label takes in no
+  other strip.
+- The summary's `overconfident` and `unshaded` parts are in rising order, don't overlap and add up to
+  all the answers. Each of the first kind is a range, and none of the second touches one.
+- Each of those parts, the whole panel, and each range that the chart sizes has the answers, right,
+  expected, shortfall and luck of just the answers from its lowest prediction to its highest.
+- Each bar counts just the answers in its fiftieth of the view, and its red part just those in
+  overconfident ranges. The bars add up to the answers in view.
+- The vertical axis is the narrowest between multiples of 5% that holds the ideal and those of the
+  pools it's given that are in view. Giving it both panels' pools is only tested.
 - The same reviews and options give the same findings, in any order.
 
 Checked on every run, and proved only in that a run stops rather than break them:
@@ -92,5 +138,9 @@ Only tested:
 - That the band's edges never fall, and that the room they leave is enough for luck, even where
   recall falls inside a strip.
 - That the pools match the textbook formula for the closest rising curve.
-- Reading the CSV, and writing the SVG and the report. Tests read both back and compare them with the
-  findings, including thin bands and close neighbors.
+- That each stretch of unshaded answers is one row, and not several.
+- The mean prediction and recall, the order of the listed ranges, the ticks and the bars' heights.
+- Cutting the picture off at the frame, and that a range in view is visible or pointed at.
+- Reading the CSV and the zoom, and writing the SVG, the report and the summary. Tests read those back
+  and compare them with the findings, including thin bands, close neighbors and ranges on the view's
+  edge. That words don't overlap is tested only by the length of the lines under each plot.

@@ -1,7 +1,10 @@
 # Notes
 
 ## Open questions about the spec
-None.
+- Should `--min-pool` join a pool even where that takes the curve out of the band? Its ticket leaves
+  the band as it is and doesn't name rule 8, so the rule is kept, and such a pool stays small. With 0
+  of 9 right at 70% and 900 of 1,000 at 90%, `--min-pool 10` still shows two pools. One would be drawn
+  at 89%, over a prediction that's shaded as overconfident and whose band stops at 45%.
 
 ## Rules that must always hold
 1. Identical predictions always land in the same pool.
@@ -20,6 +23,8 @@ None.
 10. The bars add up to the answers in view.
 11. Zooming changes no finding, and never shades a prediction that isn't overconfident. A range in
     view is always visible or pointed at.
+12. Each pool shown is made of whole neighboring pools of the fit, and has exactly their answers.
+13. `--min-pool` never adds, removes or moves an overconfident range. With N of 1 it changes nothing.
 
 ## Other rules that a user would notice
 - Predictions are rounded to 15 decimal places, so `0.3`, `3e-1` and `0.30000000000000004` are
@@ -29,6 +34,8 @@ None.
 - Each panel is pooled by itself, so the rules above hold for each, and one prediction may be in a
   pool of both.
 - Neighbors that do exactly as well as each other share a pool.
+- `--min-pool` makes no join that would break rule 8. A small pool then takes its other neighbor if it
+  can, and otherwise stays, until a neighbor changes.
 - One bad row fails the whole run, with its line number. So does a file with no answers. If only one
   kind of gap has none, its panel says so.
 - Column names and outcomes can be in any case. Spaces around a value are ignored, but a quoted cell

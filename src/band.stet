@@ -100,6 +100,16 @@ pub spec fn leaves_room(strips: [Strip], curve: [Pool]) -> Bool {
   }
 }
 
+// Whether the band would leave that room around this pool.
+pub fn has_room_for(strips: [Strip], pool: Pool) -> Bool {
+  height = pool.recalled()
+  strips.all(strip => {
+    strip.to < pool.from
+      or pool.to < strip.from
+      or ((strip.low < height or height == 0) and (height < strip.high or height == 1))
+  })
+}
+
 // The curve enters the strip at the height `start`.
 fn has_room(strip: Strip, start: Chance) -> Bool {
   (strip.low < start or strip.low == 0) and (strip.fitted < strip.high or strip.high == 1)

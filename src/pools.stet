@@ -27,7 +27,7 @@ fn Pool.does_worse_than(self, other: Pool) -> Bool {
   i128(@right) * other.count < i128(other.right) * @count
 }
 
-fn Pool.joined(self, next: Pool) -> Pool {
+pub fn Pool.joined(self, next: Pool) -> Pool {
   Pool { from: @from, to: next.to, count: @count + next.count, right: @right + next.right }
 }
 

@@ -1,5 +1,6 @@
 // Works out all that the chart, the report and the summary show.
 import ./band { Band, Sampling }
+import ./joining { MinPool }
 import ./pools { Answer, Pool }
 import ./reviews { Days, Review }
 import ./shortfall
@@ -11,16 +12,17 @@ pub type Gap = short | long
 // The findings for one kind of review gap.
 pub type Panel {
   pub readonly answers: List<Answer>,
-  pub readonly pools: List<Pool>,
+  pub readonly fit: List<Pool>,    // The band and the ranges come from these.
+  pub readonly pools: List<Pool>,  // These are shown: the fit's pools, with small ones joined.
   pub readonly band: Band,
   pub readonly overconfident: List<Range>,
 }
   claim shortfall.are_sorted(@answers)
-  claim pools.rises(@pools)
-  claim pools.never_falls(@pools)
+  claim pools.rises(@fit) and pools.rises(@pools)
+  claim pools.never_falls(@fit) and pools.never_falls(@pools)
   claim band.covers(@band, @answers)
-  claim band.holds_curve(@band, @pools)
-  claim band.leaves_room(@band, @pools)
+  claim band.holds_curve(@band, @fit)
+  claim band.leaves_room(@band, @fit) and band.leaves_room(@band, @pools)
   claim verdict.is_justified(@overconfident, @band)
   claim verdict.is_complete(@overconfident, @band)
   claim verdict.are_longest(@overconfident, @band)
@@ -28,6 +30,7 @@ pub type Panel {
 pub type Calibration {
   pub readonly long_from: Days,
   pub readonly sampling: Sampling,
+  pub readonly min_pool: MinPool,
   pub readonly short: Panel,
   pub readonly long: Panel,
 }
@@ -35,13 +38,14 @@ pub type Calibration {
 // These are the findings for exactly these answers.
 spec fn Panel.describes(self, answers: [Answer]) -> Bool {
   pools.divides(@pools, answers)
-    and pools.are_finest(@pools, answers)
+    and pools.divides(@fit, answers)
+    and pools.are_finest(@fit, answers)
     and band.covers(@band, answers)
     and band.isolates_common(@band, answers)
     and sparing.is_fair(@band, answers)
 }
 
-fn Panel.new(take answers: List<Answer>, sampling: Sampling) -> Panel {
+fn Panel.new(take answers: List<Answer>, sampling: Sampling, min_pool: MinPool = 1) -> Panel {
   proved require shortfall.are_sorted(answers)
   claim result.answers == answers and result.describes(answers)
 
@@ -68,7 +72,8 @@ fn Panel.new(take answers: List<Answer>, sampling: Sampling) -> Panel {
   strips = sparing.spare(band.around(curve, answers, sampling), answers)
   overconfident = verdict.overconfident(strips)
   proof sparing.ranges_did_worse(overconfident, strips, answers)
-  Panel { answers, pools: curve, band: strips, overconfident }
+  shown = joining.join_small(curve, min_pool, strips)
+  Panel { answers, fit: curve, pools: shown, band: strips, overconfident }
 }
 
 pub fn Panel.answer_count(self) -> Int { @pools.sum(pool => pool.count) }
@@ -98,7 +103,12 @@ proof fn describes_any_order(panel: Panel, a: [Answer], b: [Answer]) {
   sparing.is_fair_in_any_order(panel.band, a, b)
 }
 
-pub fn Calibration.new(all: [Review], long_from: Days, sampling: Sampling) -> Calibration {
+pub fn Calibration.new(
+  all: [Review],
+  long_from: Days,
+  sampling: Sampling,
+  min_pool: MinPool = 1,
+) -> Calibration {
   claim result.short.describes(short_answers(all, long_from))
   claim result.long.describes(long_answers(all, long_from))
   claim is_permutation(result.short.answers, short_answers(all, long_from))
@@ -111,8 +121,9 @@ pub fn Calibration.new(all: [Review], long_from: Days, sampling: Sampling) -> Ca
   findings = Calibration {
     long_from,
     sampling,
-    short: Panel(short, sampling),
-    long: Panel(long, sampling),
+    min_pool,
+    short: Panel(short, sampling, min_pool),
+    long: Panel(long, sampling, min_pool),
   }
 
   proof describes_any_order(findings.short, findings.short.answers, short_answers(all, long_from))
@@ -137,10 +148,11 @@ pub proof fn rows_can_come_in_any_order(
   b: [Review],
   long_from: Days,
   sampling: Sampling,
+  min_pool: MinPool,
 ) {
   require is_permutation(a, b)
-  claim if Calibration(a, long_from, sampling) returns first {
-    if Calibration(b, long_from, sampling) returns second { identical(first, second) }
+  claim if Calibration(a, long_from, sampling, min_pool) returns first {
+    if Calibration(b, long_from, sampling, min_pool) returns second { identical(first, second) }
   }
 
   order_is_forgotten(short_answers(a, long_from), short_answers(b, long_from))

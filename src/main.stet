@@ -5,6 +5,7 @@ import system
 import ./band { Sampling }
 import ./calibration { Calibration }
 import ./chart
+import ./joining { MinPool }
 import ./report
 import ./reviews { Days }
 import ./summary
@@ -18,6 +19,7 @@ data Options {
   report: Bool,           // list the pools as text instead of drawing the chart
   summary: Bool,          // list the size of each range as CSV instead of drawing the chart
   zoom: View?,            // chart just these predictions, as in 0.8,1 (default 0,1)
+  min_pool: MinPool = 1,  // join pools of fewer answers than this to their neighbors
   long_from: Days = 7.0,  // a gap of this many days or more is long
   seed: Int = 1,          // the same seed gives the same bands
 }
@@ -69,7 +71,7 @@ fn render(findings: Calibration, options: Options) -> Text {
 fn run(options: Options) {
   input = read_input(options) catch io.Error(e) { fail Failure { step: :opening, message: "{e}" } }
   all = reviews.parse(input) catch e { fail Failure { step: :parsing, message: e.message() } }
-  findings = Calibration(all, options.long_from, Sampling { seed: options.seed })
+  findings = Calibration(all, options.long_from, Sampling { seed: options.seed }, options.min_pool)
   output = render(findings, options)
   io.save_or_print(options.out?.path(), add => add(output)) catch e {
     fail Failure { step: :writing, message: "couldn't write the output: {e}" }

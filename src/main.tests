@@ -138,9 +138,9 @@ fn rows_of(groups: [(Str, Int, Int)], days: Int = 1) -> Text {
   rows
 }
 
-fn expect_report(rows: Str, stdout: Str) {
+fn expect_report(rows: Str, stdout: Str, options: Str = "") {
   with_tool(() => {
-    expect run_command("--report", input: "predicted,outcome,days\n{rows}")
+    expect run_command("--report {options}", input: "predicted,outcome,days\n{rows}")
       == CommandResult { stdout }
   })
 }
@@ -389,6 +389,178 @@ test "a bad zoom is refused by name, and so is one beside --summary or --report"
         expect refused.exit_code == 2 and refused.stdout == ""
         expect refused.stderr.contains("--zoom can't be used with {other}")
       }
+    }
+
+    expect read_file("out") == "old"
+  })
+}
+
+const spiky: List<(Str, Int, Int)> = [
+  ("0.7", 0, 1),
+  ("0.8", 80, 100),
+  ("0.9", 90, 100),
+  ("0.95", 2, 2),
+]
+
+test "--min-pool joins a small pool at either end to its one neighbor" with scenarios {
+  rows = rows_of(spiky)
+  expect_report(
+    rows,
+    """
+      Short gaps: under 7 days
+      203 answers in 2 pools
+      No range is clearly overconfident
+
+      predicted   answers  right  recalled  95% band
+      70% to 80%      101     80    79.21%  0% to 89.58%
+      90% to 95%      102     92     90.2%  79.39% to 100%
+
+      Long gaps: 7 days or more
+      No answers
+
+      """,
+    "--min-pool 10",
+  )
+}
+
+test "one in the middle joins the neighbor whose recall is closer" with scenarios {
+  rows = rows_of([("0.5", 25, 50), ("0.55", 7, 10), ("0.8", 48, 60), ("0.9", 18, 20)])
+  expect_report(
+    rows,
+    """
+      Short gaps: under 7 days
+      140 answers in 3 pools
+      No range is clearly overconfident
+
+      predicted   answers  right  recalled  95% band
+      50%              50     25       50%  30.12% to 69.88%
+      55% to 80%       70     55    78.57%  34.96% to 92.25%
+      90%              20     18       90%  68.11% to 99.94%
+
+      Long gaps: 7 days or more
+      No answers
+
+      """,
+    "--min-pool 20",
+  )
+}
+
+test "in an exact tie, it joins the lower one" with scenarios {
+  rows = rows_of([("0.2", 10, 60), ("0.3", 1, 3), ("0.5", 30, 60)])
+  expect_report(
+    rows,
+    """
+      Short gaps: under 7 days
+      123 answers in 2 pools
+      No range is clearly overconfident
+
+      predicted   answers  right  recalled  95% band
+      20% to 30%       63     11    17.46%  6.03% to 66.02%
+      50%              60     30       50%  32.81% to 67.19%
+
+      Long gaps: 7 days or more
+      No answers
+
+      """,
+    "--min-pool 5",
+  )
+}
+
+test "a joined pool that's still small joins again, unless it has no neighbor" with scenarios {
+  rows = rows_of([("0.5", 2, 4), ("0.6", 3, 5), ("0.7", 3, 4), ("0.8", 32, 40)])
+    + rows_of([("0.6", 1, 2), ("0.7", 2, 3), ("0.9", 3, 4)], days: 10)
+  expect_report(
+    rows,
+    """
+      Short gaps: under 7 days
+      53 answers in 2 pools
+      No range is clearly overconfident
+
+      predicted   answers  right  recalled  95% band
+      50% to 70%       13      8    61.54%  0.32% to 93.58%
+      80%              40     32       80%  58.35% to 94.36%
+
+      Long gaps: 7 days or more
+      9 answers in 1 pool
+      No range is clearly overconfident
+
+      predicted   answers  right  recalled  95% band
+      60% to 90%        9      6    66.67%  0% to 100%
+
+      """,
+    "--min-pool 10",
+  )
+}
+
+test "joining doesn't widen an overconfident range" with scenarios {
+  rows = rows_of([("0.6", 1, 3), ("0.95", 120, 200), ("0.99", 3, 4)], days: 30)
+  expect_report(
+    rows,
+    """
+      Short gaps: under 7 days
+      No answers
+
+      Long gaps: 7 days or more
+      207 answers in 1 pool
+      Overconfident at 95%
+
+      predicted   answers  right  recalled  95% band
+      60% to 99%      207    124     59.9%  0% to 100%
+
+      """,
+    "--min-pool 10",
+  )
+}
+
+test "nor does it change the summary" with scenarios {
+  rows = rows_of([("0.6", 1, 3), ("0.95", 120, 200), ("0.99", 3, 4)], days: 30)
+  expect_summary(
+    rows,
+    """
+      long,unshaded,0.6,0.6,3,1,1.8,0.8,1.7
+      long,overconfident,0.95,0.95,200,120,190.0,70.0,6.2
+      long,unshaded,0.99,0.99,4,3,4.0,1.0,0.4
+      long,all,0.6,0.99,207,124,195.8,71.8,6.4
+      """,
+    each("--min-pool 10", ""),
+  )
+}
+
+test "a small pool stays if joining it would take the curve out of the band" with scenarios {
+  rows = rows_of([("0.7", 0, 9), ("0.9", 900, 1000)])
+  expect_report(
+    rows,
+    """
+      Short gaps: under 7 days
+      1,009 answers in 2 pools
+      Overconfident at 70%
+
+      predicted  answers  right  recalled  95% band
+      70%              9      0        0%  0% to 45.38%
+      90%           1000    900       90%  87.64% to 92.07%
+
+      Long gaps: 7 days or more
+      No answers
+
+      """,
+    "--min-pool 10",
+  )
+}
+
+test "--min-pool 1 changes nothing, and anything but a whole number from 1 is refused by name"
+    with scenarios {
+  with_tool(() => {
+    for options in ["", "--report", "--summary", "--zoom 0.2,0.6"] {
+      expect run_command("in {options} --min-pool 1") == run_command("in {options}")
+    }
+
+    for least in ["0", "-1", "2.5", "1e1", "ten", "''", ""] {
+      refused = run_command(
+        "-o out --min-pool {least}",
+        input: "predicted,outcome,days\n0.9,1,1\n0.9,0,1\n",
+      )
+      expect refused.exit_code == 2 and refused.stdout == ""
+      expect refused.stderr.lines()[0].contains("--min-pool")
     }
 
     expect read_file("out") == "old"

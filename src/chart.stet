@@ -282,6 +282,12 @@ fn pointer_key(findings: Calibration, view: View) -> Html {
     """
 }
 
+fn settings(findings: Calibration) -> Text {
+  seed = "Seed {findings.sampling.seed}"
+  if findings.min_pool == 1 { return seed }
+  "Pools under {findings.min_pool} answers are joined where possible. {seed}"
+}
+
 fn legend(findings: Calibration, view: View) -> Html {
   """
     <g transform="translate({plot_left(:short)} 74)" font-size="13">
@@ -298,7 +304,7 @@ fn legend(findings: Calibration, view: View) -> Html {
     <rect x="292" y="17" width="28" height="14" fill="{warning_color}"/>
     <text x="328" y="28">Those in overconfident ranges</text>
     {pointer_key(findings, view)}</g>
-    <text x="{plot_left(:long) + plot_size}" y="44" font-size="12" text-anchor="end" fill="{faint_ink}">Seed {findings.sampling.seed}</text>
+    <text x="{plot_left(:long) + plot_size}" y="44" font-size="12" text-anchor="end" fill="{faint_ink}">{settings(findings)}</text>
     """
 }
 

@@ -1,4 +1,5 @@
 import ./band { Sampling }
+import ./joining { MinPool }
 import ./pools { Answer, Fraction }
 import ./reviews { Review }
 import ./summary
@@ -8,13 +9,13 @@ fn repeated(predicted: Chance, right: Size, count: Size, days: F64) -> List<Revi
   List.filled_by(count, i => Review { answer: Answer { predicted, is_right: i < right }, days })
 }
 
-fn findings_of(all: [Review]) -> Calibration {
-  Calibration(all, 7.0, Sampling { seed: 1, redraws: 400 })
+fn findings_of(all: [Review], min_pool: MinPool = 1) -> Calibration {
+  Calibration(all, 7.0, Sampling { seed: 1, redraws: 400 }, min_pool)
 }
 
 // Returns the SVG of the short gaps' panel and of the long gaps'.
-fn panels(all: [Review], view: View = views.everything) -> (Text, Text) {
-  svg = draw(findings_of(all), view)
+fn panels(all: [Review], view: View = views.everything, min_pool: MinPool = 1) -> (Text, Text) {
+  svg = draw(findings_of(all, min_pool), view)
   (short, long) = svg.cut_text(`<g class="long"`)
   (short, long else panic("there are always two panels"))
 }
@@ -91,9 +92,9 @@ fn is_at(corner: (F64, F64), x: F64, y: F64) -> Bool {
 }
 
 // Reads the short gaps' picture back from its SVG, and compares it with the findings.
-fn expect_a_true_picture(all: [Review]) {
-  panel = findings_of(all).short
-  (svg, _) = panels(all)
+fn expect_a_true_picture(all: [Review], min_pool: MinPool = 1) {
+  panel = findings_of(all, min_pool).short
+  (svg, _) = panels(all, views.everything, min_pool)
   if all.is_empty() { return }
 
   // The outline runs along the top and back along the bottom, with two corners for each strip.
@@ -444,4 +445,25 @@ test "a zoomed picture shows the findings, wherever the view's ends fall among t
       expect_a_true_zoom(cluster(middle, spacing, groups), View { from, to: from + across })
     }
   }
+}
+
+type Least = Int where 2 <= it <= 100
+
+test "small pools are drawn joined, and the band, the shading, the sizes and the bars don't change" (
+  middle: Tenths,
+  spacing: Spacing,
+  groups: List<(Tenths, Few, Few)>,
+  least: Least,
+) {
+  all = cluster(middle, spacing, groups)
+  expect_a_true_picture(all, least)
+
+  (joined, _) = panels(all, views.everything, least)
+  expect joined.count(`class="pool"`) == findings_of(all, least).short.pools.size
+  expect apart_from_pools(joined) == apart_from_pools(panels(all).0)
+}
+
+fn apart_from_pools(svg: Str) -> List<Str> {
+  marks = [`class="curve"`, `class="pool"`, `<text y="-33"`, "Seed 1<"]
+  svg.lines().filter(line => not marks.any(mark => line.contains(mark)))
 }

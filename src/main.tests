@@ -566,3 +566,33 @@ test "--min-pool 1 changes nothing, and anything but a whole number from 1 is re
     expect read_file("out") == "old"
   })
 }
+
+test "a zoom's vertical axis follows the joined pools, and the chart says that they're joined"
+    with scenarios {
+  input = "predicted,outcome,days\n{rows_of(spiky)}"
+  with_tool(() => {
+    expect run_command("--zoom 0.7,0.95 --min-pool 10 -o chart.svg", input: input)
+      == CommandResult {}
+    svg = read_file("chart.svg") else panic("the chart was saved")
+    expect svg.count(`class="pool"`) == 2
+    for shown in [
+      ">203 answers in 2 pools<",
+      ">Predicted 70% to 80%, recalled 79.21% (80 of 101)<",
+      ">Predicted 90% to 95%, recalled 90.2% (92 of 102)<",
+      `y="444.00" text-anchor="end">70%<`,
+      `y="4.00" text-anchor="end">95%<`,
+      ">Pools under 10 answers are joined where possible. Seed 1<",
+    ] {
+      expect svg.contains(shown)
+    }
+
+    plain = run_command("--zoom 0.7,0.95", input: input).stdout
+    for shown in [
+      `y="444.00" text-anchor="end">0%<`,
+      `y="4.00" text-anchor="end">100%<`,
+      ">Seed 1<",
+    ] {
+      expect plain.contains(shown)
+    }
+  })
+}

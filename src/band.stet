@@ -88,13 +88,13 @@ pub spec fn holds_curve(strips: [Strip], curve: [Pool]) -> Bool {
   }
 }
 
-// Each strip reaches above and below every pool that it meets, unless that's at 100% or 0%.
+// Each strip reaches above and below every pool that it meets, unless both are at 100% or 0%.
 pub spec fn leaves_room(strips: [Strip], curve: [Pool]) -> Bool {
   every strip in strips {
     every pool in curve {
       if pool.from <= strip.to and strip.from <= pool.to {
-        (strip.low < pool.recalled() or pool.recalled() == 0)
-          and (pool.recalled() < strip.high or pool.recalled() == 1)
+        (strip.low < pool.recalled() or strip.low == 0)
+          and (pool.recalled() < strip.high or strip.high == 1)
       }
     }
   }
@@ -102,11 +102,13 @@ pub spec fn leaves_room(strips: [Strip], curve: [Pool]) -> Bool {
 
 // Whether the band would leave that room around this pool.
 pub fn has_room_for(strips: [Strip], pool: Pool) -> Bool {
+  claim result == leaves_room(strips, [pool])
+
   height = pool.recalled()
   strips.all(strip => {
     strip.to < pool.from
       or pool.to < strip.from
-      or ((strip.low < height or height == 0) and (height < strip.high or height == 1))
+      or ((strip.low < height or strip.low == 0) and (height < strip.high or strip.high == 1))
   })
 }
 

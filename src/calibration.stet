@@ -1,5 +1,5 @@
 // Works out all that the chart, the report and the summary show.
-import ./band { Band, Sampling }
+import ./band { Band, Sampling, Strip }
 import ./joining { MinPool }
 import ./pools { Answer, Pool }
 import ./reviews { Days, Review }
@@ -20,6 +20,7 @@ pub type Panel {
   claim shortfall.are_sorted(@answers)
   claim pools.rises(@fit) and pools.rises(@pools)
   claim pools.never_falls(@fit) and pools.never_falls(@pools)
+  claim joining.are_made_of(@pools, @fit)
   claim band.covers(@band, @answers)
   claim band.holds_curve(@band, @fit)
   claim band.leaves_room(@band, @fit) and band.leaves_room(@band, @pools)
@@ -45,19 +46,43 @@ spec fn Panel.describes(self, answers: [Answer]) -> Bool {
     and sparing.is_fair(@band, answers)
 }
 
-fn Panel.new(take answers: List<Answer>, sampling: Sampling, min_pool: MinPool = 1) -> Panel {
-  proved require shortfall.are_sorted(answers)
-  claim result.answers == answers and result.describes(answers)
+// A pool stays small only where the band has no room for a join. If none was small, none is joined.
+spec fn Panel.is_joined_to(self, min_pool: Int) -> Bool {
+  joining.are_settled(@pools, min_pool, @band)
+    and if @fit.all(pool => pool.count >= min_pool) { @pools == @fit }
+}
 
-  // No prediction is called overconfident if the learners in its pool did as well as it said.
-  claim every answer in answers {
-    every pool in result.pools {
+spec fn blames_none_that_was_met(ranges: [Range], curve: [Pool], answers: [Answer]) -> Bool {
+  every answer in answers {
+    every pool in curve {
       if pool.from <= answer.predicted <= pool.to
-          and result.overconfident.any(range => range.from <= answer.predicted <= range.to) {
+          and ranges.any(range => range.from <= answer.predicted <= range.to) {
         pool.recalled() < answer.predicted
       }
     }
   }
+}
+
+proof fn a_curve_in_the_band_is_not_blamed(
+  ranges: [Range],
+  curve: [Pool],
+  strips: [Strip],
+  answers: [Answer],
+) {
+  require band.covers(strips, answers), band.leaves_room(strips, curve)
+  require verdict.is_justified(ranges, strips)
+  claim blames_none_that_was_met(ranges, curve, answers)
+}
+
+fn Panel.new(take answers: List<Answer>, sampling: Sampling, min_pool: MinPool = 1) -> Panel {
+  proved require shortfall.are_sorted(answers)
+  claim result.answers == answers and result.describes(answers)
+  claim result.is_joined_to(min_pool)
+
+  // No prediction is called overconfident if the learners in its pool did as well as it said,
+  // before small pools are joined or after.
+  claim blames_none_that_was_met(result.overconfident, result.fit, answers)
+  claim blames_none_that_was_met(result.overconfident, result.pools, answers)
 
   // A range's own answers did worse than predicted. So did those of its first strip, its first two
   // and so on, so a poor high end can't get an honest low end blamed.
@@ -73,6 +98,8 @@ fn Panel.new(take answers: List<Answer>, sampling: Sampling, min_pool: MinPool =
   overconfident = verdict.overconfident(strips)
   proof sparing.ranges_did_worse(overconfident, strips, answers)
   shown = joining.join_small(curve, min_pool, strips)
+  proof pools.a_rising_curve_never_falls(shown)
+  proof a_curve_in_the_band_is_not_blamed(overconfident, shown, strips, answers)
   Panel { answers, fit: curve, pools: shown, band: strips, overconfident }
 }
 
@@ -114,6 +141,7 @@ pub fn Calibration.new(
   claim is_permutation(result.short.answers, short_answers(all, long_from))
   claim is_permutation(result.long.answers, long_answers(all, long_from))
   claim result.short.answer_count() + result.long.answer_count() == all.size
+  claim result.short.is_joined_to(min_pool) and result.long.is_joined_to(min_pool)
 
   short = in_order(all.filter(review => review.days < long_from).map(review => review.answer))
   long = in_order(all.filter(review => review.days >= long_from).map(review => review.answer))
@@ -157,4 +185,24 @@ pub proof fn rows_can_come_in_any_order(
 
   order_is_forgotten(short_answers(a, long_from), short_answers(b, long_from))
   order_is_forgotten(long_answers(a, long_from), long_answers(b, long_from))
+}
+
+spec fn Panel.has_findings_of(self, other: Panel) -> Bool {
+  @answers == other.answers
+    and @fit == other.fit
+    and @band == other.band
+    and @overconfident == other.overconfident
+}
+
+pub proof fn joining_changes_only_the_pools(
+  all: [Review],
+  long_from: Days,
+  sampling: Sampling,
+  min_pool: MinPool,
+) {
+  claim if Calibration(all, long_from, sampling, 1) returns plain {
+    if Calibration(all, long_from, sampling, min_pool) returns joined {
+      joined.short.has_findings_of(plain.short) and joined.long.has_findings_of(plain.long)
+    }
+  }
 }

@@ -32,24 +32,62 @@ fn next_move(below: Pool?, pool: Pool, above: Pool?, least: MinPool, strips: [St
   if wants_above { :join_above } else { :pass }
 }
 
+// Each pool begins where one of the fit's begins, and ends where one ends.
+pub spec fn are_made_of(shown: [Pool], curve: [Pool]) -> Bool {
+  every pool in shown {
+    curve.any(first => first.from == pool.from) and curve.any(last => last.to == pool.to)
+  }
+}
+
+// If either pool is small, then one pool with all their answers wouldn't have room in the band.
+spec fn stay_apart(low: Pool, high: Pool, least: Int, strips: [Strip]) -> Bool {
+  if low.count < least or high.count < least { not band.leaves_room(strips, [low.joined(high)]) }
+}
+
+pub spec fn are_settled(shown: [Pool], least: Int, strips: [Strip]) -> Bool {
+  every i in 1..shown.size { stay_apart(shown[i - 1], shown[i], least, strips) }
+}
+
 // Keeps joining the lowest small pool that can be joined, to the closer neighbor that it can join.
 pub fn join_small(curve: [Pool], least: MinPool, strips: [Strip]) -> List<Pool> {
+  claim pools.stands_for(result, curve)
+  claim are_made_of(result, curve)
+  claim if band.leaves_room(strips, curve) { band.leaves_room(strips, result) }
+  claim are_settled(result, least, strips)
+  claim if curve.all(pool => pool.count >= least) { result == curve }
+
   var done = List<Pool>(), next = 0
   while next < curve.size {
+    invariant pools.stands_for(done + curve[next..], curve)
+    invariant are_made_of(done, curve)
+    invariant if band.leaves_room(strips, curve) { band.leaves_room(strips, done) }
+    invariant are_settled(done, least, strips)
+    invariant if curve.all(pool => pool.count >= least) { done == curve[..next] }
+
     var pool = curve[next]
     next += 1
     loop {
+      invariant pools.stands_for(done + [pool] + curve[next..], curve)
+      invariant are_made_of(done, curve) and are_made_of([pool], curve)
+      invariant if band.leaves_room(strips, curve) {
+        band.leaves_room(strips, done) and band.leaves_room(strips, [pool])
+      }
+
+      invariant are_settled(done, least, strips)
+      invariant if curve.all(given => given.count >= least) { done + [pool] == curve[..next] }
+
+      var low = pool, high = pool
       match next_move(done.last(), pool, curve.get(next), least, strips) {
-        :join_below => {
-          pool = done[done.size - 1].joined(pool)
-          _ = done.pop()
-        }
+        :join_below => low = done.pop() else panic("there's a pool below")
         :join_above => {
-          pool = pool.joined(curve[next])
+          high = curve[next]
           next += 1
         }
         :pass => break
       }
+
+      pool = low.joined(high)
+      proof pools.joining_stands_for(curve, done, low, high, curve[next..], pool)
     }
 
     done.push(pool)

@@ -78,6 +78,13 @@ pub spec fn rises(pools: [Pool]) -> Bool {
   }
 }
 
+// The pools that are shown count the same answers as the curve's, and rise if those do.
+pub spec fn stands_for(shown: [Pool], curve: [Pool]) -> Bool {
+  (if rises(curve) { rises(shown) }) and every answers: [Answer] {
+    if divides(curve, answers) { divides(shown, answers) }
+  }
+}
+
 // The heights that are shown never fall, from a pool to any later one, though they're rounded.
 pub spec fn never_falls(pools: [Pool]) -> Bool {
   every j in 0..pools.size {

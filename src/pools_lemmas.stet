@@ -57,6 +57,70 @@ proof fn joining_a_fall_cannot_split(low: Pool, high: Pool, both: Pool, answers:
   }
 }
 
+spec fn is_join_of(both: Pool, low: Pool, high: Pool) -> Bool {
+  both.from == low.from
+    and both.to == high.to
+    and both.count == low.count + high.count
+    and both.right == low.right + high.right
+}
+
+proof fn joining_divides(
+  before: [Pool],
+  low: Pool,
+  high: Pool,
+  after: [Pool],
+  both: Pool,
+  answers: [Answer],
+) {
+  require divides(before + [low, high] + after, answers), is_join_of(both, low, high)
+  claim divides(before + [both] + after, answers)
+
+  spec all = before + [low, high] + after
+  prove all[before.size] == low and all[before.size + 1] == high
+  prove every answer in answers { not (low.to < answer.predicted < high.from) }
+  parts_add_up(answers, low.from, low.to, high.from, high.to)
+}
+
+// A joined pool's recall is between those of its parts.
+proof fn joining_rises(before: [Pool], low: Pool, high: Pool, after: [Pool], both: Pool) {
+  require rises(before + [low, high] + after), is_join_of(both, low, high)
+  claim rises(before + [both] + after)
+
+  spec all = before + [low, high] + after
+  prove all[before.size] == low and all[before.size + 1] == high
+  prove low.right * high.count < high.right * low.count
+  if before.last() is some(last) {
+    prove all[before.size - 1] == last
+    prove last.right * low.count < low.right * last.count
+    prove last.right * both.count < both.right * last.count
+  }
+
+  if after.first() is some(next) {
+    prove all[before.size + 2] == next
+    prove high.right * next.count < next.right * high.count
+    prove both.right * next.count < next.right * both.count
+  }
+}
+
+pub proof fn joining_stands_for(
+  curve: [Pool],
+  before: [Pool],
+  low: Pool,
+  high: Pool,
+  after: [Pool],
+  both: Pool,
+) {
+  require stands_for(before + [low, high] + after, curve), is_join_of(both, low, high)
+  claim stands_for(before + [both] + after, curve)
+
+  if rises(curve) { joining_rises(before, low, high, after, both) }
+  prove every answers: [Answer] {
+    if divides(curve, answers) { divides(before + [both] + after, answers) }
+  } by {
+    if divides(curve, answers) { joining_divides(before, low, high, after, both, answers) }
+  }
+}
+
 proof fn rounding_keeps_order(low: Pool, high: Pool) {
   require low.right * high.count <= high.right * low.count
   claim low.recalled() <= high.recalled()

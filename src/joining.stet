@@ -58,10 +58,6 @@ pub fn join_small(curve: [Pool], least: MinPool, strips: [Strip]) -> List<Pool> 
 
   var done = List<Pool>(), next = 0
   while next < curve.size {
-    invariant pools.stands_for(done + curve[next..], curve)
-    invariant are_made_of(done, curve)
-    invariant if band.leaves_room(strips, curve) { band.leaves_room(strips, done) }
-    invariant are_settled(done, least, strips)
     invariant if curve.all(pool => pool.count >= least) { done == curve[..next] }
 
     var pool = curve[next]

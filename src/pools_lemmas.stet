@@ -75,9 +75,6 @@ proof fn joining_divides(
   require divides(before + [low, high] + after, answers), is_join_of(both, low, high)
   claim divides(before + [both] + after, answers)
 
-  spec all = before + [low, high] + after
-  prove all[before.size] == low and all[before.size + 1] == high
-  prove every answer in answers { not (low.to < answer.predicted < high.from) }
   parts_add_up(answers, low.from, low.to, high.from, high.to)
 }
 
@@ -86,20 +83,9 @@ proof fn joining_rises(before: [Pool], low: Pool, high: Pool, after: [Pool], bot
   require rises(before + [low, high] + after), is_join_of(both, low, high)
   claim rises(before + [both] + after)
 
-  spec all = before + [low, high] + after
-  prove all[before.size] == low and all[before.size + 1] == high
-  prove low.right * high.count < high.right * low.count
-  if before.last() is some(last) {
-    prove all[before.size - 1] == last
-    prove last.right * low.count < low.right * last.count
-    prove last.right * both.count < both.right * last.count
-  }
+  if before.last() is some(last) { prove last.right * low.count < low.right * last.count }
 
-  if after.first() is some(next) {
-    prove all[before.size + 2] == next
-    prove high.right * next.count < next.right * high.count
-    prove both.right * next.count < next.right * both.count
-  }
+  if after.first() is some(next) { prove both.right * next.count < next.right * both.count }
 }
 
 pub proof fn joining_stands_for(

@@ -7,8 +7,11 @@ sh "$(dirname "$0")/../examples/reviews.sh" 2000000 > reviews.csv
 "$PROGRAM" reviews.csv -o chart.svg
 
 # The pools have every answer, and every right one.
-counted=$(awk '/^[0-9.]+%/ { at = ($2 == "to") ? 4 : 2; all += $at; right += $(at + 1) }
-  END { print all, right }' report)
+count_pools() {
+  awk '/^[0-9.]+%/ { at = ($2 == "to") ? 4 : 2; all += $at; right += $(at + 1) }
+    END { print all, right }' "$1"
+}
+counted=$(count_pools report)
 [ "$counted" = "2000000 $(grep -c right reviews.csv)" ]
 
 # Only the long gaps are overconfident, from a little above 50%, as the reviews were made to be.
@@ -50,3 +53,10 @@ awk -F, '
 "$PROGRAM" reviews.csv --zoom 0.895,0.905 -o zoomed.svg
 in_bars=$(sed -n 's/.*class="bar".*%: \([0-9,]*\) answer.*/\1/p' zoomed.svg | tr -d , | awk '{ all += $1 } END { print all }')
 [ "$in_bars" = "$(awk -F, 'NR > 1 && $1 >= 0.895 && $1 <= 0.905' reviews.csv | wc -l | tr -d ' ')" ]
+
+# Joining small pools leaves fewer of them, with the same answers, ranges and summary.
+"$PROGRAM" reviews.csv --report --min-pool 1000 > joined
+[ "$(count_pools joined)" = "$counted" ]
+[ "$(wc -l < joined)" -lt "$(wc -l < report)" ]
+[ "$(grep -i overconfident joined)" = "$(grep -i overconfident report)" ]
+"$PROGRAM" reviews.csv --summary --min-pool 1000 | cmp - summary.csv

@@ -34,8 +34,10 @@
 - Each panel is pooled by itself, so the rules above hold for each, and one prediction may be in a
   pool of both.
 - Neighbors that do exactly as well as each other share a pool.
-- `--min-pool` makes no join that would break rule 8. A small pool then takes its other neighbor if it
-  can, and otherwise stays, until a neighbor changes.
+- A small pool that the band kept from joining is tried again when a neighbor changes, and goes before
+  any higher one. Joins aren't undone, so with a very large N a tiny pool may be left beside a wide
+  one that it can no longer join.
+- `--min-pool` is written as an integer that fits in 64 bits, like `--seed`. So `10.0` is refused.
 - One bad row fails the whole run, with its line number. So does a file with no answers. If only one
   kind of gap has none, its panel says so.
 - Column names and outcomes can be in any case. Spaces around a value are ignored, but a quoted cell

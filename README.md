@@ -13,6 +13,7 @@ predictions are overconfident. Short and long review gaps each get a panel.
     examples/reviews.sh > tmp/reviews.csv        # 20,000 made-up reviews
     tmp/main tmp/reviews.csv -o tmp/chart.svg    # the chart above
     tmp/main tmp/reviews.csv --zoom 0.895,0.905 -o tmp/close.svg
+    tmp/main tmp/reviews.csv --min-pool 30 -o tmp/joined.svg
     tmp/main tmp/reviews.csv --summary
     tmp/main tmp/reviews.csv --report --long-from 14 --seed 2
 
@@ -30,6 +31,7 @@ The input is a CSV file, or standard input. Its columns can be in any order, and
 | `--report` | lists the pools and the overconfident ranges as text, instead of drawing them |
 | `--summary` | lists the size of each range as CSV, instead of drawing the chart |
 | `--zoom FROM,TO` | charts just these predictions, including both ends (`0,1` by default). TO is at least 0.001 above FROM |
+| `--min-pool N` | joins pools of fewer than N answers to their neighbors (1 by default, which joins none) |
 | `--long-from DAYS` | sets where long gaps begin (7 by default) |
 | `--seed N` | seeds the bands (1 by default) |
 
@@ -70,6 +72,20 @@ all the answers, and each panel counts the ranges that lie wholly outside. Both 
 narrowest vertical axis between multiples of 5% that holds the ideal and every pool in view. So the
 ideal needn't run from corner to corner.
 
+## Joining small pools
+
+A pool of one answer sends the curve to 0% or 100%. With `--min-pool N`, a pool is *small* if it has
+fewer than N answers. The small pool with the lowest predictions is joined to the neighbor whose recall
+is closer to its own, or to the lower one in an exact tie. That repeats while there's one to join.
+
+**A join isn't made if it would take the curve out of the band,** or onto its edge. The pool then
+takes its other neighbor if it can, and otherwise stays small. So 0 of 9 right at 70% isn't folded
+into 900 of 1,000 at 90%, and even a huge N may leave several pools.
+
+The curve, its tooltips, the number of pools, the report's rows and a zoom's vertical axis follow the
+joined pools, and the chart gives N beside the seed. The band, the ranges, the sizes, the bars and the
+summary don't change.
+
 ## How much each range matters
 
 `--summary` has a row for each `overconfident` range, one for each `unshaded` stretch of answers
@@ -100,7 +116,13 @@ They cover runs that finish, and don't rule out a crash. Proved of each panel:
   the answers in its range.
 - The pool counts add up to the number of answers, and each answer is in the panel for its gap.
 - The share of right answers rises from each pool to the next.
-- No more is pooled than has to be: no pool can be cut in two so that its lower part does worse.
+- Before small pools are joined, no more is pooled than has to be: no pool can be cut in two so that
+  its lower part does worse.
+- Each pool shown is made of whole neighboring pools from before joining, and the first three points
+  hold for it too. If no pool was small, as with N of 1, none is joined.
+- Joining keeps the curve inside the band. A pool stays small only if joining each neighbor that it
+  has would leave the band no room around the curve.
+- `--min-pool` changes neither the band nor the overconfident ranges.
 - Every prediction is in one strip of the band. Each strip runs from a prediction to a prediction, and
   is under half a percent wide. A prediction with at least 100 answers and one in 200 shares none.
 - Just those strips are spared that the rule above spares, in exact arithmetic.
@@ -124,7 +146,7 @@ They cover runs that finish, and don't rule out a crash. Proved of each panel:
 
 Checked on every run, and proved only in that a run stops rather than break them:
 - The band holds the curve, and reaches above and below it unless it's at 100% or 0% on that side.
-- So no prediction is called overconfident if its pool did as well as it said.
+- So no prediction is called overconfident if its pool did as well as it said, joined or not.
 
 Only tested:
 - How high and low the band goes. Counting the answers from each end of a strip outward is proved.
@@ -138,6 +160,7 @@ Only tested:
 - That the band's edges never fall, and that the room they leave is enough for luck, even where
   recall falls inside a strip.
 - That the pools match the textbook formula for the closest rising curve.
+- Which pools are joined, and in what order. Tests compare that with a slow model of the rule.
 - That each stretch of unshaded answers is one row, and not several.
 - The mean prediction and recall, the order of the listed ranges, the ticks and the bars' heights.
 - Cutting the picture off at the frame, and that a range in view is visible or pointed at.

@@ -110,60 +110,63 @@ is picked for doing badly, so its shortfall tends to overstate** what it would c
 
 ## What's proved and what's tested
 
-The proofs begin with the reviews that were read, and stop before the findings become pixels or text.
-They cover runs that finish, and don't rule out a crash. Proved of each panel:
-- Identical predictions are in the same pool. Pools don't overlap, and each has the counts of exactly
-  the answers in its range.
-- The pool counts add up to the number of answers, and each answer is in the panel for its gap.
-- The share of right answers rises from each pool to the next.
-- Before small pools are joined, no more is pooled than has to be: no pool can be cut in two so that
-  its lower part does worse.
-- Each pool shown is made of whole neighboring pools from before joining, and the first three points
-  hold for it too. If no pool was small, as with N of 1, none is joined.
-- Joining keeps the curve inside the band. A pool stays small only if joining each neighbor that it
-  has would leave the band no room around the curve.
-- `--min-pool` changes neither the band nor the overconfident ranges.
-- Every prediction is in one strip of the band. Each strip runs from a prediction to a prediction, and
-  is under half a percent wide. A prediction with at least 100 answers and one in 200 shares none.
-- Just those strips are spared that the rule above spares, in exact arithmetic.
-- An overconfident range runs from the start of a strip to the end of one, and every strip that it
-  touches is wholly below the diagonal and not spared. Every such strip is in a range, and neighbors
-  share one.
-- A range's own answers, taken together, did worse than predicted. So did those of its first strip,
-  its first two, and so on.
-- Widening thin strips for the picture changes neither their heights nor which are below the
-  diagonal or spared, so the same strips are shaded at any zoom. A range's rounded label takes in no
-  other strip.
-- The summary's `overconfident` and `unshaded` parts are in rising order, don't overlap and add up to
-  all the answers. Each of the first kind is a range, and none of the second touches one.
-- Each of those parts, the whole panel, and each range that the chart sizes has the answers, right,
-  expected, shortfall and luck of just the answers from its lowest prediction to its highest.
-- Each bar counts just the answers in its fiftieth of the view, and its red part just those in
-  overconfident ranges. The bars add up to the answers in view.
-- The vertical axis is the narrowest between multiples of 5% that holds the ideal and those of the
-  pools it's given that are in view. Giving it both panels' pools is only tested.
-- The same reviews and options give the same findings, in any order.
+The proofs begin after the reviews and options are read, and stop before the findings become pixels or
+text. They cover runs that finish, and don't rule out a crash. **They don't show that the band is the
+right width.** One that ran from 0% to 100% and shaded nothing would pass them all.
 
-Checked on every run, and proved only in that a run stops rather than break them:
+Proved of each panel's pools:
+- Each answer is in the panel for its gap, and the pool counts add up to the number of answers.
+- Identical predictions are in the same pool. Pools don't overlap, and each counts exactly the answers
+  in its range.
+- The share of right answers rises from each pool to the next.
+- Without `--min-pool`, no more is pooled than has to be: no pool can be cut in two so that its lower
+  part does worse.
+- `--min-pool` joins only whole neighboring pools, and keeps the first three rules. It joins none if
+  none is small, and it changes neither the band nor the overconfident ranges.
+- Joining keeps the curve inside the band. A pool stays small only if it has no neighbor that it can
+  join without taking the curve out of the band, or onto its edge.
+
+Proved of the band's strips and the shading:
+- Every prediction is in one strip, which runs from a prediction to a prediction and is under half a
+  percent wide. A prediction has a strip to itself if it has at least 100 answers, and at least one in
+  200 of its panel's.
+- A strip is in an overconfident range exactly when it's wholly below the diagonal and isn't spared.
+  Ranges are made of whole strips, and neighboring overconfident strips share one.
+- Sparing follows the rule under "Reading the chart" exactly.
+- A range's answers, taken together, did worse than predicted. So did those of its first strip, its
+  first two together, and so on. A single prediction inside it may still have done well.
+- Widening thin strips for the picture changes neither their heights nor which are shaded, at any
+  zoom. Rounding a range for its label takes in no other strip.
+
+Proved of the figures:
+- The summary's `overconfident` and `unshaded` rows are in rising order, and count each answer once.
+  Each `overconfident` row is a range, and no `unshaded` row touches one.
+- The answers, right, expected, shortfall and luck of each row, range and panel are those of exactly
+  the answers from its lowest prediction to its highest.
+- Each bar counts exactly the answers in its fiftieth of the view, and its red part counts those in
+  overconfident ranges. The bars add up to the answers in view.
+- The vertical axis is the narrowest between multiples of 5% that holds the ideal and the pools in
+  view. That it's worked out from both panels' pools is only tested.
+- The same reviews and options give the same findings, in whatever order the rows come.
+
+Checked on every run, which stops rather than break them:
 - The band holds the curve, and reaches above and below it unless it's at 100% or 0% on that side.
-- So no prediction is called overconfident if its pool did as well as it said, joined or not.
+- So no prediction is called overconfident where the curve is on or above the diagonal, with or
+  without `--min-pool`.
 
 Only tested:
-- How high and low the band goes. Counting the answers from each end of a strip outward is proved.
-  Counting those inside it isn't, and nor is turning the counts into limits. Tests compare those with
-  exact binomial limits.
+- How high and low the band goes. Tests compare its edges with exact binomial limits, and check that
+  they never fall and leave enough room for luck, even where recall falls inside a strip.
 - The band's 95%, and that honest predictions are seldom shaded. Those are tested by exact odds on
   small studies of two predictions, and by simulated studies of smooth, flat, steep, stepped and
-  falling curves. The redraws only estimate how much bad luck to allow for, so the true rate varies
-  a little with the seed.
-- That clearly overconfident predictions are found, even in a small cluster.
-- That the band's edges never fall, and that the room they leave is enough for luck, even where
-  recall falls inside a strip.
-- That the pools match the textbook formula for the closest rising curve.
-- Which pools are joined, and in what order. Tests compare that with a slow model of the rule.
+  falling curves. The true rate varies a little with the seed.
+- That poor predictions get shaded, even in a small cluster. Good neighbors on either side can still
+  hide one, as the examples in REVIEWS.md show.
+- Which pools `--min-pool` joins and in what order, and that it never joins two that are both large
+  enough. Tests compare that with a slow model of the rule.
 - That each stretch of unshaded answers is one row, and not several.
 - The mean prediction and recall, the order of the listed ranges, the ticks and the bars' heights.
 - Cutting the picture off at the frame, and that a range in view is visible or pointed at.
-- Reading the CSV and the zoom, and writing the SVG, the report and the summary. Tests read those back
-  and compare them with the findings, including thin bands, close neighbors and ranges on the view's
-  edge. That words don't overlap is tested only by the length of the lines under each plot.
+- Reading the CSV and the options, and writing the SVG, the report and the summary. Tests read the
+  outputs back and compare them with the findings. That words don't overlap is tested only by the
+  length of the lines under each plot.

@@ -37,3 +37,49 @@ example, all the answers have the same gap.
    studies of 1,000. This belongs with the open question in NOTES.md.
 4. **Should the chart say that its band supposes independent answers?** Only README.md does, and charts
    get passed around. 85 of 100 at 90% isn't overconfident, but the same rows given twice are.
+
+## 2027-01-08, a second look
+
+**No bug found.** This review went where the last one didn't, again on the built program:
+- 3,000 random charts, with zooms and joins, read back from the SVG. Their totals, ranked ranges and
+  ranges' tooltips agreed with the summary, the report and the rows. No range's label took in a
+  neighbor, and the drawn curve never fell or left the drawn band.
+- 402 charts measured in Chromium, two of them with 10 million answers. No words overlapped or were
+  cut off, and every bar and range could be hovered over.
+- Whether the drawn band holds a known true curve, in 500 studies of each of nine shapes. The worst
+  shape was missed 23 times, which is within 1 in 20.
+- Named pipes, `/dev/stdin` and `/dev/stdout`, closed and half-read streams, pipes that stall for two
+  minutes, odd file names, extreme seeds, and one core in place of four.
+- Blank lines, cells of several lines, R's way of writing CSV, and UTF-16 and CR line ends, which are
+  refused.
+- A 4.5 GB file, in 9 s, and 2 million rows in up to 196 tight clusters, in under 3 s.
+
+### For the owner to decide
+These follow on from the four above, and the worst is first. In each example, all the answers have the
+same gap.
+
+5. **Should the summary's `from` and `to` select the same rows in the analyst's own file?** They may not
+   if predictions have more than 15 decimal places, as Python writes them. Take 50 of 100 right at 0.5,
+   400 of 1,000 at `0.8999999761581421` (a 32-bit 0.9) and 95 of 100 at 0.95. The overconfident row has
+   1,000 answers, from `0.899999976158142` to the same, and **filtering the file by that finds none**.
+   With 2,000 random unrounded predictions, some row's count differed in 99 files of 100. Rule 9 in
+   NOTES.md holds only after the rounding that NOTES.md also gives. README.md says "in full", and
+   doesn't mention that rounding.
+6. **Should one wrong answer be enough to blame a prediction?** With **0 of 1 at 81%** and 0 of 5 at
+   99%, it's "Overconfident at 81% to 99%", though an honest 81% is wrong about one time in five. The
+   sparing rule asks for just this, since one wrong answer above 80% is "clearly short". But rule 5 in
+   NOTES.md says that it never happens, so one of the two should give way. Larger studies have it less
+   often. With 100 honest answers from 50% to 90%, and 0 of 10 at 99%, honest ones were shaded in 34
+   studies of 500. With 2,000 from 50% to 95%, they were in 13.
+7. **Should the band be drawn narrow where no prediction was made?** With 200 of 1,000 at 20% and 950 of
+   1,000 at 95%, it hugs the ideal all the way between them, as the "95% band for the whole curve". Yet
+   **recall at 60% could be anything from 20% to 95%**. NOTES.md says that those lines decide nothing,
+   but on the chart only the empty bars hint at it.
+8. **Should it warn when a quoted cell holds what look like rows?** An export that doesn't escape its
+   quotes can lose answers that way. This is valid CSV, and it's counted as **2 answers, not 4**:
+
+       predicted,outcome,days,word
+       0.9,1,1,"
+       0.1,0,1,b
+       0.2,0,1,"
+       0.2,0,1,c

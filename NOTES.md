@@ -1,11 +1,5 @@
 # Notes
 
-## Open questions about the spec
-- Should `--min-pool` join a pool even where that takes the curve out of the band? Its ticket leaves
-  the band as it is and doesn't name rule 8, so the rule is kept, and such a pool stays small. With 0
-  of 9 right at 70% and 900 of 1,000 at 90%, `--min-pool 10` still shows two pools. One would be drawn
-  at 89%, over a prediction that's shaded as overconfident and whose band stops at 45%.
-
 ## Rules that must always hold
 1. Identical predictions always land in the same pool.
 2. Every answer is counted once: the pool counts add up to the number of answers.

@@ -596,3 +596,51 @@ test "a zoom's vertical axis follows the joined pools, and the chart says that t
     }
   })
 }
+
+test "a prediction that plainly failed is named, though honest ones above it are spared"
+    with scenarios {
+  rows = rows_of([("0.7", 0, 30), ("0.8", 800, 1000), ("0.9", 400, 1000)])
+  expect_summary(rows, """
+    short,overconfident,0.7,0.7,30,0,21.0,21.0,5.0
+    short,unshaded,0.8,0.8,1000,800,800.0,0.0,25.3
+    short,overconfident,0.9,0.9,1000,400,900.0,500.0,19.0
+    short,all,0.7,0.9,2030,1200,1721.0,521.0,32.0
+    """)
+}
+
+test "exactly four standard deviations isn't far short, and one more wrong answer is"
+    with scenarios {
+  rows = rows_of([("0.5", 30, 100), ("0.6", 80, 100), ("0.99", 0, 300)])
+    + rows_of([("0.5", 29, 100), ("0.6", 80, 100), ("0.99", 0, 300)], days: 9)
+  expect_summary(rows, """
+    short,unshaded,0.5,0.6,200,110,110.0,0.0,14.0
+    short,overconfident,0.99,0.99,300,0,297.0,297.0,3.4
+    short,all,0.5,0.99,500,110,407.0,297.0,14.4
+    long,overconfident,0.5,0.5,100,29,50.0,21.0,10.0
+    long,unshaded,0.6,0.6,100,80,60.0,-20.0,9.8
+    long,overconfident,0.99,0.99,300,0,297.0,297.0,3.4
+    long,all,0.5,0.99,500,109,407.0,298.0,14.4
+    """)
+}
+
+test "nor is exactly ten answers, and a far short strip shares a range with its shaded neighbor"
+    with scenarios {
+  rows = rows_of([("0.5", 0, 20), ("0.6", 70, 100), ("0.99", 0, 200)])
+    + rows_of([("0.5", 80, 100), ("0.6", 30, 100), ("0.99", 0, 300)], days: 9)
+  expect_summary(rows, """
+    short,unshaded,0.5,0.6,120,70,70.0,0.0,10.8
+    short,overconfident,0.99,0.99,200,0,198.0,198.0,2.8
+    short,all,0.5,0.99,320,70,268.0,198.0,11.1
+    long,unshaded,0.5,0.5,100,80,50.0,-30.0,10.0
+    long,overconfident,0.6,0.99,400,30,357.0,327.0,10.4
+    long,all,0.5,0.99,500,110,407.0,297.0,14.4
+    """)
+}
+
+test "a poor prediction stays unshaded if its band isn't below the diagonal" with scenarios {
+  rows = rows_of([("0.9", 9900, 10_000), ("0.95", 0, 300)])
+  expect_summary(rows, """
+    short,unshaded,0.9,0.95,10300,9900,9285.0,-615.0,60.5
+    short,all,0.9,0.95,10300,9900,9285.0,-615.0,60.5
+    """)
+}

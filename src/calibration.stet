@@ -92,6 +92,13 @@ fn Panel.new(take answers: List<Answer>, sampling: Sampling, min_pool: MinPool =
     }
   }
 
+  // A strip below the diagonal that plainly failed is named, however well its neighbors did.
+  claim every strip in result.band {
+    if strip.high < strip.from and shortfall.is_far_between(answers, strip.from, strip.to) {
+      any range in result.overconfident { range.from <= strip.from and strip.to <= range.to }
+    }
+  }
+
   curve = pools.fit(answers)
   proof pools.a_rising_curve_never_falls(curve)
   strips = sparing.spare(band.around(curve, answers, sampling), answers)

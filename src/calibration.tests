@@ -18,29 +18,50 @@ fn answers_of(groups: [(Tenths, Offset, Few, Few)]) -> List<Answer> {
   in_order(answers)
 }
 
-// The predictions have to be whole thousandths.
-fn is_plainly_short(answers: [Answer], from: Chance, to: Chance) -> Bool {
-  own = answers.filter(answer => from <= answer.predicted <= to)
+// Whether the strips' answers are short by more than so many standard deviations, and more than so
+// many answers. The predictions have to be whole thousandths.
+fn are_plainly_short(strips: [Strip], answers: [Answer], deviations: F64, least: Int) -> Bool {
+  own = answers.filter(answer => strips[0].from <= answer.predicted <= strips[strips.size - 1].to)
   predictions = own.map(answer => answer.predicted.units / thousandth)
   excess = predictions.sum() - 1000 * own.count(answer => answer.is_right)
-  F64(excess) > 2.0 * F64(predictions.sum(p => p * (1000 - p))).sqrt()
+  deviation = F64(predictions.sum(p => p * (1000 - p))).sqrt()
+  excess > 1000 * least and F64(excess) > deviations * deviation
 }
 
-test "each run of strips below the diagonal is named, less its longest low end that isn't short" (
-  groups: [(Tenths, Offset, Few, Few); 20],
-) {
-  answers = answers_of(groups)
+fn expect_the_sparing_rule(answers: [Answer]) {
   panel = Panel(answers, Sampling { seed: 1, redraws: 400 })
   var expected = List<Range>()
   for run in panel.band.split_where(strip => strip.high >= strip.from) {
-    var spared = run.size
-    while spared > 0 and is_plainly_short(answers, run[0].from, run[spared - 1].to) { spared -= 1 }
-    if spared < run.size {
-      expected.push(Range { from: run[spared].from, to: run[run.size - 1].to })
+    var low_end = run.size
+    while low_end > 0 and are_plainly_short(run[..low_end], answers, 2.0, 0) { low_end -= 1 }
+    spared = run[..low_end].filter(strip => not are_plainly_short([strip], answers, 4.0, 10))
+    for shaded in run.split_where(strip => spared.has(strip)) {
+      if shaded.is_empty() { continue }
+      expected.push(Range { from: shaded[0].from, to: shaded[shaded.size - 1].to })
     }
   }
 
   expect panel.overconfident == expected
+}
+
+test "each run of strips below the diagonal is named, less what's spared of its low end" (
+  groups: [(Tenths, Offset, Few, Few); 20],
+) {
+  expect_the_sparing_rule(answers_of(groups))
+}
+
+test "so it is for every mix of poor and good groups that a failure above them drags down" {
+  set_time_limit(120s)
+  scores: List<(Few, Few)> = [(0, 1), (0, 18), (0, 30), (30, 0)]
+  for mix in 0..256 {
+    groups: List<(Tenths, Offset, Few, Few)> = List.filled_by(4, i => {
+      (right, wrong) = scores[(mix >> (2 * i)) & 3]
+      (Tenths(4 + i), 0, right, wrong)
+    })
+
+    failure = List.filled(300, Answer { predicted: 1, is_right: false })
+    expect_the_sparing_rule(answers_of(groups) + failure)
+  }
 }
 
 test "a whole range goes if its answers aren't clearly short" {

@@ -31,6 +31,12 @@ pub spec fn is_clear_between(answers: [Answer], from: Chance, to: Chance) -> Boo
   excess > 0 and excess * excess > 4 * variance_between(answers, from, to)
 }
 
+// They're short by more than four standard deviations, and by more than ten answers.
+pub spec fn is_far_between(answers: [Answer], from: Chance, to: Chance) -> Bool {
+  excess = between(answers, from, to)
+  excess > 10 * whole and excess * excess > 16 * variance_between(answers, from, to)
+}
+
 pub spec fn are_sorted(answers: [Answer]) -> Bool {
   every j in 0..answers.size {
     every i in 0..j { answers[i].predicted <= answers[j].predicted }

@@ -10,7 +10,8 @@
    at a much higher prediction.
 6. The same answers and seed give the same chart, in whatever order the rows come.
 7. Every strip that's wholly below the diagonal is shaded where it's in view, unless it's spared as
-   README.md says. The chart, the report and the summary name the same ranges.
+   README.md says. A far short one is never spared. The chart, the report and the summary name the
+   same ranges.
 8. The band leaves room above and below the curve, unless the curve is at 100% or 0% on that side.
 9. A panel's `overconfident` and `unshaded` rows count each answer exactly once. Filtering its answers
    by a row's `from` and `to` gives that row's figures, and the chart agrees.
@@ -48,7 +49,8 @@
   predictions that were never made. There the curve and the band are joined by straight lines, which
   decide nothing.
 - A range's low end is spared once, in exact arithmetic. What's left isn't judged again, so it did
-  worse than predicted, but may not be clearly short by itself.
+  worse than predicted, but may not be clearly short by itself. Far short is judged a strip at a time,
+  so poor answers that are spread thinly over many strips may still be spared.
 - A range or a whole band with under 5 pixels in view is drawn 5 pixels wide, with the band and the
   curve stretched to match. The stretching stops at the plot's edge, halfway to the next strip, and
   before a shaded strip would meet the diagonal. Nothing is stretched into view from outside it.

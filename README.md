@@ -52,6 +52,13 @@ is the square root of the sum of p × (1 − p). Of the range's first strip, its
 so on, the longest that isn't clearly short is neither shaded nor named. That may be the whole range.
 The pools, the curve and the band stay as they are.
 
+A strip is *far short* if its own answers are short by more than four standard deviations, and by more
+than ten answers. It counts toward the low end like any other, but is never spared. Neighboring shaded
+strips make one range.
+
+**A poor prediction stays unshaded if its band isn't below the diagonal,** however badly it did. So 0
+of 300 at 95% isn't named beside 9,900 of 10,000 at 90%, since the two share a pool at 96%.
+
 Only the low end is spared, so an honest stretch between two poor ones may stay shaded. Sparing also
 shrinks or removes some borderline ranges. An unshaded range isn't shown to be honest, since it may
 just have few answers.

@@ -61,12 +61,18 @@ pub fn Shortfall.add(edit self, answers: [Answer], from: Chance, to: Chance) {
   }
 }
 
-pub fn Shortfall.is_clear(self) -> Bool {
-  claim result == (@excess > 0 and @excess * @excess > 4 * @variance)
+// Whether it's more than so many standard deviations, and more than so many answers.
+fn Shortfall.exceeds(self, deviations: Size, answers: Size) -> Bool {
+  claim result
+    == (@excess > answers * whole and @excess * @excess > deviations * deviations * @variance)
 
   excess = Integer.from_i128(@excess)
-  @excess > 0 and excess.mul(excess).compare(Integer.from_i128(@variance).mul_int(4)) > 0
+  limit = Integer.from_i128(@variance).mul_int(deviations * deviations)
+  @excess > answers * whole and excess.mul(excess).compare(limit) > 0
 }
+
+pub fn Shortfall.is_clear(self) -> Bool { @exceeds(deviations: 2, answers: 0) }
+pub fn Shortfall.is_far(self) -> Bool { @exceeds(deviations: 4, answers: 10) }
 
 pub spec fn Shortfall.is_of(self, answers: [Answer], from: Chance, to: Chance) -> Bool {
   @excess == between(answers, from, to) and @variance == variance_between(answers, from, to)

@@ -14,15 +14,23 @@ spec fn is_low_end(first: Int, last: Int, strips: [Strip]) -> Bool {
     and (every at in first..last + 1 { strips[at].high < strips[at].from })
 }
 
-// A low end is spared just if its answers aren't clearly short, or a longer one is spared.
+// Some low end that begins at `first` and takes in `at` isn't clearly short.
+spec fn is_excused(first: Int, at: Int, strips: [Strip], answers: [Answer]) -> Bool {
+  any last in at..strips.size {
+    is_low_end(first, last, strips)
+      and not shortfall.is_clear_between(answers, strips[first].from, strips[last].to)
+  }
+}
+
+// A strip is spared just if a low end excuses it, and its own answers aren't far short.
 pub spec fn is_fair(strips: [Strip], answers: [Answer]) -> Bool {
   (every strip in strips { strip.high < strip.from or not strip.is_spared })
     and (every first in 0..strips.size {
-      every last in first..strips.size {
-        if is_low_end(first, last, strips) {
-          strips[last].is_spared
-            == (not shortfall.is_clear_between(answers, strips[first].from, strips[last].to)
-              or (last + 1 < strips.size and strips[last + 1].is_spared))
+      every at in first..strips.size {
+        if is_low_end(first, at, strips) {
+          strips[at].is_spared
+            == (is_excused(first, at, strips, answers)
+              and not shortfall.is_far_between(answers, strips[at].from, strips[at].to))
         }
       }
     })
@@ -63,7 +71,17 @@ fn passable_ends(strips: Band, answers: [Answer]) -> List<Bool> {
   ends
 }
 
-// In each run of strips below the diagonal, marks the longest low end that isn't clearly short.
+fn is_far_short(strip: Strip, answers: [Answer]) -> Bool {
+  proved require shortfall.are_sorted(answers)
+  claim result == shortfall.is_far_between(answers, strip.from, strip.to)
+
+  var own = Shortfall {}
+  own.add(answers, strip.from, strip.to)
+  own.is_far()
+}
+
+// In each run of strips below the diagonal, spares the longest low end that isn't clearly short,
+// but for its far short strips. Otherwise many honest answers could cover for a few that failed.
 pub fn spare(strips: Band, answers: [Answer]) -> Band {
   proved require shortfall.are_sorted(answers) and band.covers(strips, answers)
   claim is_fair(result, answers)
@@ -81,5 +99,7 @@ pub fn spare(strips: Band, answers: [Answer]) -> Band {
     marks[at] = ends[at] or (marks[at + 1] and verdict.is_below_diagonal(strips[at]))
   }
 
-  List.filled_by(strips.size, at => Strip { ..strips[at], is_spared: marks[at] })
+  List.filled_by(strips.size, at => {
+    Strip { ..strips[at], is_spared: marks[at] and not is_far_short(strips[at], answers) }
+  })
 }

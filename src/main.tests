@@ -644,3 +644,25 @@ test "a poor prediction stays unshaded if its band isn't below the diagonal" wit
     short,all,0.9,0.95,10300,9900,9285.0,-615.0,60.5
     """)
 }
+
+test "one wrong answer doesn't get a prediction blamed, but three may" with scenarios {
+  rows =
+    rows_of([("0.81", 0, 1), ("0.99", 0, 5)]) + rows_of([("0.81", 0, 3), ("0.99", 0, 8)], days: 9)
+  expect_summary(rows, """
+    short,unshaded,0.81,0.81,1,0,0.8,0.8,0.8
+    short,overconfident,0.99,0.99,5,0,5.0,5.0,0.4
+    short,all,0.81,0.99,6,0,5.8,5.8,0.9
+    long,overconfident,0.81,0.99,11,0,10.4,10.4,1.5
+    long,all,0.81,0.99,11,0,10.4,10.4,1.5
+    """)
+}
+
+test "exactly two answers isn't clearly short, even at 100%" with scenarios {
+  rows = rows_of([("1", 0, 2)]) + rows_of([("1", 0, 3)], days: 9)
+  expect_summary(rows, """
+    short,unshaded,1,1,2,0,2.0,2.0,0.0
+    short,all,1,1,2,0,2.0,2.0,0.0
+    long,overconfident,1,1,3,0,3.0,3.0,0.0
+    long,all,1,1,3,0,3.0,3.0,0.0
+    """)
+}

@@ -92,6 +92,13 @@ fn Panel.new(take answers: List<Answer>, sampling: Sampling, min_pool: MinPool =
     }
   }
 
+  // However poor the answers higher up, no strip is named without three wrong ones in or below it.
+  claim every range in result.overconfident {
+    every strip in result.band {
+      if range.from <= strip.to <= range.to { shortfall.wrong_up_to(answers, strip.to) >= 3 }
+    }
+  }
+
   // A strip below the diagonal that plainly failed is named, however well its neighbors did.
   claim every strip in result.band {
     if strip.high < strip.from and shortfall.is_far_between(answers, strip.from, strip.to) {

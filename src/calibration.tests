@@ -33,7 +33,7 @@ fn expect_the_sparing_rule(answers: [Answer]) {
   var expected = List<Range>()
   for run in panel.band.split_where(strip => strip.high >= strip.from) {
     var low_end = run.size
-    while low_end > 0 and are_plainly_short(run[..low_end], answers, 2.0, 0) { low_end -= 1 }
+    while low_end > 0 and are_plainly_short(run[..low_end], answers, 2.0, 2) { low_end -= 1 }
     spared = run[..low_end].filter(strip => not are_plainly_short([strip], answers, 4.0, 10))
     for shaded in run.split_where(strip => spared.has(strip)) {
       if shaded.is_empty() { continue }

@@ -37,6 +37,10 @@ pub spec fn is_far_between(answers: [Answer], from: Chance, to: Chance) -> Bool 
   excess > 10 * whole and excess * excess > 16 * variance_between(answers, from, to)
 }
 
+pub spec fn wrong_up_to(answers: [Answer], to: Chance) -> Int {
+  answers.count(answer => answer.predicted <= to and not answer.is_right)
+}
+
 pub spec fn are_sorted(answers: [Answer]) -> Bool {
   every j in 0..answers.size {
     every i in 0..j { answers[i].predicted <= answers[j].predicted }

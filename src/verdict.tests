@@ -171,3 +171,22 @@ test "the one poor prediction among two hundred is named, and its neighbors aren
 
   expect judge(answers) == [Range { from: 0.9, to: 0.9 }]
 }
+
+// These odds are added up over every outcome, so luck can't pass or fail the test. The worst is
+// three wrong answers where just under one was expected, which happens up to 8 times in 100.
+test "a few honest answers just under a failure are blamed in at most 1 study of 12" {
+  set_time_limit(120s)
+  thousandths = each(500, 810, 900, 950, 990)
+  predicted = Fraction.units(thousandths * 1_000_000_000_000)
+  chance = F64(predicted)
+  for count in 1..=20 {
+    var blamed = 0.0, odds = (1.0 - chance).powi(count)
+    for right in 0..=count {
+      ranges = judge(tie(predicted, right, count) + all_wrong(0.999, 100))
+      if ranges[0].from == predicted { blamed += odds }
+      odds *= F64(count - right) / F64(right + 1) * chance / (1.0 - chance)
+    }
+
+    expect blamed <= 1.0 / 12.0
+  }
+}

@@ -6,8 +6,8 @@
 3. The fitted curve never falls as predictions rise.
 4. A range is called overconfident only when its whole band lies below the diagonal, and its own
    answers, taken together, did worse than predicted.
-5. A few unlucky answers don't get honest predictions called overconfident. Nor do a few poor answers
-   at a much higher prediction.
+5. Honest predictions are seldom called overconfident, whether for a few unlucky answers or for a few
+   poor ones at a much higher prediction. README.md gives the limit.
 6. The same answers and seed give the same chart, in whatever order the rows come.
 7. Every strip that's wholly below the diagonal is shaded where it's in view, unless it's spared as
    README.md says. A far short one is never spared. The chart, the report and the summary name the

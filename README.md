@@ -47,10 +47,10 @@ are independent. Many answers from one learner aren't, and make it too narrow.
 
 A range is found where the whole band is below the diagonal. Poor answers can drag the band down over
 honest predictions below them, so the range's low end is then spared. Answers are *clearly short* if
-the sum of their predictions exceeds the number right by more than two standard deviations, where one
-is the square root of the sum of p × (1 − p). Of the range's first strip, its first two together and
-so on, the longest that isn't clearly short is neither shaded nor named. That may be the whole range.
-The pools, the curve and the band stay as they are.
+the sum of their predictions exceeds the number right by more than two answers, and by more than two
+standard deviations, where one is the square root of the sum of p × (1 − p). Of the range's first strip,
+its first two together and so on, the longest that isn't clearly short is neither shaded nor named. That
+may be the whole range, as with 0 of 2 at 100%. The pools, the curve and the band stay as they are.
 
 A strip is *far short* if its own answers are short by more than four standard deviations, and by more
 than ten answers. It counts toward the low end like any other, but is never spared. Neighboring shaded
@@ -58,6 +58,11 @@ strips make one range.
 
 **A poor prediction stays unshaded if its band isn't below the diagonal,** however badly it did. So 0
 of 300 at 95% isn't named beside 9,900 of 10,000 at 90%, since the two share a pool at 96%.
+
+**Honest predictions are seldom blamed, but no rule can spare them every time.** Beside 0 of 8 at 99%,
+0 of 2 at 81% is spared and 0 of 3 isn't, though that befalls an honest 81% about once in 150. Where
+poor answers have dragged the band down over an honest prediction, bad luck makes it clearly short up
+to about 1 time in 12.
 
 Only the low end is spared, so an honest stretch between two poor ones may stay shaded. Sparing also
 shrinks or removes some borderline ranges. An unshaded range isn't shown to be honest, since it may
@@ -110,7 +115,7 @@ panel has no rows.
 | `answers`, `right` | its own answers, even where it cuts across a pool, and how many were right |
 | `expected` | the sum of its predictions, to one decimal, with exact halves going up |
 | `shortfall` | `expected` minus `right`, which is negative if learners did better than predicted |
-| `luck` | two standard deviations, as in sparing, and rounded like `expected` |
+| `luck` | two standard deviations, rounded like `expected` |
 
 These figures call nothing overconfident, even where a shortfall is more than its luck. And **a range
 is picked for doing badly, so its shortfall tends to overstate** what it would cost on new answers.

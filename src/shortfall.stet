@@ -25,10 +25,11 @@ pub spec fn variance_between(answers: [Answer], from: Chance, to: Chance) -> Int
   })
 }
 
-// The answers from `from` to `to` are short by more than two standard deviations.
+// The answers from `from` to `to` are short by more than two standard deviations, and by more than
+// two answers.
 pub spec fn is_clear_between(answers: [Answer], from: Chance, to: Chance) -> Bool {
   excess = between(answers, from, to)
-  excess > 0 and excess * excess > 4 * variance_between(answers, from, to)
+  excess > 2 * whole and excess * excess > 4 * variance_between(answers, from, to)
 }
 
 // They're short by more than four standard deviations, and by more than ten answers.
@@ -75,7 +76,7 @@ fn Shortfall.exceeds(self, deviations: Size, answers: Size) -> Bool {
   @excess > answers * whole and excess.mul(excess).compare(limit) > 0
 }
 
-pub fn Shortfall.is_clear(self) -> Bool { @exceeds(deviations: 2, answers: 0) }
+pub fn Shortfall.is_clear(self) -> Bool { @exceeds(deviations: 2, answers: 2) }
 pub fn Shortfall.is_far(self) -> Bool { @exceeds(deviations: 4, answers: 10) }
 
 pub spec fn Shortfall.is_of(self, answers: [Answer], from: Chance, to: Chance) -> Bool {

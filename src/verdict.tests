@@ -33,10 +33,10 @@ test "a few unlucky answers aren't enough, but many are" {
   expect judge(all_wrong(0.5, 8)) == [Range { from: 0.5, to: 0.5 }]
 }
 
-test "a prediction of 0 is never too high, and one of 1 is refuted by two wrong answers" {
+test "a prediction of 0 is never too high, and one of 1 is refuted by three wrong answers" {
   expect judge(all_wrong(0, 1000)).is_empty()
-  expect judge(all_wrong(1, 1)).is_empty()
-  expect judge(all_wrong(1, 2)) == [Range { from: 1, to: 1 }]
+  expect judge(all_wrong(1, each(1, 2))).is_empty()
+  expect judge(all_wrong(1, 3)) == [Range { from: 1, to: 1 }]
   expect judge([Answer { predicted: 1, is_right: true }]).is_empty()
 }
 

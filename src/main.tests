@@ -666,3 +666,35 @@ test "exactly two answers isn't clearly short, even at 100%" with scenarios {
     long,all,1,1,3,0,3.0,3.0,0.0
     """)
 }
+
+test "the summary's ends find the rows of an unrounded export" with scenarios {
+  rows = rows_of([("0.5", 50, 100), ("0.8999999761581421", 40, 100), ("0.95", 95, 100)])
+  expect_summary(rows, """
+    short,unshaded,0.5,0.5,100,50,50.0,0.0,10.0
+    short,overconfident,0.8999999761581421,0.8999999761581421,100,40,90.0,50.0,6.0
+    short,unshaded,0.95,0.95,100,95,95.0,0.0,4.4
+    short,all,0.5,0.95,300,185,235.0,50.0,12.4
+    """)
+}
+
+test "they're each panel's own lowest and highest, with no exponent" with scenarios {
+  rows = "1.5e-17,0,1\n0.3,1,1\n0.30000000000000004,0,1\n"
+    + "0.29999999999999993,1,9\n0.30,0,9\n0.9999999999999999,1,9\n"
+  expect_summary(rows, """
+    short,unshaded,0.000000000000000015,0.30000000000000004,3,1,0.6,-0.4,1.3
+    short,all,0.000000000000000015,0.30000000000000004,3,1,0.6,-0.4,1.3
+    long,unshaded,0.29999999999999993,0.9999999999999999,3,2,1.6,-0.4,1.3
+    long,all,0.29999999999999993,0.9999999999999999,3,2,1.6,-0.4,1.3
+    """)
+}
+
+test "they have no sign, and even the least float is written out" with scenarios {
+  rows = each("-0.0,0,1\n0,0,1\n", "0,0,1\n-1e-999,0,1\n") + "5e-324,0,9\n"
+  least = "0.{"0".repeat(323)}5"
+  expect_summary(rows, """
+    short,unshaded,0,0,2,0,0.0,0.0,0.0
+    short,all,0,0,2,0,0.0,0.0,0.0
+    long,unshaded,{least},{least},1,0,0.0,0.0,0.0
+    long,all,{least},{least},1,0,0.0,0.0,0.0
+    """)
+}

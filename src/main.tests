@@ -698,3 +698,42 @@ test "they have no sign, and even the least float is written out" with scenarios
     long,all,{least},{least},1,0,0.0,0.0,0.0
     """)
 }
+
+type Twentieths = Int where 0 <= it <= 20
+type Few = Int where 0 <= it <= 20
+
+// Near 0.9, it takes nine steps from one float to the next to change the fifteenth place.
+type Steps = Int where -12 <= it <= 12
+
+test "filtering the file by a summary row's ends selects just its answers, however they round" (
+  groups: [(Twentieths, Steps, Few, Few, Bool); 12],
+) with scenarios {
+  set_time_limit(120s)
+  var given = List<(F64, Bool, Str)>(), input = "predicted,outcome,days\n"
+  for (twentieths, steps, right, wrong, is_long) in groups {
+    var predicted = F64(twentieths) / 20.0
+    for _ in 0..steps.abs() {
+      predicted = predicted.nextafter(if steps < 0 { 0.0 } else { 1.0 })
+    }
+
+    input.add(rows_of([("{predicted}", right, right + wrong + 1)], if is_long { 7 } else { 1 }))
+    for i in 0..=right + wrong {
+      given.push((predicted, i < right, if is_long { "long" } else { "short" }))
+    }
+  }
+
+  with_tool(() => {
+    lines = run_command("--summary", input: input).stdout.lines()
+    var counted = 0
+    for line in lines[1..] {
+      [gap, name, from, to, count, right, ..] = line.split(',').list() else panic("nine cells")
+      [low, high] = [from, to].filter_map(end => end.to_float()) else panic("two numbers")
+      own = given.filter(row => row.2 == gap and low <= row.0 <= high)
+      expect count == "{own.size}" and right == "{own.count(row => row.1)}"
+      expect own.any(row => row.0 == low) and own.any(row => row.0 == high)
+      if name != "all" { counted += own.size }
+    }
+
+    expect counted == given.size
+  })
+}

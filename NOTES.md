@@ -13,8 +13,9 @@
    README.md says. A far short one is never spared. The chart, the report and the summary name the
    same ranges.
 8. The band leaves room above and below the curve, unless the curve is at 100% or 0% on that side.
-9. A panel's `overconfident` and `unshaded` rows count each answer exactly once. Filtering its answers
-   by a row's `from` and `to` gives that row's figures, and the chart agrees.
+9. A panel's `overconfident` and `unshaded` rows count each answer exactly once. Filtering the panel's
+   rows of the file by a row's `from` and `to`, as 64-bit floats, selects exactly that row's answers,
+   and the chart agrees with its figures.
 10. The bars add up to the answers in view.
 11. Zooming changes no finding, and never shades a prediction that isn't overconfident. A range in
     view is always visible or pointed at.
@@ -22,10 +23,9 @@
 13. `--min-pool` never adds, removes or moves an overconfident range. With N of 1 it changes nothing.
 
 ## Other rules that a user would notice
-- Predictions are rounded to 15 decimal places, so `0.3`, `3e-1` and `0.30000000000000004` are
-  identical. Labels round to a hundredth of a percent, so two pools may show the same prediction,
-  and a band that's just under the diagonal may seem in the report to touch it. An overconfident
-  range's label has more places if rounding would take in a neighboring strip.
+- Labels round to a hundredth of a percent, so two pools may show the same prediction, and a band
+  that's just under the diagonal may seem in the report to touch it. An overconfident range's label
+  has more places if rounding would take in a neighboring strip.
 - Each panel is pooled by itself, so the rules above hold for each, and one prediction may be in a
   pool of both.
 - Neighbors that do exactly as well as each other share a pool.

@@ -111,11 +111,15 @@ panel has no rows.
 
 | Column | Holds |
 |-|-|
-| `from`, `to` | the row's lowest and highest predictions, in full |
+| `from`, `to` | the row's lowest and highest predictions before any rounding, each as the shortest decimal that reads back as the same 64-bit float |
 | `answers`, `right` | its own answers, even where it cuts across a pool, and how many were right |
 | `expected` | the sum of its predictions, to one decimal, with exact halves going up |
 | `shortfall` | `expected` minus `right`, which is negative if learners did better than predicted |
 | `luck` | two standard deviations, rounded like `expected` |
+
+Filtering a panel's rows of your file by `from` and `to`, as 64-bit floats, selects exactly that row's
+answers. Everything else uses predictions rounded to 15 decimal places, so `0.3`, `3e-1` and
+`0.30000000000000004` count as identical.
 
 These figures call nothing overconfident, even where a shortfall is more than its luck. And **a range
 is picked for doing badly, so its shortfall tends to overstate** what it would cost on new answers.

@@ -23,7 +23,11 @@ test "each answer is in the bar that division gives, even on or beside a boundar
   all = groups.flat_map(((boundary, nudge, right, wrong)) => {
     predicted = Fraction.units(view.from.units + width * boundary / 50 + nudge).clamp(0, 1)
     List.filled_by(right + wrong, i => {
-      Review { answer: Answer { predicted, is_right: i < right }, days: 1.0 }
+      Review {
+        answer: Answer { predicted, is_right: i < right },
+        unrounded: F64(predicted),
+        days: 1.0,
+      }
     })
   })
 

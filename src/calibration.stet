@@ -180,6 +180,10 @@ pub fn Calibration.panel(self, gap: Gap) -> read Panel {
   }
 }
 
+pub fn Calibration.gap_of(self, review: Review) -> Gap {
+  if review.days < @long_from { :short } else { :long }
+}
+
 proof fn order_is_forgotten(a: [Answer], b: [Answer]) {
   require is_permutation(a, b)
   claim in_order(a) == in_order(b)

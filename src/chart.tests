@@ -6,7 +6,11 @@ import ./summary
 import ./views
 
 fn repeated(predicted: Chance, right: Size, count: Size, days: F64) -> List<Review> {
-  List.filled_by(count, i => Review { answer: Answer { predicted, is_right: i < right }, days })
+  List.filled_by(count, i => Review {
+    answer: Answer { predicted, is_right: i < right },
+    unrounded: F64(predicted),
+    days,
+  })
 }
 
 fn findings_of(all: [Review], min_pool: MinPool = 1) -> Calibration {
@@ -416,7 +420,7 @@ fn expect_a_true_zoom(all: [Review], view: View) {
   )
   expect lines[1 + Int(outside > 0)..] == texts(panels(all).0, `class="caption"`)[1..]
 
-  for row in summary.write(findings).lines()[1..] {
+  for row in summary.write(findings, all).lines()[1..] {
     [_, name, _, _, count, _, _, short, luck] = row.split(',').list() else panic("nine cells")
     if name == "all" {
       expect svg.contains(">Shortfall {short.with_commas()}, give or take {luck} for luck<")

@@ -8,6 +8,7 @@ type Few = Int where 0 <= it <= 30
 fn repeated(predicted: Chance, right: Size, count: Size) -> List<Review> {
   List.filled_by(count, i => Review {
     answer: Answer { predicted, is_right: i < right },
+    unrounded: F64(predicted),
     days: 1.0,
   })
 }

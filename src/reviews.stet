@@ -4,8 +4,11 @@ import ./pools { Answer, Chance, Fraction }
 
 pub type Days = F64 where 0.0 <= it <= F64.max_value(), "should be a number of days, 0 or more"
 
+// A prediction as the file gives it, before it's rounded to a Chance.
+pub type Unrounded = F64 where 0.0 <= it <= 1.0
+
 // `days` is the time since the word was last reviewed.
-pub data Review { answer: Answer, days: Days }
+pub data Review { answer: Answer, unrounded: Unrounded, days: Days }
 
 pub table Column | expected: Str {
   predicted      | "a chance from 0 to 1"
@@ -31,11 +34,13 @@ pub fn Problem.message(self) -> Text {
 }
 
 // A float is read first, since programs export small chances with an exponent, as in 1e-05.
-pub fn parse_chance(text: Str) -> Chance? {
-  number = try text.to_float()
-  if not 0.0 <= number <= 1.0 { return none }
-  Chance.of(try Fraction.from_float(number, :half_even))
+fn parse_unrounded(text: Str) -> Unrounded? { Unrounded.of(try text.to_float()) }
+
+fn rounded(chance: Unrounded) -> Chance {
+  Fraction.from_float(chance, :half_even) else panic("a chance is from 0 to 1")
 }
+
+pub fn parse_chance(text: Str) -> Chance? { rounded(try parse_unrounded(text)) }
 
 fn parse_outcome(text: Str) -> Bool? {
   match text.lower_ascii() {
@@ -86,10 +91,11 @@ pub fn parse(input: [u8]) -> List<Review> {
         fail csv.ParseError { line: rows.line, kind: :wrong_cell_count }
       }
 
-      predicted = parse_cell(rows, predicted_place, parse_chance)
+      unrounded = parse_cell(rows, predicted_place, parse_unrounded)
       is_right = parse_cell(rows, outcome_place, parse_outcome)
       days = parse_cell(rows, days_place, parse_days)
-      reviews.push(Review { answer: Answer { predicted, is_right }, days })
+      answer = Answer { predicted: rounded(unrounded), is_right }
+      reviews.push(Review { answer, unrounded, days })
     }
   } catch csv.ParseError(error) {
     fail Problem.not_csv(error)

@@ -1,5 +1,5 @@
 fn review(predicted: Chance, is_right: Bool, days: Days) -> Review {
-  Review { answer: Answer { predicted, is_right }, days }
+  Review { answer: Answer { predicted, is_right }, unrounded: F64(predicted), days }
 }
 
 fn parse_rows(rows: Str) -> List<Review> { parse("predicted,outcome,days\n{rows}") }
@@ -11,7 +11,20 @@ test "columns are found by name, as a spreadsheet would export them" {
 
 test "a prediction is the same however it's spelled" {
   spelling = each("0.3", "0.300", ".3", "3e-1", "+0.3", "0.30000000000000004")
-  expect parse_rows("{spelling},1,1") == [review(0.3, true, 1.0)]
+  unrounded = if spelling.ends_with("4") { 0.1 + 0.2 } else { 0.3 }
+  expect parse_rows("{spelling},1,1") == [Review { ..review(0.3, true, 1.0), unrounded }]
+}
+
+type Units = Int where 0 <= it < pools.whole
+
+test "rounding keeps predictions in order, even the floats around an exact half" (units: Units) {
+  var chance = (F64(units) + 0.5) / F64(pools.whole)
+  for _ in 0..20 { chance = chance.nextafter(0.0) }
+  for _ in 0..40 {
+    next = chance.nextafter(1.0)
+    expect rounded(chance) <= rounded(next)
+    chance = next
+  }
 }
 
 test "each way to write an outcome" {

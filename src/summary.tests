@@ -1,5 +1,5 @@
 import ./band { Sampling }
-import ./pools { Answer, Fraction }
+import ./pools { Answer, Chance, Fraction }
 import ./reviews { Review }
 
 type Twentieths = Int where 0 <= it <= 20
@@ -11,6 +11,7 @@ const thousandth = 1_000_000_000_000
 fn repeated(predicted: Chance, right: Size, count: Size) -> List<Review> {
   List.filled_by(count, i => Review {
     answer: Answer { predicted, is_right: i < right },
+    unrounded: F64(predicted),
     days: 1.0,
   })
 }
@@ -60,7 +61,7 @@ test "the rows are what a plain walk through the sorted answers gives" (
   }
 
   if not all.is_empty() { expected.push(plain_row("all", answers)) }
-  expect write(findings).lines()[1..].map(line => "{line}") == expected
+  expect write(findings, all).lines()[1..].map(line => "{line}") == expected
 }
 
 test "exact halves go up, and the least bit less goes down" {
@@ -80,5 +81,5 @@ test "exact halves go up, and the least bit less goes down" {
     ),
   ]
   (all, cells) = each(cases)
-  expect write(findings_of(all)).ends_with("\nshort,all,{cells}\n")
+  expect write(findings_of(all), all).ends_with("\nshort,all,{cells}\n")
 }

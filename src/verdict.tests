@@ -19,7 +19,7 @@ test "neighbors join, and a doubtful strip keeps ranges apart" {
 }
 
 fn judge(answers: [Answer]) -> List<Range> {
-  all = answers.map(answer => Review { answer, days: 1.0 })
+  all = answers.map(answer => Review { answer, unrounded: F64(answer.predicted), days: 1.0 })
   Calibration(all, 7.0, Sampling { seed: 1, redraws: 1000 }).short.overconfident
 }
 

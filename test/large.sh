@@ -60,3 +60,18 @@ in_bars=$(sed -n 's/.*class="bar".*%: \([0-9,]*\) answer.*/\1/p' zoomed.svg | tr
 [ "$(wc -l < joined)" -lt "$(wc -l < report)" ]
 [ "$(grep -i overconfident joined)" = "$(grep -i overconfident report)" ]
 "$PROGRAM" reviews.csv --summary --min-pool 1000 | cmp - summary.csv
+
+# With unrounded predictions, each row's ends still select just its answers.
+awk -F, -v OFS=, 'NR > 1 { $1 = sprintf("%.17g", $1 * 0.99999997) } 1' reviews.csv > unrounded.csv
+"$PROGRAM" unrounded.csv --summary > summary.csv
+awk -F, '
+  FNR == 1 { next }
+  FILENAME == "summary.csv" { rows++; gaps[rows] = $1; from[rows] = $3 + 0; to[rows] = $4 + 0; count[rows] = $5; next }
+  {
+    p = $1 + 0; gap = $3 < 7 ? "short" : "long"
+    for (i = 1; i <= rows; i++) if (gaps[i] == gap && from[i] <= p && p <= to[i]) count[i]--
+  }
+  END {
+    for (i = 1; i <= rows; i++) if (count[i]) exit 1
+    exit !(rows >= 5)
+  }' summary.csv unrounded.csv

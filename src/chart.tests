@@ -471,3 +471,45 @@ fn apart_from_pools(svg: Str) -> List<Str> {
   marks = [`class="curve"`, `class="pool"`, `<text y="-33"`, "Seed 1<"]
   svg.lines().filter(line => not marks.any(mark => line.contains(mark)))
 }
+
+// Returns the stretches of a panel's plot where its band is drawn pale, in pixels. A pale band has
+// a plain copy over it, with the same outline, which is clipped to some boxes.
+fn pale_stretches(svg: Str, gap: Gap = :short) -> List<(F64, F64)> {
+  some(rest) = svg.cut_text(`class="band"`).1 else return []
+  group = rest.cut_text("</g>").0
+  if not group.contains(`fill-opacity="0.3"`) { return [] }
+  outlines = shapes(group, "<polygon")
+  some(clip) = svg.cut_text("<clipPath id=\"{gap.name}-plain\">").1 else {
+    expect outlines.size == 1
+    return [(0.0, 440.0)]
+  }
+
+  expect outlines.size == 2 and outlines[0] == outlines[1]
+  expect group.ends_with(" clip-path=\"url(#{gap.name}-plain)\"/>")
+  var stretches = List<(F64, F64)>(), start = 0.0
+  for box in clip.cut_text("</clipPath>").0.split_text("<rect").list()[1..] {
+    [left, across, tall] =
+      box.split('"').filter_map(number => number.to_float()) else panic("not a box")
+    expect tall == 440.0
+    if left > start { stretches.push((start, left)) }
+    start = (left + across).round_to(2)
+  }
+
+  if start < 440.0 { stretches.push((start, 440.0)) }
+  stretches
+}
+
+const pale_key = ">No predictions here<"
+
+test "the band is pale from 25% to 95%, but not from 20% to 25% or at 95% itself" {
+  all = repeated(0.2, 40, 200, 1.0) + repeated(0.25, 50, 200, 1.0) + repeated(0.95, 190, 200, 1.0)
+  (svg, _) = panels(all)
+  expect pale_stretches(svg) == [(112.5, 413.0)] and svg.contains(pale_key)
+  expect_a_true_picture(all)
+
+  (between, _) = panels(all, View { from: 0.3, to: 0.9 })
+  expect pale_stretches(between) == [(0.0, 440.0)] and between.contains(pale_key)
+
+  (beside, _) = panels(all, each(View { from: 0, to: 0.25 }, View { from: 0.95, to: 1 }))
+  expect pale_stretches(beside).is_empty() and not beside.contains(pale_key)
+}

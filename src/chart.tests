@@ -513,3 +513,95 @@ test "the band is pale from 25% to 95%, but not from 20% to 25% or at 95% itself
   (beside, _) = panels(all, each(View { from: 0, to: 0.25 }, View { from: 0.95, to: 1 }))
   expect pale_stretches(beside).is_empty() and not beside.contains(pale_key)
 }
+
+// Compares a panel's pale stretches with its own predictions, and returns whether it has any.
+fn is_rightly_pale(svg: Str, gap: Gap, predictions: [Chance], view: View) -> Bool {
+  pale = pale_stretches(svg, gap)
+  places = predictions.map(p => F64(p - view.from) / F64(view.to - view.from) * 440.0)
+  var empty = List<(F64, F64)>()
+  for i in 1..predictions.size {
+    if predictions[i] - predictions[i - 1] > 0.05 { empty.push((places[i - 1], places[i])) }
+  }
+
+  // Only the long stretches with no prediction are pale, and all but 5 pixels at each end are.
+  slack = hair * 440.0
+  for (left, right) in pale {
+    expect empty.any(((from, to)) => from - slack <= left and right <= to + slack)
+  }
+
+  for (from, to) in empty {
+    start = max(from + 5.0, 0.0)
+    end = min(to - 5.0, 440.0)
+    expect start >= end
+      or pale.any(((left, right)) => left - slack <= start and end <= right + slack)
+  }
+
+  // Each prediction in view has 5 pixels of plain band, unless no pale stretch cuts that short.
+  for i, predicted in predictions {
+    if pale.is_empty() or not (view.from <= predicted <= view.to) { continue }
+    outline = shapes(svg, `class="band"`)[0].map(at => at.0 * 440.0)
+    var start = max(outline[0], 0.0), end = min(outline[outline.size / 2], 440.0)
+    for (left, right) in pale {
+      if right < places[i] { start = max(start, right) } else { end = min(end, left) }
+    }
+
+    expect start - slack <= places[i] <= end + slack and end - start >= 5.0 - 2.0 * slack
+  }
+
+  not pale.is_empty()
+}
+
+// The units from one prediction to the next.
+table Stride | units: Int {
+  least      | 1
+  pixel      | 2_000_000_000_000
+  at_limit   | 50_000_000_000_000
+  over_limit | 50_000_000_000_001
+  long       | 300_000_000_000_000
+}
+
+// Each group is a stride above the one before, and those that would pass 1 are put there.
+fn strung_out(start: Tenths, groups: [(Stride, Few, Few)], days: F64) -> List<Review> {
+  var all = List<Review>(), units = start * 100_000_000_000_000
+  for (stride, right, wrong) in groups {
+    all.append(repeated(Fraction.units(units).clamp(0, 1), right, right + wrong + 1, days))
+    units += stride.units
+  }
+
+  all
+}
+
+fn predictions_of(all: [Review]) -> List<Chance> {
+  var predictions = all.map(review => review.answer.predicted).sorted()
+  predictions.dedup()
+  predictions
+}
+
+test "at any zoom, the band is pale just between far neighbors, and the legend then says why" (
+  start: Tenths,
+  short_groups: [(Stride, Few, Few); 5],
+  long_groups: [(Stride, Few, Few); 2],
+  edge_at: Few,
+  nudge: Place,
+) {
+  set_time_limit(120s)
+  short = strung_out(start, short_groups, 1.0)
+  long = strung_out(start, long_groups, 9.0)
+  edges = predictions_of(short + long)
+  var zooms: List<View> = [views.everything]
+  widths: List<Fraction> = [0.001, 0.4]
+  for across in widths {
+    edge = edges[edge_at % edges.size] + Fraction.units(nudge * across.units / 440)
+    for left in [edge, edge - across] {
+      from = left.clamp(0, 1 - across)
+      zooms.push(View { from, to: from + across })
+    }
+  }
+
+  for view in zooms {
+    (first, second) = panels(short + long, view)
+    is_short_pale = is_rightly_pale(first, :short, predictions_of(short), view)
+    is_long_pale = is_rightly_pale(second, :long, predictions_of(long), view)
+    expect first.contains(pale_key) == (is_short_pale or is_long_pale)
+  }
+}

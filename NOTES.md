@@ -21,6 +21,8 @@
     view is always visible or pointed at.
 12. Each pool shown is made of whole neighboring pools of the fit, and has exactly their answers.
 13. `--min-pool` never adds, removes or moves an overconfident range. With N of 1 it changes nothing.
+14. The band is pale between neighboring predictions that are more than 5 points apart, with the same
+    edges, and is plain to see at each prediction. The legend explains any pale stretch in view.
 
 ## Other rules that a user would notice
 - Labels round to a hundredth of a percent, so two pools may show the same prediction, and a band
@@ -55,6 +57,9 @@
   curve stretched to match. The stretching stops at the plot's edge, halfway to the next strip, and
   before a shaded strip would meet the diagonal. Nothing is stretched into view from outside it.
   Shading that's still thinner gets a pointer, which the legend then explains. Close pointers merge.
+- Each prediction in view keeps 5 pixels of plain band, which come out of any pale stretch beside it.
+  They're centered on it, except at an end of the band or the view. A pale stretch has its key in the
+  legend even where a zoom leaves the band above or below the plot.
 - A range or a pool is in view if any of it is, even just an end, or a part where no prediction was
   made. A pool on the frame keeps its whole thickness. The ranges that are wholly outside are named
   in the tooltip of the line that counts them.

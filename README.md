@@ -45,6 +45,10 @@ the true recall at every prediction in the file, in at least 19 studies of 20. I
 somewhere as predictions rise, it holds the closest rising curve instead. It supposes that answers
 are independent. Many answers from one learner aren't, and make it too narrow.
 
+Where a panel's neighboring predictions are more than 5 percentage points apart, the band between them
+is pale, and the legend says "No predictions here". Its edges there are just straight lines from one
+prediction to the next, and recall could be well outside them.
+
 A range is found where the whole band is below the diagonal. Poor answers can drag the band down over
 honest predictions below them, so the range's low end is then spared. Answers are *clearly short* if
 the sum of their predictions exceeds the number right by more than two answers, and by more than two

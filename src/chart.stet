@@ -28,6 +28,7 @@ const faint_ink = "#5f6b78"
 const grid_color = "#e3e7eb"
 const curve_color = "#14508c"
 const band_color = "#7fb2e0"
+const pale_opacity = 0.3
 const bar_color = "#8793a1"
 const warning_color = "#c2381f"
 
@@ -118,11 +119,47 @@ fn shading(tooltip: Str, shade: Range, strips: [Strip], frame: Frame) -> Html {
     """
 }
 
-fn band_shape(strips: [Strip], frame: Frame) -> Html {
+fn outline(strips: [Strip], frame: Frame) -> Text {
   bottom_edge =
     strips.reversed().map(strip => frame.step(strip.to, strip.from, strip.low)).join(" ")
+  "{top_edge(strips, frame)} {bottom_edge}"
+}
+
+// Returns a box over each part of the plot that's outside the pale stretches.
+fn plain_boxes(pale: [Range], frame: Frame) -> List<Html> {
+  starts = [frame.across.from] + pale.map(stretch => stretch.to)
+  ends = pale.map(stretch => stretch.from) + [frame.across.to]
+  var boxes = List<Html>()
+  for at, start in starts {
+    if start == ends[at] { continue }
+    left = frame.x_of(start)
+    boxes.push("""
+      <rect x="{pixels(left)}" width="{pixels(frame.x_of(ends[at]) - left)}" height="{plot_size}"/>
+      """)
+  }
+
+  boxes
+}
+
+// If any of the band is pale, all of it is drawn so, under a plain copy that's clipped to the rest.
+// So the two have the same edges, and no seam.
+fn band_shape(drawn: Layout, gap: Gap, frame: Frame) -> Html {
+  points = outline(drawn.band, frame)
+  if drawn.pale.is_empty() {
+    return """
+      <polygon points="{points}"/>
+      """
+  }
+
+  pale: Html = """
+    <polygon points="{points}" fill-opacity="{pale_opacity}"/>
+    """
+  boxes = plain_boxes(drawn.pale, frame)
+  if boxes.is_empty() { return pale }
   """
-    <polygon points="{top_edge(strips, frame)} {bottom_edge}"/>
+    {pale}
+    <clipPath id="plain{Int(gap)}">{boxes}</clipPath>
+    <polygon points="{points}" clip-path="url(#plain{Int(gap)})"/>
     """
 }
 
@@ -174,7 +211,7 @@ fn headline(panel: Panel, view: View) -> Text {
   }
 }
 
-fn results(panel: Panel, ranges: [Figures], frame: Frame) -> Html {
+fn results(panel: Panel, gap: Gap, ranges: [Figures], frame: Frame) -> Html {
   if panel.pools.is_empty() { return diagonal(frame) }
   color = if panel.overconfident.is_empty() { faint_ink } else { warning_color }
   drawn = Layout(panel, frame.across)
@@ -185,7 +222,7 @@ fn results(panel: Panel, ranges: [Figures], frame: Frame) -> Html {
   """
     <text y="-14" fill="{color}">{headline(panel, frame.across)}</text>
     {shades}
-    <g class="band" fill="{band_color}" opacity="0.55" clip-path="url(#frame)">{band_shape(drawn.band, frame)}</g>
+    <g class="band" fill="{band_color}" opacity="0.55" clip-path="url(#frame)">{band_shape(drawn, gap, frame)}</g>
     {diagonal(frame)}
     {fitted_curve(panel, drawn.band, frame)}
     """
@@ -266,19 +303,26 @@ fn plot(findings: Calibration, gap: Gap, frame: Frame) -> Block {
     <text y="-54" font-size="18" font-weight="bold">{wording.heading(gap, findings.long_from)}</text>
     <text y="-33" fill="{faint_ink}">{wording.totals(panel)}</text>
     {grid(frame)}
-    {results(panel, ranges, frame)}
+    {results(panel, gap, ranges, frame)}
     {histogram(panel, counts)}
     {below.svg}</g>
     """
   Block { svg, bottom: plot_top + below.bottom }
 }
 
-fn pointer_key(findings: Calibration, view: View) -> Html {
-  shades = Layout(findings.short, view).shaded + Layout(findings.long, view).shaded
-  if not shades.any(shade => needs_pointer(shade, view)) { return "" }
+fn pointer_key(layouts: [Layout], view: View) -> Html {
+  if not layouts.any(drawn => drawn.shaded.any(shade => needs_pointer(shade, view))) { return "" }
   """
     <path d="M554,28 l-4,-7 h8 z" fill="{warning_color}"/>
     <text x="576" y="28">Points at an overconfident range that's too thin to see well</text>
+    """
+}
+
+fn pale_key(layouts: [Layout]) -> Html {
+  if layouts.all(drawn => drawn.pale.is_empty()) { return "" }
+  """
+    <rect x="292" y="41" width="28" height="14" fill="{band_color}" opacity="0.55" fill-opacity="{pale_opacity}"/>
+    <text x="328" y="52">No predictions here</text>
     """
 }
 
@@ -289,6 +333,7 @@ fn settings(findings: Calibration) -> Text {
 }
 
 fn legend(findings: Calibration, view: View) -> Html {
+  layouts = [Layout(findings.short, view), Layout(findings.long, view)]
   """
     <g transform="translate({plot_left(:short)} 74)" font-size="13">
     <path d="M2,0 h24" stroke="{curve_color}" stroke-width="{pixels(pool_stroke)}" stroke-linecap="round"/>
@@ -303,7 +348,7 @@ fn legend(findings: Calibration, view: View) -> Html {
     <text x="36" y="28">Bars count the answers</text>
     <rect x="292" y="17" width="28" height="14" fill="{warning_color}"/>
     <text x="328" y="28">Those in overconfident ranges</text>
-    {pointer_key(findings, view)}</g>
+    {pointer_key(layouts, view)}{pale_key(layouts)}</g>
     <text x="{plot_left(:long) + plot_size}" y="44" font-size="12" text-anchor="end" fill="{faint_ink}">{settings(findings)}</text>
     """
 }

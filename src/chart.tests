@@ -479,13 +479,13 @@ fn pale_stretches(svg: Str, gap: Gap = :short) -> List<(F64, F64)> {
   group = rest.cut_text("</g>").0
   if not group.contains(`fill-opacity="0.3"`) { return [] }
   outlines = shapes(group, "<polygon")
-  some(clip) = svg.cut_text("<clipPath id=\"{gap.name}-plain\">").1 else {
+  some(clip) = svg.cut_text("<clipPath id=\"plain{Int(gap)}\">").1 else {
     expect outlines.size == 1
     return [(0.0, 440.0)]
   }
 
   expect outlines.size == 2 and outlines[0] == outlines[1]
-  expect group.ends_with(" clip-path=\"url(#{gap.name}-plain)\"/>")
+  expect group.ends_with(" clip-path=\"url(#plain{Int(gap)})\"/>")
   var stretches = List<(F64, F64)>(), start = 0.0
   for box in clip.cut_text("</clipPath>").0.split_text("<rect").list()[1..] {
     [left, across, tall] =
@@ -499,19 +499,19 @@ fn pale_stretches(svg: Str, gap: Gap = :short) -> List<(F64, F64)> {
   stretches
 }
 
-const pale_key = ">No predictions here<"
+const pale_label = ">No predictions here<"
 
 test "the band is pale from 25% to 95%, but not from 20% to 25% or at 95% itself" {
   all = repeated(0.2, 40, 200, 1.0) + repeated(0.25, 50, 200, 1.0) + repeated(0.95, 190, 200, 1.0)
   (svg, _) = panels(all)
-  expect pale_stretches(svg) == [(112.5, 413.0)] and svg.contains(pale_key)
+  expect pale_stretches(svg) == [(112.5, 413.0)] and svg.contains(pale_label)
   expect_a_true_picture(all)
 
   (between, _) = panels(all, View { from: 0.3, to: 0.9 })
-  expect pale_stretches(between) == [(0.0, 440.0)] and between.contains(pale_key)
+  expect pale_stretches(between) == [(0.0, 440.0)] and between.contains(pale_label)
 
   (beside, _) = panels(all, each(View { from: 0, to: 0.25 }, View { from: 0.95, to: 1 }))
-  expect pale_stretches(beside).is_empty() and not beside.contains(pale_key)
+  expect pale_stretches(beside).is_empty() and not beside.contains(pale_label)
 }
 
 // Compares a panel's pale stretches with its own predictions, and returns whether it has any.
@@ -602,6 +602,6 @@ test "at any zoom, the band is pale just between far neighbors, and the legend t
     (first, second) = panels(short + long, view)
     is_short_pale = is_rightly_pale(first, :short, predictions_of(short), view)
     is_long_pale = is_rightly_pale(second, :long, predictions_of(long), view)
-    expect first.contains(pale_key) == (is_short_pale or is_long_pale)
+    expect first.contains(pale_label) == (is_short_pale or is_long_pale)
   }
 }

@@ -9,8 +9,16 @@ import ./views { View }
 // This is 5 pixels of a plot's 440, in an even number of units.
 pub fn thinnest(view: View) -> Fraction { Fraction.units(view.width().units * 5 / 880 * 2) }
 
-// The band as it's drawn, and a shaded range for each overconfident one.
-pub type Layout { pub readonly band: Band, pub readonly shaded: List<Range> }
+// The band is pale between neighboring predictions that are further apart than this.
+const widest_plain: Fraction = 0.05
+
+// The band as it's drawn, a shaded range for each overconfident one, and the stretches in view
+// where the band is pale.
+pub type Layout {
+  pub readonly band: Band,
+  pub readonly shaded: List<Range>,
+  pub readonly pale: List<Range>,
+}
   claim verdict.is_justified(@shaded, @band)
   claim verdict.is_complete(@shaded, @band)
   claim verdict.are_longest(@shaded, @band)
@@ -58,6 +66,32 @@ fn stretched(strips: Band, at: Size, margin: Fraction) -> Strip {
   Strip { ..strip, from, to }
 }
 
+// The part in view of the stretch between two predictions, less enough to show the band at each of
+// them. That's on both sides of a prediction, or all on one if it's at an end of what's `seen`.
+fn clear_of(left: Chance, right: Chance, seen: Range, view: View) -> Range? {
+  room = thinnest(view)
+  half = Fraction.units(room.units / 2)
+  from = if left < view.from { view.from } else { max(left + half, seen.from + room) }
+  to = if right > view.to { view.to } else { min(right - half, seen.to - room) }
+  if from >= to { return none }
+  Range { from, to }
+}
+
+// Strips are thin, so predictions that are far apart are always in different ones.
+fn pale_stretches(strips: Band, drawn: Band, view: View) -> List<Range> {
+  if drawn.is_empty() { return [] }
+  seen = view.cut(drawn[0].from, drawn[drawn.size - 1].to) else return []
+  var pale = List<Range>()
+  for at in 1..strips.size {
+    (left, right) = (strips[at - 1].to, strips[at].from)
+    if right - left > widest_plain and clear_of(left, right, seen, view) is some(stretch) {
+      pale.push(stretch)
+    }
+  }
+
+  pale
+}
+
 pub fn Layout.new(panel: Panel, view: View) -> Layout {
   claim never panics
   claim result.band.size == panel.band.size
@@ -81,5 +115,9 @@ pub fn Layout.new(panel: Panel, view: View) -> Layout {
 
   drawn: Band =
     List.filled_by(panel.band.size, at => stretched(panel.band, at, wanted_margin(panel, at, view)))
-  Layout { band: drawn, shaded: verdict.overconfident(drawn) }
+  Layout {
+    band: drawn,
+    shaded: verdict.overconfident(drawn),
+    pale: pale_stretches(panel.band, drawn, view),
+  }
 }

@@ -605,3 +605,21 @@ test "at any zoom, the band is pale just between far neighbors, and the legend t
     expect first.contains(pale_label) == (is_short_pale or is_long_pale)
   }
 }
+
+test "every chart says what its band supposes, above its bottom edge" {
+  all = repeated(0.9, each(0, 85), 100, each(1.0, 9.0))
+  svg = draw(findings_of(all, each(1, 200)), each(views.everything, View { from: 0, to: 0.5 }))
+  (before, after) = svg.cut_text(
+    ">The band supposes independent answers. Many answers from one learner make it too narrow.<"
+  )
+  expect after is not none
+
+  top = last_number(before, "translate(80 ", ')') + last_number(before, `<text y="`, '"')
+  expect top + 10 <= last_number(before, `viewBox="0 0 1100 `, '"')
+}
+
+// Returns the number between the last `opening` and the `closing` after it.
+fn last_number(svg: Str, opening: Str, closing: u8) -> Int {
+  rest = svg.split_text(opening).last() else panic("a split has a part")
+  rest.bytes.cut(closing).0.to_int() else panic("not a number")
+}

@@ -43,7 +43,8 @@ option or an input that can't be opened, and 3 if it can't write the output.
 Each thick stroke is a pool. In a browser, hover over one for its counts. The band is meant to hold
 the true recall at every prediction in the file, in at least 19 studies of 20. If true recall falls
 somewhere as predictions rise, it holds the closest rising curve instead. It supposes that answers
-are independent. Many answers from one learner aren't, and make it too narrow.
+are independent. Many answers from one learner aren't, and make it too narrow, as every chart's footnote
+says.
 
 Where a panel's neighboring predictions are more than 5 percentage points apart, the band between them
 is pale, and the legend says "No predictions here". Its edges there are just straight lines from one

@@ -1,7 +1,7 @@
-<svg xmlns="http://www.w3.org/2000/svg" width="1100" height="986" viewBox="0 0 1100 986" role="img" font-family="Helvetica, Arial, sans-serif" font-size="14" fill="#1f2933">
+<svg xmlns="http://www.w3.org/2000/svg" width="1100" height="1004" viewBox="0 0 1100 1004" role="img" font-family="Helvetica, Arial, sans-serif" font-size="14" fill="#1f2933">
 <title>Are the predictions honest?</title>
 <clipPath id="frame"><rect width="440" height="440"/></clipPath>
-<rect width="1100" height="986" fill="white"/>
+<rect width="1100" height="1004" fill="white"/>
 <text x="80" y="44" font-size="26" font-weight="bold">Are the predictions honest?</text>
 <g transform="translate(80 74)" font-size="13">
 <path d="M2,0 h24" stroke="#14508c" stroke-width="5.00" stroke-linecap="round"/>
@@ -611,5 +611,6 @@
 <g transform="translate(80 906)" font-size="13" fill="#5f6b78">
 <text y="36">Shortfall is how many fewer answers were right than predicted, and is negative if more were. Luck is two standard deviations.</text>
 <text y="54">A range is picked for doing badly, so its shortfall tends to overstate.</text>
+<text y="72">The band supposes independent answers. Many answers from one learner make it too narrow.</text>
 </g>
 </svg>

@@ -358,9 +358,10 @@ fn footnote(top: Int) -> Block {
     <g transform="translate({plot_left(:short)} {top})" font-size="13" fill="{faint_ink}">
     <text y="36">Shortfall is how many fewer answers were right than predicted, and is negative if more were. Luck is two standard deviations.</text>
     <text y="54">A range is picked for doing badly, so its shortfall tends to overstate.</text>
+    <text y="72">The band supposes independent answers. Many answers from one learner make it too narrow.</text>
     </g>
     """
-  Block { svg, bottom: top + 54 }
+  Block { svg, bottom: top + 72 }
 }
 
 pub fn draw(findings: Calibration, view: View) -> Text {

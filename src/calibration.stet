@@ -111,6 +111,7 @@ fn Panel.new(take answers: List<Answer>, sampling: Sampling, min_pool: MinPool =
   strips = sparing.spare(band.around(curve, answers, sampling), answers)
   overconfident = verdict.overconfident(strips)
   proof sparing.ranges_did_worse(overconfident, strips, answers)
+  proof sparing.blame_is_earned(strips, answers)
   shown = joining.join_small(curve, min_pool, strips)
   proof pools.a_rising_curve_never_falls(shown)
   proof a_curve_in_the_band_is_not_blamed(overconfident, shown, strips, answers)

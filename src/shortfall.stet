@@ -117,3 +117,7 @@ pub proof fn the_rest_is_short(
 
   prove variance_between(answers, start, to) >= 0
 }
+
+pub proof fn takes_wrong_answers(answers: [Answer], from: Chance, to: Chance) {
+  claim between(answers, from, to) <= wrong_up_to(answers, to) * whole
+}

@@ -99,7 +99,10 @@ pub fn spare(strips: Band, answers: [Answer]) -> Band {
     marks[at] = ends[at] or (marks[at + 1] and verdict.is_below_diagonal(strips[at]))
   }
 
-  List.filled_by(strips.size, at => {
+  spared = List.filled_by(strips.size, at => {
     Strip { ..strips[at], is_spared: marks[at] and not is_far_short(strips[at], answers) }
   })
+
+  proof marking_is_fair(spared, marks, ends, answers)
+  spared
 }

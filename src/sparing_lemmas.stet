@@ -11,6 +11,53 @@ spec fn are_passable_ends(ends: [Bool], strips: [Strip], answers: [Answer]) -> B
   }
 }
 
+// A strip is marked if it closes such a low end, or goes on a run whose next strip is marked.
+spec fn are_marks(marks: [Bool], ends: [Bool], strips: [Strip]) -> Bool {
+  ends.size == strips.size
+    and marks.size == strips.size + 1
+    and not marks[strips.size]
+    and every i in 0..strips.size {
+      marks[i] == (ends[i] or (marks[i + 1] and strips[i].high < strips[i].from))
+    }
+}
+
+proof fn a_mark_is_an_excuse(
+  marks: [Bool],
+  ends: [Bool],
+  strips: [Strip],
+  answers: [Answer],
+  first: Int,
+  at: Int,
+) {
+  require are_passable_ends(ends, strips, answers), are_marks(marks, ends, strips)
+  require is_low_end(first, at, strips)
+  claim marks[at] == is_excused(first, at, strips, answers)
+  decreases strips.size - at
+
+  if is_low_end(first, at + 1, strips) {
+    a_mark_is_an_excuse(marks, ends, strips, answers, first, at + 1)
+  }
+}
+
+proof fn marking_is_fair(strips: [Strip], marks: [Bool], ends: [Bool], answers: [Answer]) {
+  require are_passable_ends(ends, strips, answers), are_marks(marks, ends, strips)
+  require every at, strip in strips {
+    strip.is_spared == (marks[at] and not shortfall.is_far_between(answers, strip.from, strip.to))
+  }
+
+  claim is_fair(strips, answers)
+
+  prove every first in 0..strips.size {
+    every at in first..strips.size {
+      if is_low_end(first, at, strips) { marks[at] == is_excused(first, at, strips, answers) }
+    }
+  } by {
+    if is_low_end(first, at, strips) {
+      a_mark_is_an_excuse(marks, ends, strips, answers, first, at)
+    }
+  }
+}
+
 proof fn strips_are_in_order(strips: Band) {
   claim every j in 0..strips.size {
     every i in 0..j { strips[i].to < strips[j].from }
@@ -50,17 +97,30 @@ spec fn start_of_run(at: Int, strips: [Strip]) -> Int {
   }
 }
 
-// The strips from `start` to `last` are blamed, and the one before them isn't.
-proof fn blamed_strips_did_worse(strips: Band, answers: [Answer], start: Int, last: Int) {
+// The strips from `start` to `last` are blamed. Any that are excused must be far short, so they did
+// worse. The rest follow the longest low end that isn't clearly short, so they did too.
+proof fn blamed_strips_did_worse(
+  strips: Band,
+  answers: [Answer],
+  first: Int,
+  start: Int,
+  last: Int,
+) {
   require band.covers(strips, answers), is_fair(strips, answers)
-  require 0 <= start <= last < strips.size
-  require start == 0 or not verdict.is_blamed(strips[start - 1])
-  require every at in start..last + 1 { verdict.is_blamed(strips[at]) }
+  require first <= start <= last, is_low_end(first, last, strips)
+  require start == first or is_excused(first, start - 1, strips, answers)
+  require every at in start..last + 1 { not strips[at].is_spared }
   claim shortfall.between(answers, strips[start].from, strips[last].to) > 0
 
-  first = start_of_run(start, strips)
-  prove is_low_end(first, last, strips)
-  if first < start {
+  prove is_low_end(first, start, strips)
+
+  if is_excused(first, start, strips, answers) {
+    prove shortfall.is_far_between(answers, strips[start].from, strips[start].to)
+    if start < last {
+      blamed_strips_did_worse(strips, answers, first, start + 1, last)
+      strips_add_up(strips, answers, start, start + 1, last)
+    }
+  } else if first < start {
     strips_add_up(strips, answers, first, start, last)
     shortfall.the_rest_is_short(
       answers,
@@ -89,7 +149,41 @@ pub proof fn ranges_did_worse(ranges: [Range], strips: Band, answers: [Answer]) 
   } by {
     if range.from <= strip.to <= range.to
         and strips.find_where(other => other.from == range.from) is some(start) {
-      blamed_strips_did_worse(strips, answers, start, last)
+      first = start_of_run(start, strips)
+      prove every at in start..last + 1 { verdict.is_blamed(strips[at]) }
+      prove if first < start {
+        is_low_end(first, start - 1, strips) and strips[start - 1].is_spared
+      }
+
+      blamed_strips_did_worse(strips, answers, first, start, last)
+    }
+  }
+}
+
+// What sparing leaves has three wrong answers in or below it, and it leaves all that's far short.
+pub proof fn blame_is_earned(strips: Band, answers: [Answer]) {
+  require is_fair(strips, answers)
+  claim every strip in strips {
+    if verdict.is_blamed(strip) { shortfall.wrong_up_to(answers, strip.to) >= 3 }
+  }
+
+  claim every strip in strips {
+    if shortfall.is_far_between(answers, strip.from, strip.to) { not strip.is_spared }
+  }
+
+  prove every at, strip in strips {
+    if strip.high < strip.from {
+      if strip.is_spared {
+        not shortfall.is_far_between(answers, strip.from, strip.to)
+      } else {
+        shortfall.wrong_up_to(answers, strip.to) >= 3
+      }
+    }
+  } by {
+    if strip.high < strip.from {
+      first = start_of_run(at, strips)
+      shortfall.takes_wrong_answers(answers, strips[first].from, strip.to)
+      shortfall.takes_wrong_answers(answers, strip.from, strip.to)
     }
   }
 }

@@ -77,8 +77,40 @@ fn clear_of(left: Chance, right: Chance, seen: Range, view: View) -> Range? {
   Range { from, to }
 }
 
+// Each pale stretch is in view, between two strips that are over 5 points apart, and at least half
+// of the thinnest width from either one that's in view.
+spec fn are_between_far(pale: [Range], strips: [Strip], view: View) -> Bool {
+  every stretch in pale {
+    view.from <= stretch.from and stretch.to <= view.to and any at in 1..strips.size {
+      left = strips[at - 1].to
+      right = strips[at].from
+      right - left > 0.05
+        and (left < view.from or (stretch.from - left) * 2 >= thinnest(view))
+        and (right > view.to or (right - stretch.to) * 2 >= thinnest(view))
+    }
+  }
+}
+
+// All that's in view between two such strips is pale, but for the thinnest width beside each.
+spec fn fill_the_far(pale: [Range], strips: [Strip], view: View) -> Bool {
+  every at in 1..strips.size { is_filled(strips[at - 1].to, strips[at].from, pale, view) }
+}
+
+spec fn is_filled(left: Chance, right: Chance, pale: [Range], view: View) -> Bool {
+  from = max(left + thinnest(view), view.from)
+  to = min(right - thinnest(view), view.to)
+  if right - left > 0.05 and from < to {
+    any stretch in pale { stretch.from <= from and to <= stretch.to }
+  }
+}
+
 // Strips are thin, so predictions that are far apart are always in different ones.
 fn pale_stretches(strips: Band, drawn: Band, view: View) -> List<Range> {
+  proved require drawn.size == strips.size
+  proved require every at, strip in strips { is_faithful(drawn[at], strip, view) }
+  claim are_between_far(result, strips, view)
+  claim fill_the_far(result, strips, view)
+
   if drawn.is_empty() { return [] }
   seen = view.cut(drawn[0].from, drawn[drawn.size - 1].to) else return []
   var pale = List<Range>()
@@ -112,6 +144,10 @@ pub fn Layout.new(panel: Panel, view: View) -> Layout {
       any shade in result.shaded { shade.from <= strip.from and strip.to <= shade.to }
     }
   }
+
+  // The band is pale wherever no prediction is near, and never at one.
+  claim are_between_far(result.pale, panel.band, view)
+    and fill_the_far(result.pale, panel.band, view)
 
   drawn: Band =
     List.filled_by(panel.band.size, at => stretched(panel.band, at, wanted_margin(panel, at, view)))

@@ -115,7 +115,6 @@ proof fn blamed_strips_did_worse(
   prove is_low_end(first, start, strips)
 
   if is_excused(first, start, strips, answers) {
-    prove shortfall.is_far_between(answers, strips[start].from, strips[start].to)
     if start < last {
       blamed_strips_did_worse(strips, answers, first, start + 1, last)
       strips_add_up(strips, answers, start, start + 1, last)
@@ -149,13 +148,7 @@ pub proof fn ranges_did_worse(ranges: [Range], strips: Band, answers: [Answer]) 
   } by {
     if range.from <= strip.to <= range.to
         and strips.find_where(other => other.from == range.from) is some(start) {
-      first = start_of_run(start, strips)
-      prove every at in start..last + 1 { verdict.is_blamed(strips[at]) }
-      prove if first < start {
-        is_low_end(first, start - 1, strips) and strips[start - 1].is_spared
-      }
-
-      blamed_strips_did_worse(strips, answers, first, start, last)
+      blamed_strips_did_worse(strips, answers, start_of_run(start, strips), start, last)
     }
   }
 }

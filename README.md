@@ -153,17 +153,22 @@ Proved of the band's strips and the shading:
   200 of its panel's.
 - A strip is in an overconfident range exactly when it's wholly below the diagonal and isn't spared.
   Ranges are made of whole strips, and neighboring overconfident strips share one.
-- Sparing follows the rule under "Reading the chart" exactly.
+- Sparing follows the rule under "Reading the chart" exactly. So every far short strip below the
+  diagonal is in a range, and no strip is named unless three answers in or below it were wrong.
 - A range's answers, taken together, did worse than predicted. So did those of its first strip, its
   first two together, and so on. A single prediction inside it may still have done well.
 - Widening thin strips for the picture changes neither their heights nor which are shaded, at any
   zoom. Rounding a range for its label takes in no other strip.
+- The pale stretches lie just between strips that are more than 5 points apart. They take in all of
+  such a stretch that's in view, but for a margin beside each strip.
 
 Proved of the figures:
 - The summary's `overconfident` and `unshaded` rows are in rising order, and count each answer once.
   Each `overconfident` row is a range, and no `unshaded` row touches one.
 - The answers, right, expected, shortfall and luck of each row, range and panel are those of exactly
-  the answers from its lowest prediction to its highest.
+  the answers from its lowest prediction to its highest, once those are rounded.
+- Of the reviews that it's given, the search for a row's `from` and `to` finds the lowest and highest
+  that round into the row. Filtering by them selects just those, if rounding keeps predictions in order.
 - Each bar counts exactly the answers in its fiftieth of the view, and its red part counts those in
   overconfident ranges. The bars add up to the answers in view.
 - The vertical axis is the narrowest between multiples of 5% that holds the ideal and the pools in
@@ -182,12 +187,16 @@ Only tested:
   small studies of two predictions, and by simulated studies of smooth, flat, steep, stepped and
   falling curves. The true rate varies a little with the seed.
 - That poor predictions get shaded, even in a small cluster. Good neighbors on either side can still
-  hide one, as the examples in REVIEWS.md show.
+  hide one, as "Reading the chart" says.
 - Which pools `--min-pool` joins and in what order, and that it never joins two that are both large
   enough. Tests compare that with a slow model of the rule.
 - That each stretch of unshaded answers is one row, and not several.
+- That rounding keeps predictions in order, and that the search for `from` and `to` is given the right
+  panel's reviews. So are the `all` row's ends. Tests filter unrounded files by what the summary prints.
 - The mean prediction and recall, the order of the listed ranges, the ticks and the bars' heights.
 - Cutting the picture off at the frame, and that a range in view is visible or pointed at.
+- That each prediction in view keeps 5 pixels of plain band, and that the legend explains any pale
+  stretch.
 - Reading the CSV and the options, and writing the SVG, the report and the summary. Tests read the
   outputs back and compare them with the findings. That words don't overlap is tested only by the
   length of the lines under each plot.

@@ -1,5 +1,8 @@
 # Reviews
 
+These describe the program as it was then. The owner has since settled questions 1 and 4 to 7, and the
+open question that 3 mentions. README.md says what holds today.
+
 ## 2027-01-08, after `--min-pool`
 
 **No bug found.** All of this was tried on the built program:

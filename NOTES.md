@@ -59,7 +59,7 @@
   Shading that's still thinner gets a pointer, which the legend then explains. Close pointers merge.
 - Each prediction in view keeps 5 pixels of plain band, which come out of any pale stretch beside it.
   They're centered on it, except at an end of the band or the view. A pale stretch has its key in the
-  legend even where a zoom leaves the band above or below the plot.
+  legend even where a zoom leaves only a sliver of it, or leaves the band above or below the plot.
 - A range or a pool is in view if any of it is, even just an end, or a part where no prediction was
   made. A pool on the frame keeps its whole thickness. The ranges that are wholly outside are named
   in the tooltip of the line that counts them.

@@ -532,7 +532,7 @@ fn is_rightly_pale(svg: Str, gap: Gap, predictions: [Chance], view: View) -> Boo
   for (from, to) in empty {
     start = max(from + 5.0, 0.0)
     end = min(to - 5.0, 440.0)
-    expect start >= end
+    expect start >= end - slack
       or pale.any(((left, right)) => left - slack <= start and end <= right + slack)
   }
 
@@ -548,7 +548,18 @@ fn is_rightly_pale(svg: Str, gap: Gap, predictions: [Chance], view: View) -> Boo
     expect start - slack <= places[i] <= end + slack and end - start >= 5.0 - 2.0 * slack
   }
 
-  not pale.is_empty()
+  // At the frame, a pale stretch may be thinner than the SVG's hundredth of a pixel.
+  has_sliver = svg.contains("<clipPath id=\"plain{Int(gap)}\">")
+    and empty.any(((from, to)) => 0.0 < min(to, 440.0) - max(from, 0.0) <= 5.0 + slack)
+  not pale.is_empty() or has_sliver
+}
+
+test "a pale stretch that's too thin to draw still has its key" {
+  all = repeated(0.1, 0, 1, 1.0) + repeated(0.4, 0, 1, 1.0)
+  view = View { from: 0.099011363636364, to: 0.100011363636364 }
+  (svg, _) = panels(all, view)
+  expect pale_stretches(svg).is_empty() and svg.contains(pale_label)
+  expect is_rightly_pale(svg, :short, [0.1, 0.4], view)
 }
 
 // The units from one prediction to the next.

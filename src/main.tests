@@ -737,3 +737,111 @@ test "filtering the file by a summary row's ends selects just its answers, howev
     expect counted == given.size
   })
 }
+
+test "a spreadsheet's export is read, and a gap of exactly --long-from is long" with scenarios {
+  export = "\u{feff}Days,word, Outcome ,PREDICTED\r\n2.49,\"a, b\",Right, 0.9\r\n0,c,FALSE,.6\r\n"
+    + "\r\n2.5,d,true,8e-1\r\n30,e,wrong,0.80\r\n"
+  stdout = """
+    gaps,part,from,to,answers,right,expected,shortfall,luck
+    short,unshaded,0.6,0.9,2,1,1.5,0.5,1.1
+    short,all,0.6,0.9,2,1,1.5,0.5,1.1
+    long,unshaded,0.8,0.8,2,1,1.6,0.6,1.1
+    long,all,0.8,0.8,2,1,1.6,0.6,1.1
+
+    """
+  with_tool(() => {
+    scenarios.write_file("export.csv", export)
+    expect run_command("export.csv --summary --long-from 2.5") == CommandResult { stdout }
+  })
+}
+
+test "one bad row among good ones leaves no report" with scenarios {
+  input = "predicted,outcome,days\n0.9,right,1\n90,right,1\n0.8,wrong,9\n"
+  with_tool(() => {
+    expect run_command("--report", input: input)
+      == refusal(1, "line 3: predicted should be a chance from 0 to 1")
+  })
+}
+
+test "what look like rows inside a quoted cell aren't answers, and get no warning" with scenarios {
+  input = "predicted,outcome,days,word\n0.9,1,1,\"\n0.1,0,1,b\n0.2,0,1,\"\n0.2,0,1,c\n"
+  stdout = """
+    gaps,part,from,to,answers,right,expected,shortfall,luck
+    short,unshaded,0.2,0.9,2,1,1.1,0.1,1.0
+    short,all,0.2,0.9,2,1,1.1,0.1,1.0
+
+    """
+  with_tool(() => {
+    expect run_command("--summary", input: input) == CommandResult { stdout }
+  })
+}
+
+test "a good stretch between two poor ones stays shaded" with scenarios {
+  rows = rows_of([("0.7", 0, 100), ("0.8", 90, 100), ("0.9", 0, 200)])
+  expect_summary(rows, """
+    short,overconfident,0.7,0.9,400,90,330.0,240.0,14.8
+    short,all,0.7,0.9,400,90,330.0,240.0,14.8
+    """)
+}
+
+test "a join isn't undone, so --min-pool 10 can leave a pool of one answer" with scenarios {
+  rows = rows_of([("0.5", 0, 9), ("0.8", 9, 10), ("0.9", 1, 1)])
+  expect_report(
+    rows,
+    """
+      Short gaps: under 7 days
+      20 answers in 2 pools
+      Overconfident at 50%
+
+      predicted   answers  right  recalled  95% band
+      50% to 80%       19      9    47.37%  0% to 100%
+      90%               1      1      100%  45.46% to 100%
+
+      Long gaps: 7 days or more
+      No answers
+
+      """,
+    "--min-pool 10",
+  )
+}
+
+test "the report names a range in full, though two pools' labels round alike" with scenarios {
+  rows = rows_of([("0.99999", 50, 100), ("1", 100, 100)])
+  expect_report(
+    rows,
+    """
+      Short gaps: under 1 day
+      No answers
+
+      Long gaps: 1 day or more
+      200 answers in 2 pools
+      Overconfident at 99.999%
+
+      predicted  answers  right  recalled  95% band
+      100%           100     50       50%  37.63% to 62.37%
+      100%           100    100      100%  94.77% to 100%
+
+      """,
+    "--seed 2 --long-from 1",
+  )
+}
+
+const zoomed_chart: [u8] = embed "../test/golden/zoomed.svg"
+
+test "a zoomed chart with shading, a pointer and a pale band is just as it was saved"
+    with scenarios {
+  short = [
+    ("0.2", 0, 60),
+    ("0.25", 30, 60),
+    ("0.75", 40, 100),
+    ("0.76", 80, 100),
+    ("0.9", 150, 200),
+    ("0.91", 97, 100),
+    ("1", 92, 100),
+  ]
+  input = "predicted,outcome,days\n{rows_of(short)}{rows_of([("0.8", 16, 20)], days: 9)}"
+  stdout = zoomed_chart.utf8() else panic("the saved chart is text")
+  with_tool(() => {
+    expect run_command("--zoom 0.7,1", input: input) == CommandResult { stdout }
+  })
+}

@@ -1,3 +1,4 @@
+import ./samples { from_millionths }
 import ./wording
 
 fn pool(from: Chance, to: Chance, right: Size) -> Pool { Pool { from, to, count: 1000, right } }
@@ -32,9 +33,8 @@ test "ticks are in view, well apart, and just what their labels say" (
   start: Start,
   digits: Digits,
 ) {
-  millionth = 1_000_000_000
-  from = Fraction.units(start * millionth)
-  view = View { from, to: min(from + Fraction.units(digits * each(1, 10, 100) * millionth), 1) }
+  from = from_millionths(start)
+  view = View { from, to: min(from + from_millionths(digits * each(1, 10, 100)), 1) }
   marks = ticks(view)
   expect marks.size >= 2 and marks.all(mark => view.from <= mark <= view.to)
   expect marks.all(mark => wording.percent(mark) == wording.exact_percent(mark))

@@ -1,18 +1,15 @@
 import random
-
-fn band_of(answers: [Answer], seed: Int) -> Band {
-  around(pools.fit(answers), answers, Sampling { seed, redraws: 400 })
+import ./samples {
+  Few, MiddleThousandths, band_of, from_millionths, from_tenths, from_thousandths, from_twentieths,
+  quick_sampling, tie,
 }
 
-// Several of these fall in one slice, and the range spans a few slices.
-type Thousandths = Int where 490 <= it <= 512
-
-fn answers_of(rows: [(Thousandths, Bool)]) -> List<Answer> {
-  rows.map(row => Answer { predicted: Fraction.units(row.0 * 1_000_000_000_000), is_right: row.1 })
+fn answers_of(rows: [(MiddleThousandths, Bool)]) -> List<Answer> {
+  rows.map(row => Answer { predicted: from_thousandths(row.0), is_right: row.1 })
 }
 
 test "each prediction has one strip, which holds its pool's height" (
-  rows: List<(Thousandths, Bool)>,
+  rows: List<(MiddleThousandths, Bool)>,
 ) {
   answers = answers_of(rows)
   band = band_of(answers, 1)
@@ -28,7 +25,7 @@ test "each prediction has one strip, which holds its pool's height" (
   expect band.map(strip => strip.low).is_sorted() and band.map(strip => strip.high).is_sorted()
 }
 
-test "the outcomes don't decide where strips are cut" (rows: List<(Thousandths, Bool)>) {
+test "the outcomes don't decide where strips are cut" (rows: List<(MiddleThousandths, Bool)>) {
   all_right = answers_of(rows.map(row => (row.0, true)))
   expect band_of(answers_of(rows), 1).map(strip => (strip.from, strip.to))
     == band_of(all_right, 1).map(strip => (strip.from, strip.to))
@@ -54,7 +51,7 @@ test "the band holds the whole true curve in 19 of 20 studies" {
     answers = List.filled_by(1000, _ => {
       twentieths = rng.between(0, 20)
       is_right = rng.below(400) < twentieths * twentieths
-      Answer { predicted: Fraction.units(twentieths * 50_000_000_000_000), is_right }
+      Answer { predicted: from_twentieths(twentieths), is_right }
     })
 
     holds = band_of(answers, study).all(strip => {
@@ -97,7 +94,7 @@ test "so it does for flat, steep and stepped curves, with many predictions in a 
   var rng = random.new(7), misses = 0
   for study in 0..200 {
     answers = List.filled_by(2000, _ => {
-      predicted = Fraction.units(shape.draw(edit rng) * 1_000_000_000)
+      predicted = from_millionths(shape.draw(edit rng))
       Answer { predicted, is_right: rng.chance(shape.truth(predicted)) }
     })
 
@@ -109,10 +106,6 @@ test "so it does for flat, steep and stepped curves, with many predictions in a 
   }
 
   expect misses <= 10
-}
-
-fn tie(predicted: Chance, right: Size, count: Size) -> List<Answer> {
-  List.filled_by(count, i => Answer { predicted, is_right: i < right })
 }
 
 test "a strip that a poor and an honest prediction share holds the truth of both" {
@@ -130,7 +123,7 @@ fn plain_tally(answers: [Answer], counts: fn(Chance) -> Bool) -> Tally {
 }
 
 test "each edge is the limit from the answers in its strip and beyond that end" (
-  rows: List<(Thousandths, Bool)>,
+  rows: List<(MiddleThousandths, Bool)>,
   seed: Int,
 ) {
   // With this many other answers, the rows share strips.
@@ -152,8 +145,8 @@ test "each edge is the limit from the answers in its strip and beyond that end" 
     Slice { from, to, upward: upward[i], downward: downward[i], ties }
   })
 
-  expect band.map(strip => strip.high) == ceiling_of(cuts, Sampling { seed, redraws: 400 })
-  expect band.map(strip => strip.low) == floor_of(cuts, Sampling { seed, redraws: 400 })
+  expect band.map(strip => strip.high) == ceiling_of(cuts, quick_sampling(seed))
+  expect band.map(strip => strip.low) == floor_of(cuts, quick_sampling(seed))
 }
 
 // The exact chance of getting `right` of `count` right.
@@ -191,13 +184,11 @@ test "with few answers, each edge misses any true curve in at most 1 study of 40
   }
 }
 
-type Few = Int where 0 <= it <= 30
-
 // No pool is known better than if all the panel's answers were in it.
 test "however the answers rise and fall, both edges leave room for luck" (scores: [(Few, Few); 6]) {
   var answers = List<Answer>()
   for i, (right, wrong) in scores {
-    answers.append(tie(Fraction.units(i * 200_000_000_000_000), right, right + wrong))
+    answers.append(tie(from_tenths(2 * i), right, right + wrong))
   }
 
   count = answers.size
@@ -227,7 +218,7 @@ test "where true recall falls, the band holds the closest rising curve in 19 of 
 
     var expected = List<Answer>(), answers = List<Answer>()
     for i, truth in truths {
-      predicted = Fraction.units(i * 50_000_000_000_000)
+      predicted = from_twentieths(i)
       hundreds = rng.between(1, 4)
       expected.append(tie(predicted, hundreds * truth, hundreds * 100))
       for _ in 0..hundreds * 100 {
@@ -249,7 +240,7 @@ test "both edges stay near the many answers of a cluster, though a stray one is 
   stray: Chance = each(0.9001, 0.9049)
   var cluster = List<Answer>()
   for i in 0..ties * size {
-    predicted = Fraction.units(902_000_000_000_000 + i / size * 1_000_000_000)
+    predicted = 0.902 + from_millionths(i / size)
     cluster.push(Answer { predicted, is_right: i % 2 == 0 })
   }
 
@@ -297,7 +288,7 @@ test "however recall falls inside strips, some run from each prediction justifie
   // With this many other answers, the groups share strips.
   var answers = tie(0.1, 2000, 20_000)
   for i, (right, wrong) in scores {
-    answers.append(tie(0.8 + Fraction.units(i * 1_000_000_000_000), right, right + wrong))
+    answers.append(tie(0.8 + from_thousandths(i), right, right + wrong))
   }
 
   ties = pools.by_prediction(answers)

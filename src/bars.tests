@@ -1,11 +1,7 @@
-import ./band { Sampling }
-import ./calibration { Calibration }
-import ./pools { Answer }
-import ./reviews { Review }
+import ./samples { Few, findings_of, repeated }
 
 type Boundary = Int where -1 <= it <= 51
 type Nudge = Int where -1 <= it <= 1
-type Few = Int where 0 <= it <= 30
 
 // The last one's boundaries fall between the predictions that can be written.
 const some_views: List<View> = [
@@ -22,16 +18,10 @@ test "each answer is in the bar that division gives, even on or beside a boundar
   width = (view.to - view.from).units
   all = groups.flat_map(((boundary, nudge, right, wrong)) => {
     predicted = Fraction.units(view.from.units + width * boundary / 50 + nudge).clamp(0, 1)
-    List.filled_by(right + wrong, i => {
-      Review {
-        answer: Answer { predicted, is_right: i < right },
-        unrounded: F64(predicted),
-        days: 1.0,
-      }
-    })
+    repeated(predicted, right, right + wrong)
   })
 
-  panel = Calibration(all, 7.0, Sampling { seed: 1, redraws: 400 }).short
+  panel = findings_of(all).short
   var expected = List.filled(50, (0, 0))
   for review in all {
     predicted = review.answer.predicted

@@ -1,18 +1,15 @@
-import ./pools { Chance, Fraction }
+import ./pools { Fraction }
+import ./samples { Few, from_tenths, from_thousandths, in_thousandths, quick_sampling, tie }
 
-type Few = Int where 0 <= it <= 30
-type Tenths = Int where 1 <= it <= 10
+type PositiveTenths = Int where 1 <= it <= 10
 type Offset = Int where 0 <= it <= 3
-
-const thousandth = 1_000_000_000_000
 
 // Each group is a few thousandths under a tenth. With so many answers at 0, groups may share
 // strips.
-fn answers_of(groups: [(Tenths, Offset, Few, Few)]) -> List<Answer> {
-  var answers = List.filled(3000, Answer { predicted: 0, is_right: false })
+fn answers_of(groups: [(PositiveTenths, Offset, Few, Few)]) -> List<Answer> {
+  var answers = tie(0, 0, 3000)
   for (tenths, offset, right, wrong) in groups {
-    predicted = Fraction.units((100 * tenths - offset) * thousandth)
-    for i in 0..right + wrong { answers.push(Answer { predicted, is_right: i < right }) }
+    answers.append(tie(from_tenths(tenths) - from_thousandths(offset), right, right + wrong))
   }
 
   in_order(answers)
@@ -22,14 +19,14 @@ fn answers_of(groups: [(Tenths, Offset, Few, Few)]) -> List<Answer> {
 // many answers. The predictions have to be whole thousandths.
 fn are_plainly_short(strips: [Strip], answers: [Answer], deviations: F64, least: Int) -> Bool {
   own = answers.filter(answer => strips[0].from <= answer.predicted <= strips[strips.size - 1].to)
-  predictions = own.map(answer => answer.predicted.units / thousandth)
+  predictions = own.map(answer => in_thousandths(answer.predicted))
   excess = predictions.sum() - 1000 * own.count(answer => answer.is_right)
   deviation = F64(predictions.sum(p => p * (1000 - p))).sqrt()
   excess > 1000 * least and F64(excess) > deviations * deviation
 }
 
 fn expect_the_sparing_rule(answers: [Answer]) {
-  panel = Panel(answers, Sampling { seed: 1, redraws: 400 })
+  panel = Panel(answers, quick_sampling())
   var expected = List<Range>()
   for run in panel.band.split_where(strip => strip.high >= strip.from) {
     var low_end = run.size
@@ -45,7 +42,7 @@ fn expect_the_sparing_rule(answers: [Answer]) {
 }
 
 test "each run of strips below the diagonal is named, less what's spared of its low end" (
-  groups: [(Tenths, Offset, Few, Few); 20],
+  groups: [(PositiveTenths, Offset, Few, Few); 20],
 ) {
   expect_the_sparing_rule(answers_of(groups))
 }
@@ -54,12 +51,12 @@ test "so it is for every mix of poor and good groups that a failure above them d
   set_time_limit(120s)
   scores: List<(Few, Few)> = [(0, 1), (0, 18), (0, 30), (30, 0)]
   for mix in 0..256 {
-    groups: List<(Tenths, Offset, Few, Few)> = List.filled_by(4, i => {
+    groups: List<(PositiveTenths, Offset, Few, Few)> = List.filled_by(4, i => {
       (right, wrong) = scores[(mix >> (2 * i)) & 3]
-      (Tenths(4 + i), 0, right, wrong)
+      (PositiveTenths(4 + i), 0, right, wrong)
     })
 
-    failure = List.filled(300, Answer { predicted: 1, is_right: false })
+    failure = tie(1, 0, 300)
     expect_the_sparing_rule(answers_of(groups) + failure)
   }
 }

@@ -1,21 +1,9 @@
-import ./band { Sampling }
 import ./joining { MinPool }
-import ./pools { Answer, Fraction }
+import ./pools { Fraction }
 import ./reviews { Review }
+import ./samples { Few, Tenths, findings_of, from_tenths, repeated }
 import ./summary
 import ./views
-
-fn repeated(predicted: Chance, right: Size, count: Size, days: F64) -> List<Review> {
-  List.filled_by(count, i => Review {
-    answer: Answer { predicted, is_right: i < right },
-    unrounded: F64(predicted),
-    days,
-  })
-}
-
-fn findings_of(all: [Review], min_pool: MinPool = 1) -> Calibration {
-  Calibration(all, 7.0, Sampling { seed: 1, redraws: 400 }, min_pool)
-}
 
 // Returns the SVG of the short gaps' panel and of the long gaps'.
 fn panels(all: [Review], view: View = views.everything, min_pool: MinPool = 1) -> (Text, Text) {
@@ -58,14 +46,11 @@ test "a lone prediction's band and shading can be seen, and an empty panel says 
   expect long.contains("No answers") and not long.contains(`class="curve"`)
 }
 
-type Tenths = Int where 0 <= it <= 10
-type Few = Int where 0 <= it <= 30
-
 test "as drawn, the curve never falls, and the band is below the diagonal wherever it's shaded" (
   groups: List<(Tenths, Few, Few)>,
 ) {
   all = groups.flat_map(((tenths, right, wrong)) => {
-    repeated(Fraction.units(tenths * 100_000_000_000_000), right, right + wrong, 1.0)
+    repeated(from_tenths(tenths), right, right + wrong, 1.0)
   })
 
   // These two keep the band wide enough to be a polygon.
@@ -174,20 +159,20 @@ test "shading that the plot's edge cuts short gets a pointer" {
   expect panels(repeated(1, 0, 100, each(1.0, 9.0))).0.contains(">Points at an overconfident range")
 }
 
-// The units between neighboring predictions. A pixel is 0.0023.
-table Spacing | units: Int {
-  least       | 1
-  subpixel    | 100_000_000_000
-  pixel       | 2_000_000_000_000
-  percent     | 10_000_000_000_000
-  twentieth   | 50_000_000_000_000
+// The distance between neighboring predictions. A pixel is 0.0023.
+table Spacing | distance: Fraction {
+  least       | Fraction.units(1)
+  subpixel    | 0.0001
+  pixel       | 0.002
+  percent     | 0.01
+  twentieth   | 0.05
 }
 
 // The groups are on either side of `middle`, and those that would pass 0 or 1 are put there.
 fn cluster(middle: Tenths, spacing: Spacing, groups: [(Tenths, Few, Few)]) -> List<Review> {
   groups.flat_map(((place, right, wrong)) => {
-    units = middle * 100_000_000_000_000 + (place - 5) * spacing.units
-    repeated(Fraction.units(units).clamp(0, 1), right, right + wrong, 1.0)
+    predicted = from_tenths(middle) + spacing.distance * (place - 5)
+    repeated(predicted.clamp(0, 1), right, right + wrong, 1.0)
   })
 }
 
@@ -441,7 +426,7 @@ test "a zoomed picture shows the findings, wherever the view's ends fall among t
   groups: List<(Tenths, Few, Few)>,
   place: Place,
 ) {
-  edge = Fraction.units(middle * 100_000_000_000_000 + place * spacing.units)
+  edge = from_tenths(middle) + spacing.distance * place
   widths: List<Fraction> = [0.001, 0.03, 0.4]
   for across in widths {
     for start in [edge, edge - across] {
@@ -562,21 +547,21 @@ test "a pale stretch that's too thin to draw still has its key" {
   expect is_rightly_pale(svg, :short, [0.1, 0.4], view)
 }
 
-// The units from one prediction to the next.
-table Stride | units: Int {
-  least      | 1
-  pixel      | 2_000_000_000_000
-  at_limit   | 50_000_000_000_000
-  over_limit | 50_000_000_000_001
-  long       | 300_000_000_000_000
+// The distance from one prediction to the next.
+table Stride | distance: Fraction {
+  least      | Fraction.units(1)
+  pixel      | 0.002
+  at_limit   | 0.05
+  over_limit | 0.05 + Fraction.units(1)
+  long       | 0.3
 }
 
 // Each group is a stride above the one before, and those that would pass 1 are put there.
 fn strung_out(start: Tenths, groups: [(Stride, Few, Few)], days: F64) -> List<Review> {
-  var all = List<Review>(), units = start * 100_000_000_000_000
+  var all = List<Review>(), predicted = from_tenths(start)
   for (stride, right, wrong) in groups {
-    all.append(repeated(Fraction.units(units).clamp(0, 1), right, right + wrong + 1, days))
-    units += stride.units
+    all.append(repeated(predicted.clamp(0, 1), right, right + wrong + 1, days))
+    predicted += stride.distance
   }
 
   all

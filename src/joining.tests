@@ -1,22 +1,12 @@
-import ./band { Sampling }
-import ./pools { Answer, Chance, Fraction }
-
-fn hundredths(count: Int) -> Chance { Fraction.units(count * 10_000_000_000_000) }
+import ./pools { Answer }
+import ./samples { Few, band_of, from_hundredths, tie }
 
 // Each score is the number right and the number of answers, at 1%, 2% and so on.
 fn answers_of(scores: [(Int, Int)]) -> List<Answer> {
   var answers = List<Answer>()
-  for at, (right, count) in scores {
-    for i in 0..count {
-      answers.push(Answer { predicted: hundredths(at + 1), is_right: i < right })
-    }
-  }
+  for at, (right, count) in scores { answers.append(tie(from_hundredths(at + 1), right, count)) }
 
   answers
-}
-
-fn band_of(answers: [Answer]) -> List<Strip> {
-  band.around(pools.fit(answers), answers, Sampling { seed: 1, redraws: 400 })
 }
 
 fn scores_of(curve: [Pool]) -> List<(Int, Int)> {
@@ -130,7 +120,6 @@ fn model(curve: [Pool], least: Int, strips: [Strip]) -> List<Pool> {
   shown
 }
 
-type Few = Int where 0 <= it <= 30
 type Weight = Int where 0 <= it <= 2
 
 test "the joins are the model's, with the band and without, for every least size" (

@@ -1,6 +1,7 @@
 // These tests run the real main on a simulated machine.
 import random
 import server/scenarios { CommandResult, check_all_or_nothing, read_file, run_command }
+import ./samples { Few, Twentieths }
 
 const answers = """
   predicted,outcome,days
@@ -698,9 +699,6 @@ test "they have no sign, and even the least float is written out" with scenarios
     long,all,{least},{least},1,0,0.0,0.0,0.0
     """)
 }
-
-type Twentieths = Int where 0 <= it <= 20
-type Few = Int where 0 <= it <= 20
 
 // Near 0.9, it takes nine steps from one float to the next to change the fifteenth place.
 type Steps = Int where -12 <= it <= 12

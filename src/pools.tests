@@ -1,3 +1,5 @@
+import ./samples { Tenths, from_tenths }
+
 fn pool(from: Chance, to: Chance, right: Size, count: Size) -> Pool {
   Pool { from, to, count, right }
 }
@@ -21,11 +23,6 @@ test "one late fall can undo several earlier pools" {
   expect fit(answers) == [pool(0, 1, 2, 6)]
 }
 
-// With so few predictions, generated answers often tie.
-type Tenths = Int where 0 <= it <= 10
-
-fn chance(tenths: Tenths) -> Chance { Fraction.units(tenths * 100_000_000_000_000) }
-
 // The textbook formula for the closest rising curve, which pools nothing: at a prediction, it's the
 // greatest over all starts of the least over all ends of the share that's right in between.
 fn model_curve(rows: [(Tenths, Bool)], at: Tenths) -> F64 {
@@ -44,10 +41,10 @@ fn model_curve(rows: [(Tenths, Bool)], at: Tenths) -> F64 {
 }
 
 fn expect_the_model(rows: [(Tenths, Bool)]) {
-  pools = fit(rows.map(row => Answer { predicted: chance(row.0), is_right: row.1 }))
+  pools = fit(rows.map(row => Answer { predicted: from_tenths(row.0), is_right: row.1 }))
   expect pools.sum(pool => pool.count) == rows.size
   for (tenths, _) in rows {
-    [home] = pools.filter(pool => pool.from <= chance(tenths) <= pool.to)
+    [home] = pools.filter(pool => pool.from <= from_tenths(tenths) <= pool.to)
       else panic("a prediction isn't in exactly one pool")
     expect F64(home.right) / F64(home.count) == model_curve(rows, tenths)
   }

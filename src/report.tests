@@ -1,27 +1,14 @@
-import ./band { Sampling }
-import ./pools { Answer, Chance, Fraction }
-import ./reviews { Review }
-
-type Thousandths = Int where 490 <= it <= 512
-type Few = Int where 0 <= it <= 30
-
-fn repeated(predicted: Chance, right: Size, count: Size) -> List<Review> {
-  List.filled_by(count, i => Review {
-    answer: Answer { predicted, is_right: i < right },
-    unrounded: F64(predicted),
-    days: 1.0,
-  })
-}
+import ./samples { Few, MiddleThousandths, findings_of, from_thousandths, repeated }
 
 test "each pool's row has its counts, and the band's extremes over its predictions" (
-  groups: List<(Thousandths, Few, Few)>,
+  groups: List<(MiddleThousandths, Few, Few)>,
 ) {
   // With this many other answers, the groups share strips.
   all = repeated(0.1, 200, 2000) + groups.flat_map(((thousandths, right, wrong)) => {
-    repeated(Fraction.units(thousandths * 1_000_000_000_000), right, right + wrong)
+    repeated(from_thousandths(thousandths), right, right + wrong)
   })
 
-  panel = Calibration(all, 7.0, Sampling { seed: 1, redraws: 400 }).short
+  panel = findings_of(all).short
   rows = pool_table(panel).lines()[1..]
   expect rows.size == panel.pools.size
   for i, pool in panel.pools {

@@ -1,24 +1,10 @@
-import ./band { Sampling }
-import ./pools { Answer, Chance, Fraction }
+import ./pools { Answer }
 import ./reviews { Review }
+import ./samples {
+  Few, Twentieths, findings_of, from_thousandths, from_twentieths, in_thousandths, repeated,
+}
 
-type Twentieths = Int where 0 <= it <= 20
 type Offset = Int where 0 <= it <= 2
-type Few = Int where 0 <= it <= 30
-
-const thousandth = 1_000_000_000_000
-
-fn repeated(predicted: Chance, right: Size, count: Size) -> List<Review> {
-  List.filled_by(count, i => Review {
-    answer: Answer { predicted, is_right: i < right },
-    unrounded: F64(predicted),
-    days: 1.0,
-  })
-}
-
-fn findings_of(all: [Review]) -> Calibration {
-  Calibration(all, 7.0, Sampling { seed: 1, redraws: 400 })
-}
 
 fn tenths_text(tenths: Int) -> Text {
   "{if tenths < 0 { "-" } else { "" }}{tenths.abs() / 10}.{tenths.abs() % 10}"
@@ -26,7 +12,7 @@ fn tenths_text(tenths: Int) -> Text {
 
 // The predictions have to be whole thousandths.
 fn plain_row(name: Str, own: [Answer]) -> Text {
-  predictions = own.map(answer => answer.predicted.units / thousandth).sorted()
+  predictions = own.map(answer => in_thousandths(answer.predicted)).sorted()
   right = own.count(answer => answer.is_right)
   expected = (predictions.sum() + 50) / 100
 
@@ -44,7 +30,7 @@ test "the rows are what a plain walk through the sorted answers gives" (
   groups: List<(Twentieths, Offset, Few, Few)>,
 ) {
   all = groups.flat_map(((twentieths, offset, right, wrong)) => {
-    repeated(Fraction.units(max(50 * twentieths - offset, 0) * thousandth), right, right + wrong)
+    repeated(max(from_twentieths(twentieths) - from_thousandths(offset), 0), right, right + wrong)
   })
 
   findings = findings_of(all)

@@ -2,7 +2,7 @@ import random
 import ./band { Sampling }
 import ./calibration { Calibration }
 import ./pools { Answer, Fraction }
-import ./reviews { Review }
+import ./samples { from_millionths, from_thousandths, reviews_of, tie }
 
 fn strip(from: Chance, to: Chance, high: Chance) -> Strip {
   Strip { from, to, low: 0, fitted: 0, high }
@@ -19,13 +19,10 @@ test "neighbors join, and a doubtful strip keeps ranges apart" {
 }
 
 fn judge(answers: [Answer]) -> List<Range> {
-  all = answers.map(answer => Review { answer, unrounded: F64(answer.predicted), days: 1.0 })
-  Calibration(all, 7.0, Sampling { seed: 1, redraws: 1000 }).short.overconfident
+  Calibration(reviews_of(answers), 7.0, Sampling { seed: 1, redraws: 1000 }).short.overconfident
 }
 
-fn all_wrong(predicted: Chance, count: Size) -> List<Answer> {
-  List.filled(count, Answer { predicted, is_right: false })
-}
+fn all_wrong(predicted: Chance, count: Size) -> List<Answer> { tie(predicted, 0, count) }
 
 test "a few unlucky answers aren't enough, but many are" {
   expect judge(all_wrong(0.9, 1)).is_empty()
@@ -46,7 +43,7 @@ fn study(edit rng: random.Rng, count: Size, best: Int) -> List<Answer> {
   List.filled_by(count, _ => {
     thousandths = rng.between(0, 1000)
     is_right = rng.below(1000) < min(thousandths, best)
-    Answer { predicted: Fraction.units(thousandths * 1_000_000_000_000), is_right }
+    Answer { predicted: from_thousandths(thousandths), is_right }
   })
 }
 
@@ -64,7 +61,7 @@ test "honest predictions are called overconfident in at most 1 study of 40" {
 // A scheduler that aims at one rate of recall makes predictions like these, which never tie.
 fn crowded_study(edit rng: random.Rng, true_chance: F64) -> List<Answer> {
   List.filled_by(2000, i => Answer {
-    predicted: Fraction.units(900_000_000_000_000 + i),
+    predicted: 0.9 + Fraction.units(i),
     is_right: rng.chance(true_chance),
   })
 }
@@ -86,10 +83,6 @@ test "predictions that run ahead of what learners can do are found, and only tho
   expect 0.6 < range.from < 0.7 and range.to > 0.98
 }
 
-fn tie(predicted: Chance, right: Size, count: Size) -> List<Answer> {
-  List.filled_by(count, i => Answer { predicted, is_right: i < right })
-}
-
 test "a few wrong answers at a high prediction don't get honest lower ones blamed" {
   expect judge(tie(0.8, 8000, 10_000) + all_wrong(0.99, 5)) == [Range { from: 0.99, to: 0.99 }]
 
@@ -105,20 +98,20 @@ test "one answer just above a thousand poor ones doesn't hide them" {
   expect judge(answers + tie(0.981, 1, 1)) == [Range { from: 0.98, to: 0.98 }]
 }
 
-type Thousandths = Int where 700 <= it <= 980
+type HighThousandths = Int where 700 <= it <= 980
 
-// The units between one group of a cluster and the next.
-table Spacing | units: Int {
-  least       | 1
-  fine        | 1_000_000_000
-  coarse      | 100_000_000_000
+// The distance between one group of a cluster and the next.
+table Spacing | distance: Fraction {
+  least       | Fraction.units(1)
+  fine        | from_millionths(1)
+  coarse      | from_millionths(100)
 }
 
 // The groups are tied, and have from 1 to 1,024 answers each.
 type Doublings = Int where 0 <= it <= 10
 
 test "a cluster of poor answers is shaded, whatever its shape and however small its share" (
-  start: Thousandths,
+  start: HighThousandths,
   spacing: Spacing,
   groups: [Doublings; 12],
   has_honest_above: Bool,
@@ -126,7 +119,7 @@ test "a cluster of poor answers is shaded, whatever its shape and however small 
   set_time_limit(120s)
   var cluster = List<Answer>()
   for i, doublings in groups {
-    predicted = Fraction.units(start * 1_000_000_000_000 + i * spacing.units)
+    predicted = from_thousandths(start) + spacing.distance * i
     cluster.append(all_wrong(predicted, 1 << doublings))
   }
 
@@ -166,7 +159,7 @@ test "the one poor prediction among two hundred is named, and its neighbors aren
   var answers = List<Answer>()
   for thousandths in 800..1000 {
     right = if thousandths == 900 { 400 } else { thousandths }
-    answers.append(tie(Fraction.units(thousandths * 1_000_000_000_000), right, 1000))
+    answers.append(tie(from_thousandths(thousandths), right, 1000))
   }
 
   expect judge(answers) == [Range { from: 0.9, to: 0.9 }]
@@ -177,7 +170,7 @@ test "the one poor prediction among two hundred is named, and its neighbors aren
 test "a few honest answers just under a failure are blamed in at most 1 study of 12" {
   set_time_limit(120s)
   thousandths = each(500, 810, 900, 950, 990)
-  predicted = Fraction.units(thousandths * 1_000_000_000_000)
+  predicted = from_thousandths(thousandths)
   chance = F64(predicted)
   for count in 1..=20 {
     var blamed = 0.0, odds = (1.0 - chance).powi(count)

@@ -25,29 +25,33 @@ grep -q 'class="overconfident"' chart.svg
 # Nor does it change if the rows are sorted by outcome.
 { head -n 1 reviews.csv; grep wrong reviews.csv; grep right reviews.csv; } | "$PROGRAM" | cmp - chart.svg
 
-# The summary's parts add up to its totals, and each row is what filtering the reviews gives.
-"$PROGRAM" reviews.csv --summary > summary.csv
-awk -F, '
-  FNR == 1 { next }
-  FILENAME == "summary.csv" {
-    rows++; gaps[rows] = $1; from[rows] = $3 + 0; to[rows] = $4 + 0
-    count[rows] = $5; right[rows] = $6; expected[rows] = $7; luck[rows] = $9
-    if ($2 == "all") all += $5; else parts += $5
-    next
-  }
-  {
-    p = $1 + 0; gap = $3 < 7 ? "short" : "long"
-    for (i = 1; i <= rows; i++) if (gaps[i] == gap && from[i] <= p && p <= to[i]) {
-      count[i]--; right[i] -= $2 == "right"; sum[i] += p; variance[i] += p * (1 - p)
+# Saves the summary of a file of reviews as summary.csv. Its parts have to add up to its totals, and
+# each row has to be what filtering the file by its ends gives.
+expect_a_true_summary() {
+  "$PROGRAM" "$1" --summary > summary.csv
+  awk -F, '
+    FNR == 1 { next }
+    FILENAME == "summary.csv" {
+      rows++; gaps[rows] = $1; from[rows] = $3 + 0; to[rows] = $4 + 0
+      count[rows] = $5; right[rows] = $6; expected[rows] = $7; luck[rows] = $9
+      if ($2 == "all") all += $5; else parts += $5
+      next
     }
-  }
-  END {
-    for (i = 1; i <= rows; i++) {
-      if (count[i] || right[i] || sprintf("%.1f", sum[i]) != expected[i]) exit 1
-      if (sprintf("%.1f", 2 * sqrt(variance[i])) != luck[i]) exit 1
+    {
+      p = $1 + 0; gap = $3 < 7 ? "short" : "long"
+      for (i = 1; i <= rows; i++) if (gaps[i] == gap && from[i] <= p && p <= to[i]) {
+        count[i]--; right[i] -= $2 == "right"; sum[i] += p; variance[i] += p * (1 - p)
+      }
     }
-    exit !(all == 2000000 && parts == all)
-  }' summary.csv reviews.csv
+    END {
+      for (i = 1; i <= rows; i++) {
+        if (count[i] || right[i] || sprintf("%.1f", sum[i]) != expected[i]) exit 1
+        if (sprintf("%.1f", 2 * sqrt(variance[i])) != luck[i]) exit 1
+      }
+      exit !(rows >= 5 && all == 2000000 && parts == all)
+    }' summary.csv "$1"
+}
+expect_a_true_summary reviews.csv
 
 # The bars of a zoomed chart add up to the answers in view.
 "$PROGRAM" reviews.csv --zoom 0.895,0.905 -o zoomed.svg
@@ -63,15 +67,4 @@ in_bars=$(sed -n 's/.*class="bar".*%: \([0-9,]*\) answer.*/\1/p' zoomed.svg | tr
 
 # With unrounded predictions, each row's ends still select just its answers.
 awk -F, -v OFS=, 'NR > 1 { $1 = sprintf("%.17g", $1 * 0.99999997) } 1' reviews.csv > unrounded.csv
-"$PROGRAM" unrounded.csv --summary > summary.csv
-awk -F, '
-  FNR == 1 { next }
-  FILENAME == "summary.csv" { rows++; gaps[rows] = $1; from[rows] = $3 + 0; to[rows] = $4 + 0; count[rows] = $5; next }
-  {
-    p = $1 + 0; gap = $3 < 7 ? "short" : "long"
-    for (i = 1; i <= rows; i++) if (gaps[i] == gap && from[i] <= p && p <= to[i]) count[i]--
-  }
-  END {
-    for (i = 1; i <= rows; i++) if (count[i]) exit 1
-    exit !(rows >= 5)
-  }' summary.csv unrounded.csv
+expect_a_true_summary unrounded.csv

@@ -88,7 +88,7 @@ fn Shape.truth(self, predicted: Chance) -> F64 {
   }
 }
 
-test "so it does for flat, steep and stepped curves, with many predictions in a strip" {
+test "the band holds flat, steep and stepped curves in 19 of 20 studies, even in crowded strips" {
   set_time_limit(120s)
   shape = each(Shape.all)
   var rng = random.new(7), misses = 0

@@ -26,7 +26,7 @@ test "a lone slice's ceiling is never below the exact binomial limit" {
   }
 }
 
-test "nor is it far above that limit" {
+test "a lone slice's ceiling isn't far above the exact binomial limit" {
   (right, wrong, limit) = each((0, 100, 0.0362), (50, 50, 0.6017), (80, 20, 0.8733))
   expect limit < lone_ceiling(right, wrong) < limit + 0.008
 }
@@ -88,7 +88,7 @@ test "each height is the greatest, up to its slice, of the least limit of the ru
   }
 }
 
-test "so it is where slices have several predictions, and runs may start at any of them" (
+test "where slices have several predictions, each height allows for the runs from any of them" (
   scores: [[(Few, Few); 5]; 4],
 ) {
   groups = scores

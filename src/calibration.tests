@@ -47,7 +47,7 @@ test "each run of strips below the diagonal is named, less what's spared of its 
   expect_the_sparing_rule(answers_of(groups))
 }
 
-test "so it is for every mix of poor and good groups that a failure above them drags down" {
+test "sparing follows its rule for every mix of poor and good groups that a failure drags down" {
   set_time_limit(120s)
   scores: List<(Few, Few)> = [(0, 1), (0, 18), (0, 30), (30, 0)]
   for mix in 0..256 {
@@ -61,7 +61,7 @@ test "so it is for every mix of poor and good groups that a failure above them d
   }
 }
 
-test "a whole range goes if its answers aren't clearly short" {
+test "a whole range is spared if its answers aren't clearly short" {
   // Only the first three have enough wrong answers above them to bring the band down.
   answers = List.filled_by(15, i => Answer { predicted: 0.5 + Fraction.units(i), is_right: false })
   panel = Panel(answers, Sampling { seed: 1 })

@@ -25,7 +25,7 @@ test "the three ranges of greatest shortfall are listed, with the lower first in
   ]
 }
 
-test "fewer ranges are all listed" {
+test "every range is listed if there are at most three" {
   count = each(0..=3)
   ranges = [all_wrong(0.1, 10), all_wrong(0.2, 10), all_wrong(0.3, 10)]
   expect greatest(ranges[..count], []).count(line => line.tone is :warning) == count

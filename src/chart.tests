@@ -184,7 +184,7 @@ test "the picture shows the findings, however thin the band and however close th
   expect_a_true_picture(cluster(middle, spacing, groups))
 }
 
-test "so it does for every mix of three poor, fair and perfect neighbors" {
+test "the picture shows the findings for every mix of three poor, fair and perfect neighbors" {
   scores: List<(Few, Few)> = [(0, 0), (0, 30), (15, 15), (30, 0)]
   spacing = each(Spacing.all)
   middle = each(0, 5, 9, 10)

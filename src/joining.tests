@@ -29,7 +29,7 @@ test "a pool of just the least size isn't small, and one with no neighbor stays"
   expect without_band([], 5).is_empty()
 }
 
-test "a tie goes to the lower neighbor, and is judged on exact recalls" {
+test "a small pool joins the lower neighbor in a tie, which is judged on exact recalls" {
   expect without_band([(1, 6), (1, 3), (3, 6)], 4) == [(2, 9), (3, 6)]
   expect without_band([(3, 6), (2, 3), (5, 6)], 4) == [(5, 9), (5, 6)]
 
@@ -46,7 +46,7 @@ test "a pool isn't joined where the curve would leave the band, above or below" 
   expect within_band([(100, 1000), (9, 9)], 10) == [(100, 1000), (9, 9)]
 }
 
-test "nor where the curve would touch the band's edge" {
+test "a pool isn't joined where the curve would touch the band's edge" {
   curve = pools.fit(answers_of([(0, 1), (3, 3)]))
   strip = Strip {
     from: 0.01,
@@ -61,7 +61,7 @@ test "nor where the curve would touch the band's edge" {
     == curve
 }
 
-test "it takes the farther neighbor if it can't join the closer one" {
+test "a small pool takes the farther neighbor if it can't join the closer one" {
   scores = [(40, 100), (9, 15), (7500, 10_000)]
   curve = pools.fit(answers_of(scores))
   strip = Strip { from: 0.02, to: 0.02, low: 0.3, fitted: 0.6, high: 0.7 }
@@ -69,14 +69,15 @@ test "it takes the farther neighbor if it can't join the closer one" {
   expect scores_of(join_small(curve, 20, [strip])) == [(49, 115), (7500, 10_000)]
 }
 
-test "one that had to stay is joined once its neighbor has changed" {
+test "a small pool that had to stay is joined once its neighbor has changed" {
   curve = pools.fit(answers_of([(0, 4), (2, 4), (60, 100)]))
   strip = Strip { from: 0.02, to: 0.02, low: 0.3, fitted: 0.5, high: 0.7 }
   expect join_small(curve[..2], 5, [strip]) == curve[..2]
   expect scores_of(join_small(curve, 5, [strip])) == [(62, 108)]
 }
 
-// The slow model follows the ticket's words, and starts from the lowest pool after every join.
+// The slow model follows "Joining small pools" in README.md, and starts from the lowest pool after
+// every join.
 fn model_pool(low: Pool, high: Pool) -> Pool {
   Pool { from: low.from, to: high.to, count: low.count + high.count, right: low.right + high.right }
 }

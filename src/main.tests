@@ -60,7 +60,8 @@ test "the chart is printed or saved, and the order of the rows doesn't change it
   })
 }
 
-test "shuffling many rows, with ties and shared strips, changes neither output" with scenarios {
+test "shuffling many rows, with ties and shared strips, changes neither chart nor report"
+    with scenarios {
   set_time_limit(120s)
   var rng = random.new(each(1, 2, 3))
   var rows =
@@ -162,7 +163,7 @@ test "a prediction that was met isn't blamed for a poor one in its pool" with sc
     """)
 }
 
-test "one that's short by exactly two standard deviations is spared" with scenarios {
+test "a low end that's short by exactly two standard deviations is spared" with scenarios {
   rows = rows_of([("0.5", 40, 100), ("0.99", 0, 200)])
   expect_report(rows, """
     Short gaps: under 7 days
@@ -178,7 +179,7 @@ test "one that's short by exactly two standard deviations is spared" with scenar
     """)
 }
 
-test "with one more wrong answer, it isn't" with scenarios {
+test "a low end that's one wrong answer past two standard deviations isn't spared" with scenarios {
   rows = rows_of([("0.5", 39, 100), ("0.99", 0, 200)])
   expect_report(rows, """
     Short gaps: under 7 days
@@ -248,7 +249,7 @@ test "each panel is spared by its own answers" with scenarios {
     """)
 }
 
-test "so is each range" with scenarios {
+test "each of a panel's ranges has its own low end spared" with scenarios {
   rows =
     rows_of([("0.3", 30, 100), ("0.4", 0, 200), ("0.5", 60, 100), ("0.9", 90, 100), ("1", 50, 100)])
   expect_report(rows, """
@@ -284,7 +285,8 @@ test "the summary cuts across a pool, and counts spared answers as unshaded" wit
     """)
 }
 
-test "it has each range and each stretch around them, with short gaps first" with scenarios {
+test "the summary has each range and each stretch around them, with short gaps first"
+    with scenarios {
   short = [("0.3", 30, 100), ("0.4", 0, 200), ("0.5", 60, 100), ("0.9", 90, 100), ("1", 50, 100)]
   long = [("0.8", 40, 100), ("0.9", 50, 100), ("0.95", 95, 100)]
   rows = rows_of(short, days: 10) + rows_of(long, days: 14)
@@ -304,7 +306,7 @@ test "it has each range and each stretch around them, with short gaps first" wit
   )
 }
 
-test "its halves go up, and no shortfall is -0.0" with scenarios {
+test "the summary's halves go up, and no shortfall is -0.0" with scenarios {
   rows = "0,0,1\n1e-05,0,1\n0.30000000000000004,1,1\n0.66,0,1\n0.15,1,7\n1,1,7\n"
   expect_summary(rows, """
     short,unshaded,0,0.66,4,1,1.0,0.0,1.3
@@ -314,7 +316,7 @@ test "its halves go up, and no shortfall is -0.0" with scenarios {
     """)
 }
 
-test "it gives predictions in full" with scenarios {
+test "the summary gives predictions in full" with scenarios {
   rows = rows_of([("0.6", 60, 100), ("0.814446", 3, 30)])
   expect_summary(rows, """
     short,unshaded,0.6,0.6,100,60,60.0,0.0,9.8
@@ -323,7 +325,8 @@ test "it gives predictions in full" with scenarios {
     """)
 }
 
-test "it calls nothing overconfident, though the shortfall is more than luck" with scenarios {
+test "the summary doesn't call a row overconfident just for being short by over its luck"
+    with scenarios {
   rows = List.filled_by(9, i => rows_of([("0.{50 + 5 * i}", 8 + i, 20)], days: 30)).join("")
   expect_summary(rows, """
     long,unshaded,0.5,0.9,180,108,126.0,18.0,11.8
@@ -424,7 +427,7 @@ test "--min-pool joins a small pool at either end to its one neighbor" with scen
   )
 }
 
-test "one in the middle joins the neighbor whose recall is closer" with scenarios {
+test "a small pool in the middle joins the neighbor whose recall is closer" with scenarios {
   rows = rows_of([("0.5", 25, 50), ("0.55", 7, 10), ("0.8", 48, 60), ("0.9", 18, 20)])
   expect_report(
     rows,
@@ -446,7 +449,7 @@ test "one in the middle joins the neighbor whose recall is closer" with scenario
   )
 }
 
-test "in an exact tie, it joins the lower one" with scenarios {
+test "a small pool that's exactly as close to both neighbors joins the lower one" with scenarios {
   rows = rows_of([("0.2", 10, 60), ("0.3", 1, 3), ("0.5", 30, 60)])
   expect_report(
     rows,
@@ -513,7 +516,7 @@ test "joining doesn't widen an overconfident range" with scenarios {
   )
 }
 
-test "nor does it change the summary" with scenarios {
+test "joining doesn't change the summary" with scenarios {
   rows = rows_of([("0.6", 1, 3), ("0.95", 120, 200), ("0.99", 3, 4)], days: 30)
   expect_summary(
     rows,
@@ -624,7 +627,7 @@ test "exactly four standard deviations isn't far short, and one more wrong answe
     """)
 }
 
-test "nor is exactly ten answers, and a far short strip shares a range with its shaded neighbor"
+test "exactly ten answers isn't far short, and a far short strip joins its shaded neighbor's range"
     with scenarios {
   rows = rows_of([("0.5", 0, 20), ("0.6", 70, 100), ("0.99", 0, 200)])
     + rows_of([("0.5", 80, 100), ("0.6", 30, 100), ("0.99", 0, 300)], days: 9)
@@ -678,7 +681,7 @@ test "the summary's ends find the rows of an unrounded export" with scenarios {
     """)
 }
 
-test "they're each panel's own lowest and highest, with no exponent" with scenarios {
+test "the summary's ends are each panel's own lowest and highest, with no exponent" with scenarios {
   rows = "1.5e-17,0,1\n0.3,1,1\n0.30000000000000004,0,1\n"
     + "0.29999999999999993,1,9\n0.30,0,9\n0.9999999999999999,1,9\n"
   expect_summary(rows, """
@@ -689,7 +692,7 @@ test "they're each panel's own lowest and highest, with no exponent" with scenar
     """)
 }
 
-test "they have no sign, and even the least float is written out" with scenarios {
+test "the summary's ends have no sign, and even the least float is written out" with scenarios {
   rows = each("-0.0,0,1\n0,0,1\n", "0,0,1\n-1e-999,0,1\n") + "5e-324,0,9\n"
   least = "0.{"0".repeat(323)}5"
   expect_summary(rows, """

@@ -54,7 +54,7 @@ test "the pools give the closest rising curve" (rows: List<(Tenths, Bool)>) {
   expect_the_model(rows)
 }
 
-test "so they do for every outcome of ten answers with some ties" {
+test "the pools give the closest rising curve for every outcome of ten answers with some ties" {
   predictions: List<Tenths> = [7, 0, 3, 3, 10, 5, 7, 7, 1, 9]
   for outcomes in 0..1024 {
     expect_the_model(List.filled_by(10, i => (predictions[i], ((outcomes >> i) & 1) == 1)))

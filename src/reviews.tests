@@ -27,7 +27,7 @@ test "rounding keeps predictions in order, even the floats around an exact half"
   }
 }
 
-test "each way to write an outcome" {
+test "an outcome is read as a word or a number, in any case" {
   expect parse_rows("0,{each("right", "1", "1.0", "TRUE")},1")[0].answer.is_right
   expect not parse_rows("0,{each("wrong", "0", "0.0", "False")},1")[0].answer.is_right
 }

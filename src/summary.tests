@@ -26,7 +26,7 @@ fn plain_row(name: Str, own: [Answer]) -> Text {
   "short,{name},{ends.join(",")},{own.size},{right},{amounts.join(",")}"
 }
 
-test "the rows are what a plain walk through the sorted answers gives" (
+test "the summary's rows are what a plain walk through the sorted answers gives" (
   groups: List<(Twentieths, Offset, Few, Few)>,
 ) {
   all = groups.flat_map(((twentieths, offset, right, wrong)) => {
@@ -50,7 +50,7 @@ test "the rows are what a plain walk through the sorted answers gives" (
   expect write(findings, all).lines()[1..].map(line => "{line}") == expected
 }
 
-test "exact halves go up, and the least bit less goes down" {
+test "expected and luck round exact halves up, and the least bit less down" {
   // The four answers from 0.125 to 0.375 have a variance of 49/64, so their luck is exactly 1.75.
   cases: List<(List<Review>, Str)> = [
     (repeated(0.05, 0, 1), "0.05,0.05,1,0,0.1,0.1,0.4"),

@@ -13,7 +13,7 @@ test "a band that touches or crosses the diagonal isn't below it" {
   expect overconfident([strip(0.5, 0.6, 0.499999999999999)]) == [Range { from: 0.5, to: 0.6 }]
 }
 
-test "neighbors join, and a doubtful strip keeps ranges apart" {
+test "neighboring overconfident strips share a range, and a doubtful strip keeps ranges apart" {
   strips = [strip(0.3, 0.3, 0.2), strip(0.4, 0.5, 0.3), strip(0.6, 0.6, 0.7), strip(1, 1, 0.9)]
   expect overconfident(strips) == [Range { from: 0.3, to: 0.5 }, Range { from: 1, to: 1 }]
 }
@@ -24,7 +24,7 @@ fn judge(answers: [Answer]) -> List<Range> {
 
 fn all_wrong(predicted: Chance, count: Size) -> List<Answer> { tie(predicted, 0, count) }
 
-test "a few unlucky answers aren't enough, but many are" {
+test "a few wrong answers don't make a prediction overconfident, but many do" {
   expect judge(all_wrong(0.9, 1)).is_empty()
   expect judge(all_wrong(0.5, 4)).is_empty()
   expect judge(all_wrong(0.5, 8)) == [Range { from: 0.5, to: 0.5 }]

@@ -3,6 +3,10 @@ import ./pools { Fraction }
 import ./reviews { Review }
 import ./samples { Few, Tenths, findings_of, from_tenths, repeated }
 import ./summary
+import ./svg_reading {
+  apart_from_pools, bar_counts, bar_heights, hair, last_number, pale_stretches, shapes, texts,
+  tints,
+}
 import ./views
 
 // Returns the SVG of the short gaps' panel and of the long gaps'.
@@ -10,17 +14,6 @@ fn panels(all: [Review], view: View = views.everything, min_pool: MinPool = 1) -
   svg = draw(findings_of(all, min_pool), view)
   (short, long) = svg.cut_text(`<g class="long"`)
   (short, long else panic("there are always two panels"))
-}
-
-// Returns the points of each shape that starts with `opening`, as shares of the plot's axes.
-fn shapes(svg: Str, opening: Str) -> List<List<(F64, F64)>> {
-  svg.split_text(opening).list()[1..].map(rest => {
-    points = rest.cut_text(`points="`).1 else panic("the shape has points")
-    points.cut('"').0.split(' ').map(pair => {
-      [x, y] = pair.split(',').filter_map(number => number.to_float()) else panic("not a point")
-      (x / 440.0, 1.0 - y / 440.0)
-    })
-  })
 }
 
 test "each gap has its own curve, and only the overconfident one is shaded" {
@@ -53,7 +46,7 @@ test "as drawn, the curve never falls, and the band is below the diagonal wherev
     repeated(from_tenths(tenths), right, right + wrong, 1.0)
   })
 
-  // These two keep the band wide enough to be a polygon.
+  // These two give the panel a curve to read, even if the groups have no answers.
   (svg, _) = panels(all + repeated(0, 0, 1, 1.0) + repeated(1, 1, 1, 1.0))
   curve = shapes(svg, `class="curve"`)[0]
   expect curve.map(at => at.0).is_sorted() and curve.map(at => at.1).is_sorted()
@@ -62,18 +55,6 @@ test "as drawn, the curve never falls, and the band is below the diagonal wherev
     expect not outline.is_empty()
     expect outline.all(at => at.1 <= at.0 + 1e-9)  // A hair's gap rounds to none in pixels.
   }
-}
-
-// The SVG rounds to a hundredth of a pixel. A tint's right edge is the sum of two such numbers.
-const hair = 0.0101 / 440.0
-
-// Returns the left and right edges of each tint, as shares of the axis.
-fn tints(svg: Str) -> List<(F64, F64)> {
-  svg.split_text(`<g opacity="0.1"><rect `).list()[1..].map(tint => {
-    [left, _, across, ..] =
-      tint.split('"').filter_map(number => number.to_float()) else panic("not a rectangle")
-    (left / 440.0, (left + across) / 440.0)
-  })
 }
 
 fn is_at(corner: (F64, F64), x: F64, y: F64) -> Bool {
@@ -252,13 +233,6 @@ test "what's spared is neither shaded nor named, though its band is below the di
   expect svg.contains(">Overconfident: band and answers are below the ideal<")
 }
 
-// Returns the text that follows each tag that starts with `opening`.
-fn texts(svg: Str, opening: Str) -> List<Text> {
-  svg.split_text(opening)
-    .list()[1..]
-    .map(rest => { "{(rest.cut('>').1 else panic("the tag ends")).cut('<').0}" })
-}
-
 test "each panel gives its own sizes" {
   (short, long) = panels(
     repeated(0.5, 90, 100, 1.0) + repeated(0.99, 0, 200, 1.0) + repeated(0.5, 6000, 9000, 9.0)
@@ -277,18 +251,6 @@ test "each panel gives its own sizes" {
     "Mean prediction 50%, recall 66.67%",
     "Shortfall -1,500.0, give or take 94.9 for luck",
   ]
-}
-
-// Returns the height of each bar and of its red part. Both stand on the baseline.
-fn bar_heights(svg: Str) -> List<(F64, F64)> {
-  svg.split_text(`class="bar"`).list()[1..].map(bar => {
-    [_, _, _, _, top, _, tall, red_top, _, red] = bar.cut_text("</g>").0
-        .split('"')
-        .filter_map(number => number.to_float())
-      else panic("a bar has three boxes")
-    expect top == -tall and red_top == -red
-    (tall, red)
-  })
 }
 
 test "bars are in proportion, but one answer is a pixel high, and the tallest is labeled" {
@@ -357,15 +319,6 @@ test "a range that only touches the view is widened and pointed at, and one just
   expect tints(outside).is_empty() and not outside.contains("Points at")
   expect outside.contains(">1 overconfident range wholly outside the view<")
   expect outside.contains("<title>Overconfident at 50% to 90%: 200 answers, shortfall 140.0<")
-}
-
-// Returns the number of answers in each bar, and in its red part.
-fn bar_counts(svg: Str) -> List<(Int, Int)> {
-  svg.split_text(`class="bar"`).list()[1..].map(bar => {
-    [count, red] = bar.cut('/').0.replace(",", "").words().filter_map(word => word.to_int())
-      else panic("a bar's tooltip has two counts")
-    (count, red)
-  })
 }
 
 // Reads the short gaps' zoomed picture back, and compares it with the answers and the summary.
@@ -452,38 +405,6 @@ test "small pools are drawn joined, and the band, the shading, the sizes and the
   expect apart_from_pools(joined) == apart_from_pools(panels(all).0)
 }
 
-fn apart_from_pools(svg: Str) -> List<Str> {
-  marks = [`class="curve"`, `class="pool"`, `<text y="-33"`, "Seed 1<"]
-  svg.lines().filter(line => not marks.any(mark => line.contains(mark)))
-}
-
-// Returns the stretches of a panel's plot where its band is drawn pale, in pixels. A pale band has
-// a plain copy over it, with the same outline, which is clipped to some boxes.
-fn pale_stretches(svg: Str, gap: Gap = :short) -> List<(F64, F64)> {
-  some(rest) = svg.cut_text(`class="band"`).1 else return []
-  group = rest.cut_text("</g>").0
-  if not group.contains(`fill-opacity="0.3"`) { return [] }
-  outlines = shapes(group, "<polygon")
-  some(clip) = svg.cut_text("<clipPath id=\"plain{Int(gap)}\">").1 else {
-    expect outlines.size == 1
-    return [(0.0, 440.0)]
-  }
-
-  expect outlines.size == 2 and outlines[0] == outlines[1]
-  expect group.ends_with(" clip-path=\"url(#plain{Int(gap)})\"/>")
-  var stretches = List<(F64, F64)>(), start = 0.0
-  for box in clip.cut_text("</clipPath>").0.split_text("<rect").list()[1..] {
-    [left, across, tall] =
-      box.split('"').filter_map(number => number.to_float()) else panic("not a box")
-    expect tall == 440.0
-    if left > start { stretches.push((start, left)) }
-    start = (left + across).round_to(2)
-  }
-
-  if start < 440.0 { stretches.push((start, 440.0)) }
-  stretches
-}
-
 const pale_label = ">No predictions here<"
 
 test "the band is pale from 25% to 95%, but not from 20% to 25% or at 95% itself" {
@@ -499,17 +420,32 @@ test "the band is pale from 25% to 95%, but not from 20% to 25% or at 95% itself
   expect pale_stretches(beside).is_empty() and not beside.contains(pale_label)
 }
 
-// Compares a panel's pale stretches with its own predictions, and returns whether it has any.
-fn is_rightly_pale(svg: Str, gap: Gap, predictions: [Chance], view: View) -> Bool {
-  pale = pale_stretches(svg, gap)
-  places = predictions.map(p => F64(p - view.from) / F64(view.to - view.from) * 440.0)
+// How many pixels across the plot each prediction is.
+fn places_of(predictions: [Chance], view: View) -> List<F64> {
+  predictions.map(p => F64(p - view.from) / F64(view.to - view.from) * 440.0)
+}
+
+// Returns the stretches between neighboring predictions that are far apart, in pixels.
+fn empty_stretches(predictions: [Chance], view: View) -> List<(F64, F64)> {
+  places = places_of(predictions, view)
   var empty = List<(F64, F64)>()
   for i in 1..predictions.size {
     if predictions[i] - predictions[i - 1] > 0.05 { empty.push((places[i - 1], places[i])) }
   }
 
+  empty
+}
+
+// A hair, in pixels.
+const slack = hair * 440.0
+
+// Compares a panel's pale stretches with its own predictions.
+fn expect_true_pale_stretches(svg: Str, gap: Gap, predictions: [Chance], view: View) {
+  pale = pale_stretches(svg, gap)
+  places = places_of(predictions, view)
+  empty = empty_stretches(predictions, view)
+
   // Only the long stretches with no prediction are pale, and all but 5 pixels at each end are.
-  slack = hair * 440.0
   for (left, right) in pale {
     expect empty.any(((from, to)) => from - slack <= left and right <= to + slack)
   }
@@ -532,11 +468,15 @@ fn is_rightly_pale(svg: Str, gap: Gap, predictions: [Chance], view: View) -> Boo
 
     expect start - slack <= places[i] <= end + slack and end - start >= 5.0 - 2.0 * slack
   }
+}
+
+fn is_anything_pale(svg: Str, gap: Gap, predictions: [Chance], view: View) -> Bool {
+  empty = empty_stretches(predictions, view)
 
   // At the frame, a pale stretch may be thinner than the SVG's hundredth of a pixel.
   has_sliver = svg.contains("<clipPath id=\"plain{Int(gap)}\">")
     and empty.any(((from, to)) => 0.0 < min(to, 440.0) - max(from, 0.0) <= 5.0 + slack)
-  not pale.is_empty() or has_sliver
+  not pale_stretches(svg, gap).is_empty() or has_sliver
 }
 
 test "a pale stretch that's too thin to draw still has its key" {
@@ -544,7 +484,8 @@ test "a pale stretch that's too thin to draw still has its key" {
   view = View { from: 0.099011363636364, to: 0.100011363636364 }
   (svg, _) = panels(all, view)
   expect pale_stretches(svg).is_empty() and svg.contains(pale_label)
-  expect is_rightly_pale(svg, :short, [0.1, 0.4], view)
+  expect_true_pale_stretches(svg, :short, [0.1, 0.4], view)
+  expect is_anything_pale(svg, :short, [0.1, 0.4], view)
 }
 
 // The distance from one prediction to the next.
@@ -596,8 +537,10 @@ test "at any zoom, the band is pale just between far neighbors, and the legend t
 
   for view in zooms {
     (first, second) = panels(short + long, view)
-    is_short_pale = is_rightly_pale(first, :short, predictions_of(short), view)
-    is_long_pale = is_rightly_pale(second, :long, predictions_of(long), view)
+    expect_true_pale_stretches(first, :short, predictions_of(short), view)
+    expect_true_pale_stretches(second, :long, predictions_of(long), view)
+    is_short_pale = is_anything_pale(first, :short, predictions_of(short), view)
+    is_long_pale = is_anything_pale(second, :long, predictions_of(long), view)
     expect first.contains(pale_label) == (is_short_pale or is_long_pale)
   }
 }
@@ -612,10 +555,4 @@ test "every chart says what its band supposes, above its bottom edge" {
 
   top = last_number(before, "translate(80 ", ')') + last_number(before, `<text y="`, '"')
   expect top + 10 <= last_number(before, `viewBox="0 0 1100 `, '"')
-}
-
-// Returns the number between the last `opening` and the `closing` after it.
-fn last_number(svg: Str, opening: Str, closing: u8) -> Int {
-  rest = svg.split_text(opening).last() else panic("a split has a part")
-  rest.bytes.cut(closing).0.to_int() else panic("not a number")
 }

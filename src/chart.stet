@@ -5,9 +5,14 @@ import ./band { Strip }
 import ./bars { Bar }
 import ./calibration { Calibration, Gap, Panel }
 import ./captions { Line }
+import ./drawing/frames { Frame, pixels, plot_size }
+import ./drawing/style {
+  band_color, band_opacity, bar_color, curve_color, faint_ink, grid_color, ideal_dashes, ink,
+  line_stroke, pale_opacity, pool_stroke, warning_color,
+}
 import ./figures { Figures }
 import ./layout { Layout }
-import ./pools { Chance, Pool }
+import ./pools { Pool }
 import ./verdict { Range }
 import ./views { View }
 import ./wording
@@ -15,48 +20,15 @@ import ./wording
 const title = "Are the predictions honest?"
 const width = 1100
 const plot_top = 204
-const plot_size = 440  // Each plot is a square, and has its own coordinates from its top left.
-const pool_stroke = 5.0
 const bars_top = plot_size + 68
 const bars_height = 50
 const captions_top = bars_top + bars_height + 4
 const line_height = 20
 const heading_gap = 10
 
-const ink = "#1f2933"
-const faint_ink = "#5f6b78"
-const grid_color = "#e3e7eb"
-const curve_color = "#14508c"
-const band_color = "#7fb2e0"
-const pale_opacity = 0.3
-const bar_color = "#8793a1"
-const warning_color = "#c2381f"
-
 table plot_left(gap: Gap) -> Int {
   :short => 80
   :long  => 620
-}
-
-// The axes that both plots share.
-data Frame { across: View, up: View }
-
-fn pixels(length: F64) -> Text { length.to_fixed(2) }
-
-// How many pixels a chance is from the start of its axis. It may be beyond either end.
-fn along(axis: View, chance: Chance) -> F64 {
-  F64(chance - axis.from) / F64(axis.width()) * F64(plot_size)
-}
-
-fn Frame.x_of(self, predicted: Chance) -> F64 { along(@across, predicted) }
-fn Frame.y_of(self, recalled: Chance) -> F64 { F64(plot_size) - along(@up, recalled) }
-
-fn Frame.point(self, predicted: Chance, recalled: Chance) -> Text {
-  "{pixels(@x_of(predicted))},{pixels(@y_of(recalled))}"
-}
-
-// The points of a level line. A list of these makes a line with steps.
-fn Frame.step(self, from: Chance, to: Chance, level: Chance) -> Text {
-  "{@point(from, level)} {@point(to, level)}"
 }
 
 fn top_edge(strips: [Strip], frame: Frame) -> Text {
@@ -185,7 +157,7 @@ fn fitted_curve(panel: Panel, drawn: [Strip], frame: Frame) -> Html {
   points = panel.pools.map(pool => curve_step(pool, panel.band, drawn, frame)).join(" ")
   """
     <g fill="none" stroke="{curve_color}" stroke-linecap="round" stroke-linejoin="round">
-    <polyline class="curve" points="{points}" stroke-width="1.25" clip-path="url(#frame)"/>
+    <polyline class="curve" points="{points}" stroke-width="{line_stroke}" clip-path="url(#frame)"/>
     <g stroke-width="{pixels(pool_stroke)}">{panel.pools.map(pool => pool_mark(pool, frame))}</g>
     </g>
     """
@@ -194,7 +166,7 @@ fn fitted_curve(panel: Panel, drawn: [Strip], frame: Frame) -> Html {
 fn diagonal(frame: Frame) -> Html {
   View { from, to } = frame.across
   """
-    <path class="ideal" d="M{frame.point(from, from)} L{frame.point(to, to)}" stroke="{faint_ink}" stroke-width="1.25" stroke-dasharray="6 4"/>
+    <path class="ideal" d="M{frame.point(from, from)} L{frame.point(to, to)}" stroke="{faint_ink}" stroke-width="{line_stroke}" stroke-dasharray="{ideal_dashes}"/>
     """
 }
 
@@ -222,7 +194,7 @@ fn results(panel: Panel, gap: Gap, ranges: [Figures], frame: Frame) -> Html {
   """
     <text y="-14" fill="{color}">{headline(panel, frame.across)}</text>
     {shades}
-    <g class="band" fill="{band_color}" opacity="0.55" clip-path="url(#frame)">{band_shape(drawn, gap, frame)}</g>
+    <g class="band" fill="{band_color}" opacity="{band_opacity}" clip-path="url(#frame)">{band_shape(drawn, gap, frame)}</g>
     {diagonal(frame)}
     {fitted_curve(panel, drawn.band, frame)}
     """
@@ -321,7 +293,7 @@ fn pointer_key(layouts: [Layout], view: View) -> Html {
 fn pale_key(layouts: [Layout]) -> Html {
   if layouts.all(drawn => drawn.pale.is_empty()) { return "" }
   """
-    <rect x="292" y="41" width="28" height="14" fill="{band_color}" opacity="0.55" fill-opacity="{pale_opacity}"/>
+    <rect x="292" y="41" width="28" height="14" fill="{band_color}" opacity="{band_opacity}" fill-opacity="{pale_opacity}"/>
     <text x="328" y="52">No predictions here</text>
     """
 }
@@ -338,9 +310,9 @@ fn legend(findings: Calibration, view: View) -> Html {
     <g transform="translate({plot_left(:short)} 74)" font-size="13">
     <path d="M2,0 h24" stroke="{curve_color}" stroke-width="{pixels(pool_stroke)}" stroke-linecap="round"/>
     <text x="36" y="4">Recall in each pool</text>
-    <path d="M190,0 h28" stroke="{faint_ink}" stroke-width="1.25" stroke-dasharray="6 4"/>
+    <path d="M190,0 h28" stroke="{faint_ink}" stroke-width="{line_stroke}" stroke-dasharray="{ideal_dashes}"/>
     <text x="226" y="4">Ideal</text>
-    <rect x="292" y="-7" width="28" height="14" fill="{band_color}" opacity="0.55"/>
+    <rect x="292" y="-7" width="28" height="14" fill="{band_color}" opacity="{band_opacity}"/>
     <text x="328" y="4">95% band for the whole curve</text>
     <rect x="540" y="-7" width="28" height="14" fill="{warning_color}" opacity="0.45"/>
     <text x="576" y="4">Overconfident: band and answers are below the ideal</text>

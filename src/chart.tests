@@ -1,5 +1,6 @@
+import ./drawing/frames { pixels }
 import ./joining { MinPool }
-import ./pools { Fraction }
+import ./pools { Chance, Fraction }
 import ./reviews { Review }
 import ./samples { Few, Tenths, findings_of, from_tenths, repeated }
 import ./summary

@@ -2,12 +2,19 @@
 // be seen. So thin strips are stretched sideways, and the stretched band decides what's shaded.
 import ./band { Band, Strip }
 import ./calibration { Panel }
+import ./drawing/frames { plot_size }
 import ./pools { Chance, Fraction }
 import ./verdict { Range }
 import ./views { View }
 
-// This is 5 pixels of a plot's 440, in an even number of units.
-pub fn thinnest(view: View) -> Fraction { Fraction.units(view.width().units * 5 / 880 * 2) }
+// Anything thinner than this is hard to see.
+const thinnest_pixels = 5
+
+// That width as a span of predictions. It's an even number of units, so that it halves exactly.
+pub fn thinnest(view: View) -> Fraction {
+  half = view.width().units * thinnest_pixels / (2 * plot_size)
+  Fraction.units(half * 2)
+}
 
 // The band is pale between neighboring predictions that are further apart than this.
 const widest_plain: Fraction = 0.05

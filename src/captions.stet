@@ -1,6 +1,7 @@
-// Words the sizes that the chart gives under each plot, and in its tooltips.
+// Words each plot's headline, and the sizes that the chart gives under it and in its tooltips.
 import ./band { Strip }
 import ./bars { Bar }
+import ./calibration { Panel }
 import ./figures { Amount, Figures }
 import ./views { View }
 import ./wording
@@ -12,6 +13,19 @@ const most_listed = 3
 
 pub type Tone = heading | plain | warning
 pub data Line { text: Text, tone: Tone = :plain, tooltip: Text? = none }
+
+// One range always fits. The report and the tooltips list every range, however many there are.
+pub fn headline(panel: Panel, view: View) -> Text {
+  count = panel.overconfident.size
+  listed = wording.verdict(panel)
+  if count <= 2 and listed.size <= longest_line { return listed }
+  are_in_view = panel.overconfident.all(range => view.meets(range.from, range.to))
+  if are_in_view {
+    "Overconfident in the {count} shaded ranges"
+  } else {
+    "Overconfident in {count} ranges"
+  }
+}
 
 fn amount(value: Amount) -> Text { value.text().with_commas() }
 

@@ -43,13 +43,13 @@ pub fn bar_tooltip(bar: Bar, is_last: Bool) -> Text {
     + "{bar.overconfident.with_commas()} in overconfident ranges"
 }
 
-pub fn in_view(counts: [Bar], all: Figures) -> Line {
+fn in_view(counts: [Bar], all: Figures) -> Line {
   seen = counts.sum(bar => bar.count)
   Line { text: "{seen.with_commas()} of {wording.counted(all.count, "answer")} in view" }
 }
 
 // These ranges have no shading to hover over, so this line's tooltip names them.
-pub fn out_of_view(ranges: [Figures], strips: [Strip], view: View) -> List<Line> {
+fn out_of_view(ranges: [Figures], strips: [Strip], view: View) -> List<Line> {
   outside = ranges.filter(size => not view.meets(size.range.from, size.range.to))
   if outside.is_empty() { return [] }
   text = "{wording.counted(outside.size, "overconfident range")} wholly outside the view"
@@ -57,7 +57,7 @@ pub fn out_of_view(ranges: [Figures], strips: [Strip], view: View) -> List<Line>
   [Line { text, tone: :warning, tooltip }]
 }
 
-pub fn totals(all: Figures) -> List<Line> {
+fn totals(all: Figures) -> List<Line> {
   mean = wording.percent(all.mean_prediction())
   [
     Line { text: "All answers together", tone: :heading },
@@ -74,7 +74,7 @@ fn range_lines(range: Figures, strips: [Strip]) -> List<Line> {
 }
 
 // `ranges` is in rising order, and the sort keeps that order in a tie.
-pub fn greatest(ranges: [Figures], strips: [Strip]) -> List<Line> {
+fn greatest(ranges: [Figures], strips: [Strip]) -> List<Line> {
   text = match ranges.size {
     0 => return []
     1 => "The overconfident range"
@@ -85,4 +85,13 @@ pub fn greatest(ranges: [Figures], strips: [Strip]) -> List<Line> {
   ranked = ranges.sorted_by(range => -range.shortfall().units)
   [Line { text, tone: :heading }]
     + ranked.first_items(most_listed).flat_map(range => range_lines(range, strips))
+}
+
+// Returns all the lines that go under a plot.
+pub fn sizes(panel: Panel, ranges: [Figures], counts: [Bar], view: View) -> List<Line> {
+  all = figures.of_all(panel) else return []
+  [in_view(counts, all)]
+    + out_of_view(ranges, panel.band, view)
+    + totals(all)
+    + greatest(ranges, panel.band)
 }

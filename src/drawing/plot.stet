@@ -126,10 +126,9 @@ fn fitted_curve(panel: Panel, drawn: [Strip], frame: Frame) -> Html {
     """
 }
 
-pub fn draw(panel: Panel, gap: Gap, ranges: [Figures], frame: Frame) -> Html {
+pub fn draw(panel: Panel, gap: Gap, drawn: Layout, ranges: [Figures], frame: Frame) -> Html {
   if panel.pools.is_empty() { return diagonal(frame) }
   color = if panel.overconfident.is_empty() { faint_ink } else { warning_color }
-  drawn = Layout(panel, frame.across)
   shades = List.filled_by(drawn.shaded.size, at => {
     shading(captions.range_tooltip(ranges[at], panel.band), drawn.shaded[at], drawn.band, frame)
   })

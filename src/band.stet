@@ -140,3 +140,9 @@ pub fn around(curve: [Pool], answers: [Answer], sampling: Sampling) -> Band {
     strip
   })
 }
+
+pub proof fn strips_are_in_order(strips: Band) {
+  claim every j in 0..strips.size {
+    every i in 0..j { strips[i].to < strips[j].from }
+  }
+}

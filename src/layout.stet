@@ -1,5 +1,5 @@
 // Decides how wide the band and the shading are drawn. A single prediction has no width, but has to
-// be seen. So thin strips are stretched sideways, and the stretched band decides what's shaded.
+// be seen. So thin strips are stretched sideways, and the shading is stretched with them.
 import ./band { Band, Strip }
 import ./calibration { Panel }
 import ./drawing/frames { plot_size }
@@ -73,6 +73,16 @@ fn stretched(strips: Band, at: Size, margin: Fraction) -> Strip {
   Strip { ..strip, from, to }
 }
 
+// Where a range ends with a strip, that end is stretched with it.
+pub fn as_drawn(range: Range, strips: [Strip], drawn: [Strip]) -> Range {
+  first = strips.find_where(strip => strip.from == range.from)
+  last = strips.find_where(strip => strip.to == range.to)
+  Range {
+    from: first.map(at => drawn[at].from) else range.from,
+    to: last.map(at => drawn[at].to) else range.to,
+  }
+}
+
 // The part in view of the stretch between two predictions, less enough to show the band at each of
 // them. That's on both sides of a prediction, or all on one if it's at an end of what's `seen`.
 fn clear_of(left: Chance, right: Chance, seen: Range, view: View) -> Range? {
@@ -136,6 +146,12 @@ pub fn Layout.new(panel: Panel, view: View) -> Layout {
   claim result.band.size == panel.band.size
   claim every at, strip in panel.band { is_faithful(result.band[at], strip, view) }
 
+  // The shades line up with the panel's ranges, so a position finds the same one in both.
+  claim result.shaded.size == panel.overconfident.size
+  claim every at, range in panel.overconfident {
+    result.shaded[at].from <= range.from and range.to <= result.shaded[at].to
+  }
+
   // Nobody sees shading over a prediction that the findings don't call overconfident.
   claim every shade in result.shaded {
     every strip in panel.band {
@@ -158,9 +174,16 @@ pub fn Layout.new(panel: Panel, view: View) -> Layout {
 
   drawn: Band =
     List.filled_by(panel.band.size, at => stretched(panel.band, at, wanted_margin(panel, at, view)))
-  Layout {
-    band: drawn,
-    shaded: verdict.overconfident(drawn),
-    pale: pale_stretches(panel.band, drawn, view),
+  shaded = panel.overconfident.map(range => as_drawn(range, panel.band, drawn))
+  proof band.strips_are_in_order(panel.band)
+  proof band.strips_are_in_order(drawn)
+  prove every i, range in panel.overconfident {
+    every at, strip in panel.band {
+      if drawn[at].from <= shaded[i].to and shaded[i].from <= drawn[at].to {
+        strip.from <= range.to and range.from <= strip.to
+      }
+    }
   }
+
+  Layout { band: drawn, shaded, pale: pale_stretches(panel.band, drawn, view) }
 }

@@ -58,12 +58,6 @@ proof fn marking_is_fair(strips: [Strip], marks: [Bool], ends: [Bool], answers: 
   }
 }
 
-proof fn strips_are_in_order(strips: Band) {
-  claim every j in 0..strips.size {
-    every i in 0..j { strips[i].to < strips[j].from }
-  }
-}
-
 // The sums over some strips are those before `middle` plus those from there on.
 proof fn strips_add_up(strips: Band, answers: [Answer], first: Int, middle: Int, last: Int) {
   require band.covers(strips, answers), 0 <= first < middle <= last < strips.size
@@ -75,7 +69,7 @@ proof fn strips_add_up(strips: Band, answers: [Answer], first: Int, middle: Int,
     strips[last].to,
   )
 
-  strips_are_in_order(strips)
+  band.strips_are_in_order(strips)
   shortfall.parts_add_up(
     answers,
     strips[first].from,
@@ -140,7 +134,7 @@ pub proof fn ranges_did_worse(ranges: [Range], strips: Band, answers: [Answer]) 
     }
   }
 
-  strips_are_in_order(strips)
+  band.strips_are_in_order(strips)
   prove every range in ranges {
     every last, strip in strips {
       if range.from <= strip.to <= range.to { shortfall.between(answers, range.from, strip.to) > 0 }

@@ -110,9 +110,7 @@ fn pool_mark(pool: Pool, frame: Frame) -> Html {
 
 // A pool that ends where a strip does is stretched with it, so the curve stays inside the band.
 fn curve_step(pool: Pool, strips: [Strip], drawn: [Strip], frame: Frame) -> Text {
-  from =
-    strips.find_where(strip => strip.from == pool.from).map(at => drawn[at].from) else pool.from
-  to = strips.find_where(strip => strip.to == pool.to).map(at => drawn[at].to) else pool.to
+  Range { from, to } = layout.as_drawn(Range { from: pool.from, to: pool.to }, strips, drawn)
   frame.step(from, to, pool.recalled())
 }
 
@@ -126,6 +124,8 @@ fn fitted_curve(panel: Panel, drawn: [Strip], frame: Frame) -> Html {
     """
 }
 
+// `ranges` and `drawn.shaded` line up, since each has an item for each of the panel's overconfident
+// ranges, in order. `figures.of_ranges` and `Layout.new` claim that.
 pub fn draw(panel: Panel, gap: Gap, drawn: Layout, ranges: [Figures], frame: Frame) -> Html {
   if panel.pools.is_empty() { return diagonal(frame) }
   color = if panel.overconfident.is_empty() { faint_ink } else { warning_color }

@@ -1,6 +1,7 @@
 // Counts the answers in view, in bars of equal width.
 import ./calibration { Panel }
 import ./pools { Answer, Chance, Fraction }
+import ./sorted_answers
 import ./verdict { Range }
 import ./views { View }
 
@@ -47,9 +48,13 @@ fn bar_at(at: Size, panel: Panel, view: View) -> Bar {
   from = edge(view, at)
   to = edge(view, at + 1)
   last = if at + 1 == bar_count { to } else { to - Fraction.units(1) }
-  start = panel.answers.partition_point(answer => answer.predicted < from)
-  end = panel.answers.partition_point(answer => answer.predicted <= last)
-  own = panel.answers[start..end]
+
+  // Settling the arithmetic first keeps this proof quick.
+  prove every predicted: Chance {
+    is_in_bar(predicted, at, view) == (from <= predicted <= last)
+  }
+
+  own = sorted_answers.within(panel.answers, from, last)
   overconfident = own.count(answer => is_in_any(answer.predicted, panel.overconfident))
   Bar { from, to, count: own.size, overconfident }
 }

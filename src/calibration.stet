@@ -4,6 +4,7 @@ import ./joining { MinPool }
 import ./pools { Answer, Pool }
 import ./reviews { Days, Review }
 import ./shortfall
+import ./sorted_answers { are_sorted, in_order }
 import ./sparing
 import ./verdict { Range }
 
@@ -17,7 +18,7 @@ pub type Panel {
   pub readonly band: Band,
   pub readonly overconfident: List<Range>,
 }
-  claim shortfall.are_sorted(@answers)
+  claim are_sorted(@answers)
   claim pools.rises(@fit) and pools.rises(@pools)
   claim pools.never_falls(@fit) and pools.never_falls(@pools)
   claim joining.are_made_of(@pools, @fit)
@@ -75,7 +76,7 @@ proof fn a_curve_in_the_band_is_not_blamed(
 }
 
 fn Panel.new(take answers: List<Answer>, sampling: Sampling, min_pool: MinPool = 1) -> Panel {
-  proved require shortfall.are_sorted(answers)
+  proved require are_sorted(answers)
   claim result.answers == answers and result.describes(answers)
   claim result.is_joined_to(min_pool)
 
@@ -119,11 +120,6 @@ fn Panel.new(take answers: List<Answer>, sampling: Sampling, min_pool: MinPool =
 }
 
 pub fn Panel.answer_count(self) -> Int { @pools.sum(pool => pool.count) }
-
-// Only identical answers tie in this order, so it keeps no trace of the order of the rows.
-fn in_order(answers: [Answer]) -> List<Answer> {
-  answers.sorted_by(answer => answer.predicted.units * 2 + Int(answer.is_right))
-}
 
 spec fn short_answers(all: [Review], long_from: Days) -> [Answer] {
   all.filter(review => review.days < long_from).map(review => review.answer)
@@ -185,11 +181,6 @@ pub fn Calibration.gap_of(self, review: Review) -> Gap {
   if review.days < @long_from { :short } else { :long }
 }
 
-proof fn order_is_forgotten(a: [Answer], b: [Answer]) {
-  require is_permutation(a, b)
-  claim in_order(a) == in_order(b)
-}
-
 pub proof fn rows_can_come_in_any_order(
   a: [Review],
   b: [Review],
@@ -202,8 +193,8 @@ pub proof fn rows_can_come_in_any_order(
     if Calibration(b, long_from, sampling, min_pool) returns second { identical(first, second) }
   }
 
-  order_is_forgotten(short_answers(a, long_from), short_answers(b, long_from))
-  order_is_forgotten(long_answers(a, long_from), long_answers(b, long_from))
+  sorted_answers.order_is_forgotten(short_answers(a, long_from), short_answers(b, long_from))
+  sorted_answers.order_is_forgotten(long_answers(a, long_from), long_answers(b, long_from))
 }
 
 spec fn Panel.has_findings_of(self, other: Panel) -> Bool {

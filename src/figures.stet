@@ -2,6 +2,7 @@
 import ./calibration { Panel }
 import ./pools { Answer, Chance, Fraction, whole }
 import ./shortfall { Shortfall }
+import ./sorted_answers { are_sorted }
 import ./verdict { Range }
 
 // A number of answers that needn't be whole.
@@ -85,12 +86,11 @@ proof fn a_run_has_its_counts(answers: [Answer], start: Int, end: Int, range: Ra
 }
 
 fn Figures.new(answers: [Answer], range: Range) -> Figures {
-  proved require shortfall.are_sorted(answers)
+  proved require are_sorted(answers)
   claim result.range == range and result.are_of(answers)
 
   proof excess_is_a_difference(answers, range.from, range.to)
-  start = answers.partition_point(answer => answer.predicted < range.from)
-  end = answers.partition_point(answer => answer.predicted <= range.to)
+  (start, end) = sorted_answers.positions(answers, range.from, range.to)
   proof a_run_has_its_counts(answers, start, end, range)
   right = answers[start..end].count(answer => answer.is_right)
   var sums = Shortfall {}
@@ -177,7 +177,7 @@ pub fn parts(panel: Panel) -> List<Part> {
         and (every i, answer in answers { (i < done) == (answer.predicted <= last) })
     }
 
-    start = answers.partition_point(answer => answer.predicted < range.from)
+    (start, end) = sorted_answers.positions(answers, range.from, range.to)
     if done < start {
       stretch = spanning(answers, done, start)
       proof a_run_has_its_counts(answers, done, start, stretch)
@@ -185,8 +185,8 @@ pub fn parts(panel: Panel) -> List<Part> {
     }
 
     found.push(Part { is_overconfident: true, figures: Figures(answers, range) })
-    done = answers.partition_point(answer => answer.predicted <= range.to)
-    proof a_run_has_its_counts(answers, start, done, range)
+    proof a_run_has_its_counts(answers, start, end, range)
+    done = end
   }
 
   if done < answers.size {

@@ -2,6 +2,7 @@
 // rounding would decide the answers that are short by exactly two standard deviations.
 import big { Integer }
 import ./pools { Answer, Chance, whole }
+import ./sorted_answers { are_sorted }
 
 // How far the sum of the predictions from `from` to `to` exceeds the number right, in units.
 pub spec fn between(answers: [Answer], from: Chance, to: Chance) -> Int {
@@ -42,12 +43,6 @@ pub spec fn wrong_up_to(answers: [Answer], to: Chance) -> Int {
   answers.count(answer => answer.predicted <= to and not answer.is_right)
 }
 
-pub spec fn are_sorted(answers: [Answer]) -> Bool {
-  every j in 0..answers.size {
-    every i in 0..j { answers[i].predicted <= answers[j].predicted }
-  }
-}
-
 // These have room for at least 680 million answers.
 pub data Shortfall { excess: i128 = 0, variance: i128 = 0 }
 
@@ -57,9 +52,7 @@ pub fn Shortfall.add(edit self, answers: [Answer], from: Chance, to: Chance) {
   claim @excess == old @excess + between(answers, from, to)
   claim @variance == old @variance + variance_between(answers, from, to)
 
-  start = answers.partition_point(answer => answer.predicted < from)
-  end = answers.partition_point(answer => answer.predicted <= to)
-  for answer in answers[start..end] {
+  for answer in sorted_answers.within(answers, from, to) {
     predicted = i128(answer.predicted.units)
     @excess += if answer.is_right { predicted - whole } else { predicted }
     @variance += predicted * (whole - predicted)

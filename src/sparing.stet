@@ -3,6 +3,7 @@
 import ./band { Band, Strip }
 import ./pools { Answer }
 import ./shortfall { Shortfall }
+import ./sorted_answers { are_sorted }
 import ./verdict { Range }
 
 part sparing_lemmas
@@ -38,7 +39,7 @@ pub spec fn is_fair(strips: [Strip], answers: [Answer]) -> Bool {
 
 // Says of each strip whether it closes a low end that isn't clearly short.
 fn passable_ends(strips: Band, answers: [Answer]) -> List<Bool> {
-  proved require shortfall.are_sorted(answers) and band.covers(strips, answers)
+  proved require are_sorted(answers) and band.covers(strips, answers)
   claim result.size == strips.size
   claim are_passable_ends(result, strips, answers)
 
@@ -72,7 +73,7 @@ fn passable_ends(strips: Band, answers: [Answer]) -> List<Bool> {
 }
 
 fn is_far_short(strip: Strip, answers: [Answer]) -> Bool {
-  proved require shortfall.are_sorted(answers)
+  proved require are_sorted(answers)
   claim result == shortfall.is_far_between(answers, strip.from, strip.to)
 
   var own = Shortfall {}
@@ -83,7 +84,7 @@ fn is_far_short(strip: Strip, answers: [Answer]) -> Bool {
 // In each run of strips below the diagonal, spares the longest low end that isn't clearly short,
 // but for its far short strips. Otherwise many honest answers could cover for a few that failed.
 pub fn spare(strips: Band, answers: [Answer]) -> Band {
-  proved require shortfall.are_sorted(answers) and band.covers(strips, answers)
+  proved require are_sorted(answers) and band.covers(strips, answers)
   claim is_fair(result, answers)
   claim result.size == strips.size
   claim every at, strip in result { strip == Strip { ..strips[at], is_spared: strip.is_spared } }

@@ -2,6 +2,7 @@
 import ./bounds { Evidence, Tally }
 import ./pools { Answer, Chance, Fraction, Pool }
 import ./slices { Slice }
+import ./sorted_answers { are_sorted }
 
 // The band runs from `low` to `high` over the predictions `from` to `to`, where the fitted curve
 // reaches `fitted`. A strip that's spared isn't shaded, though it's below the diagonal.
@@ -118,6 +119,7 @@ fn has_room(strip: Strip, start: Chance) -> Bool {
 }
 
 pub fn around(curve: [Pool], answers: [Answer], sampling: Sampling) -> Band {
+  proved require are_sorted(answers)
   proved require pools.divides(curve, answers) and pools.never_falls(curve)
   claim covers(result, answers)
   claim isolates_common(result, answers)

@@ -1,7 +1,7 @@
 import random
 import ./samples {
-  Few, MiddleThousandths, band_of, from_millionths, from_tenths, from_thousandths, from_twentieths,
-  quick_sampling, tie,
+  Few, MiddleThousandths, band_of, by_rising_prediction, fit_of, from_millionths, from_tenths,
+  from_thousandths, from_twentieths, quick_sampling, tie,
 }
 
 fn answers_of(rows: [(MiddleThousandths, Bool)]) -> List<Answer> {
@@ -13,7 +13,7 @@ test "each prediction has one strip, which holds its pool's height" (
 ) {
   answers = answers_of(rows)
   band = band_of(answers, 1)
-  for pool in pools.fit(answers) {
+  for pool in fit_of(answers) {
     for answer in answers.filter(answer => pool.from <= answer.predicted <= pool.to) {
       [strip] = band.filter(strip => strip.from <= answer.predicted <= strip.to)
         else panic("a prediction isn't in exactly one strip")
@@ -192,7 +192,7 @@ test "however the answers rise and fall, both edges leave room for luck" (scores
   }
 
   count = answers.size
-  curve = pools.fit(answers)
+  curve = fit_of(answers)
   for strip in band_of(answers, 1) {
     pool = curve.first_where(pool => strip.to <= pool.to) else panic("a strip has a pool")
     var as_few = 0.0, as_many = 0.0
@@ -226,7 +226,7 @@ test "where true recall falls, the band holds the closest rising curve in 19 of 
       }
     }
 
-    closest = pools.fit(expected)
+    closest = fit_of(expected)
     holds =
       band_of(answers, study).all(strip => strip.low <= height_at(strip.to, closest) <= strip.high)
     if not holds { misses += 1 }
@@ -291,7 +291,7 @@ test "however recall falls inside strips, some run from each prediction justifie
     answers.append(tie(0.8 + from_thousandths(i), right, right + wrong))
   }
 
-  ties = pools.by_prediction(answers)
+  ties = pools.by_prediction(by_rising_prediction(answers))
   band = band_of(answers, 1)
   for at, own in ties {
     strip = band.first_where(strip => own.to <= strip.to) else panic("a prediction has a strip")
@@ -312,8 +312,7 @@ test "where true recall falls inside a strip, it holds the closest rising curve 
   truths = each([80, 80, 5], [50, 100, 10], [10, 90, 20], [100, 10, 55])  // in percent
   others = tie(0.3, 5000, 10_000)
   predictions = List.filled_by(3, i => 0.8 + Fraction.units(i))
-  closest =
-    pools.fit(others + [0, 1, 2].flat_map(i => tie(predictions[i], truths[i] * 40 / 100, 40)))
+  closest = fit_of(others + [0, 1, 2].flat_map(i => tie(predictions[i], truths[i] * 40 / 100, 40)))
   var rng = random.new(1), misses = 0
   for study in 0..200 {
     answers = others + List.filled_by(120, i => {

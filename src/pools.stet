@@ -1,5 +1,7 @@
 // Pools neighboring predictions until observed success rises from each pool to the next. This is
 // isotonic regression, by the pool-adjacent-violators algorithm, in exact arithmetic.
+import ./sorted_answers { are_sorted }
+
 part pools_lemmas
 
 // Fifteen places are as many as a spreadsheet or a float holds reliably.
@@ -110,16 +112,16 @@ pub spec fn are_finest(pools: [Pool], answers: [Answer]) -> Bool {
 
 // Returns a pool for each distinct prediction, in order.
 pub fn by_prediction(answers: [Answer]) -> List<Pool> {
+  proved require are_sorted(answers)
   claim divides(result, answers)
   claim every tie in result { tie.from == tie.to }
 
-  sorted = answers.sorted_by(answer => answer.predicted)
   var pools = List<Pool>()
-  for at, answer in sorted {
-    invariant divides(pools, sorted[..at])
+  for at, answer in answers {
+    invariant divides(pools, answers[..at])
     invariant every pool in pools { pool.from == pool.to }
     invariant if at > 0 {
-      pools.size > 0 and pools[pools.size - 1].to == sorted[at - 1].predicted
+      pools.size > 0 and pools[pools.size - 1].to == answers[at - 1].predicted
     }
 
     invariant if at == 0 { pools.size == 0 }
@@ -139,6 +141,7 @@ pub fn by_prediction(answers: [Answer]) -> List<Pool> {
 
 // Returns the steps of the fitted curve, in order.
 pub fn fit(answers: [Answer]) -> List<Pool> {
+  proved require are_sorted(answers)
   claim divides(result, answers)
   claim rises(result)
   claim are_finest(result, answers)

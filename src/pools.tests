@@ -1,4 +1,4 @@
-import ./samples { Tenths, from_tenths }
+import ./samples { Tenths, fit_of, from_tenths }
 
 fn pool(from: Chance, to: Chance, right: Size, count: Size) -> Pool {
   Pool { from, to, count, right }
@@ -7,20 +7,20 @@ fn pool(from: Chance, to: Chance, right: Size, count: Size) -> Pool {
 fn right(predicted: Chance) -> Answer { Answer { predicted, is_right: true } }
 fn wrong(predicted: Chance) -> Answer { Answer { predicted, is_right: false } }
 
-test "no answers make no pools" { expect fit([]).is_empty() }
+test "no answers make no pools" { expect fit_of([]).is_empty() }
 
 test "a tie stays together, though splitting it would give a rising curve" {
-  expect fit([wrong(0.5), right(0.5)]) == [pool(0.5, 0.5, 1, 2)]
+  expect fit_of([wrong(0.5), right(0.5)]) == [pool(0.5, 0.5, 1, 2)]
 }
 
 test "neighbors that do equally well share a pool" {
-  expect fit([right(0.9), wrong(0.1), right(0.8), wrong(0.2)])
+  expect fit_of([right(0.9), wrong(0.1), right(0.8), wrong(0.2)])
     == [pool(0.1, 0.2, 0, 2), pool(0.8, 0.9, 2, 2)]
 }
 
 test "one late fall can undo several earlier pools" {
   answers = [wrong(0), right(0), right(0.5), wrong(1), wrong(1), wrong(1)]
-  expect fit(answers) == [pool(0, 1, 2, 6)]
+  expect fit_of(answers) == [pool(0, 1, 2, 6)]
 }
 
 // The textbook formula for the closest rising curve, which pools nothing: at a prediction, it's the
@@ -41,7 +41,7 @@ fn model_curve(rows: [(Tenths, Bool)], at: Tenths) -> F64 {
 }
 
 fn expect_the_model(rows: [(Tenths, Bool)]) {
-  pools = fit(rows.map(row => Answer { predicted: from_tenths(row.0), is_right: row.1 }))
+  pools = fit_of(rows.map(row => Answer { predicted: from_tenths(row.0), is_right: row.1 }))
   expect pools.sum(pool => pool.count) == rows.size
   for (tenths, _) in rows {
     [home] = pools.filter(pool => pool.from <= from_tenths(tenths) <= pool.to)

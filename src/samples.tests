@@ -2,7 +2,7 @@
 import ./band { Band, Sampling }
 import ./calibration { Calibration }
 import ./joining { MinPool }
-import ./pools { Answer, Chance, Fraction, whole }
+import ./pools { Answer, Chance, Fraction, Pool, whole }
 import ./reviews { Days, Review }
 
 // A number of right or wrong answers.
@@ -41,8 +41,17 @@ pub fn repeated(predicted: Chance, right: Size, count: Size, days: Days = 1.0) -
 // This has far fewer redraws than the command makes, so that a test can find hundreds of bands.
 pub fn quick_sampling(seed: Int = 1) -> Sampling { Sampling { seed, redraws: 400 } }
 
+// Pools and bands need sorted answers. Unlike the command, this leaves the right and wrong answers
+// of a tie as they came, so that tests try every order that's allowed.
+pub fn by_rising_prediction(answers: [Answer]) -> List<Answer> {
+  answers.sorted_by(answer => answer.predicted)
+}
+
+pub fn fit_of(answers: [Answer]) -> List<Pool> { pools.fit(by_rising_prediction(answers)) }
+
 pub fn band_of(answers: [Answer], seed: Int = 1) -> Band {
-  band.around(pools.fit(answers), answers, quick_sampling(seed))
+  sorted = by_rising_prediction(answers)
+  band.around(pools.fit(sorted), sorted, quick_sampling(seed))
 }
 
 pub fn findings_of(all: [Review], min_pool: MinPool = 1) -> Calibration {

@@ -1,6 +1,7 @@
 // Cuts the predictions into thin slices, and counts the answers that bound the true curve in each.
 import ./bounds { Tally }
 import ./pools { Answer, Chance, Fraction, Pool }
+import ./sorted_answers { are_sorted }
 
 // A slice spans at most half a percent, which is as fine as a chart can show. Where predictions are
 // crowded, it also ends once it has a fiftieth of the answers.
@@ -152,6 +153,7 @@ pub spec fn hides_none(from: Chance, to: Chance, answers: [Answer]) -> Bool {
 }
 
 pub fn cut(answers: [Answer]) -> List<Slice> {
+  proved require are_sorted(answers)
   claim every i in 1..result.size { result[i - 1].to < result[i].from }
   claim every answer in answers {
     any slice in result { slice.from <= answer.predicted <= slice.to }
@@ -167,7 +169,7 @@ pub fn cut(answers: [Answer]) -> List<Slice> {
   claim every at in 0..result.size { is_counted(at, result, answers) }
 
   ties = pools.by_prediction(answers)
-  spans = spans_of(ties, answers.map(answer => answer.predicted).sorted())
+  spans = spans_of(ties, answers.map(answer => answer.predicted))
   slices = List.filled_by(spans.size, at => slice_at(at, spans, ties))
   prove every i, tie in ties {
     any slice in slices { slice.from <= tie.from <= slice.to }

@@ -1,5 +1,11 @@
 // Spares the low end of a range, where the band was only dragged under the diagonal by poor answers
 // at higher predictions.
+//
+// - A run is a longest stretch of neighboring strips that are all below the diagonal.
+// - A low end is a run's first strip, or its first two together, and so on.
+// - A low end is passable if its answers, taken together, aren't clearly short.
+// - A strip is excused if it's in a passable low end, and so in its run's longest one.
+// - A strip is spared if it's excused, unless its own answers are far short.
 import ./band { Band, Strip }
 import ./pools { Answer }
 import ./shortfall { Shortfall }
@@ -15,7 +21,7 @@ spec fn is_low_end(first: Int, last: Int, strips: [Strip]) -> Bool {
     and (every at in first..last + 1 { strips[at].high < strips[at].from })
 }
 
-// Some low end that begins at `first` and takes in `at` isn't clearly short.
+// Some low end that begins at `first` and takes in `at` is passable.
 spec fn is_excused(first: Int, at: Int, strips: [Strip], answers: [Answer]) -> Bool {
   any last in at..strips.size {
     is_low_end(first, last, strips)
@@ -37,7 +43,28 @@ pub spec fn is_fair(strips: [Strip], answers: [Answer]) -> Bool {
     })
 }
 
-// Says of each strip whether it closes a low end that isn't clearly short.
+// `ends` says of each strip so far whether a passable low end stops there.
+spec fn are_passable_ends(ends: [Bool], strips: [Strip], answers: [Answer]) -> Bool {
+  ends.size <= strips.size and every last in 0..ends.size {
+    (strips[last].high < strips[last].from or not ends[last]) and every first in 0..last + 1 {
+      if is_low_end(first, last, strips) {
+        ends[last] == not shortfall.is_clear_between(answers, strips[first].from, strips[last].to)
+      }
+    }
+  }
+}
+
+// A strip is excused if a passable low end stops there, or if its run goes on to an excused strip.
+spec fn follow_from_ends(excused: [Bool], ends: [Bool], strips: [Strip]) -> Bool {
+  ends.size == strips.size
+    and excused.size == strips.size + 1
+    and not excused[strips.size]
+    and every i in 0..strips.size {
+      excused[i] == (ends[i] or (excused[i + 1] and strips[i].high < strips[i].from))
+    }
+}
+
+// Says of each strip whether it's the last of a passable low end.
 fn passable_ends(strips: Band, answers: [Answer]) -> List<Bool> {
   proved require are_sorted(answers) and band.covers(strips, answers)
   claim result.size == strips.size
@@ -72,6 +99,26 @@ fn passable_ends(strips: Band, answers: [Answer]) -> List<Bool> {
   ends
 }
 
+// Says of each strip whether it's excused. A passable low end excuses all the strips before its
+// last one too, so this works down each run from the top. It starts from an extra false, past the
+// band.
+fn excused_strips(strips: Band, ends: [Bool]) -> List<Bool> {
+  proved require ends.size == strips.size
+  claim follow_from_ends(result, ends, strips)
+
+  var excused = List.filled(strips.size + 1, false)
+  for at in reverse 0..strips.size {
+    invariant not excused[strips.size]
+    invariant every i in at..strips.size {
+      excused[i] == (ends[i] or (excused[i + 1] and strips[i].high < strips[i].from))
+    }
+
+    excused[at] = ends[at] or (excused[at + 1] and verdict.is_below_diagonal(strips[at]))
+  }
+
+  excused
+}
+
 fn is_far_short(strip: Strip, answers: [Answer]) -> Bool {
   proved require are_sorted(answers)
   claim result == shortfall.is_far_between(answers, strip.from, strip.to)
@@ -81,8 +128,8 @@ fn is_far_short(strip: Strip, answers: [Answer]) -> Bool {
   own.is_far()
 }
 
-// In each run of strips below the diagonal, spares the longest low end that isn't clearly short,
-// but for its far short strips. Otherwise many honest answers could cover for a few that failed.
+// Spares each run's longest passable low end, but for its far short strips. Otherwise many honest
+// answers could cover for a few that failed.
 pub fn spare(strips: Band, answers: [Answer]) -> Band {
   proved require are_sorted(answers) and band.covers(strips, answers)
   claim is_fair(result, answers)
@@ -90,20 +137,11 @@ pub fn spare(strips: Band, answers: [Answer]) -> Band {
   claim every at, strip in result { strip == Strip { ..strips[at], is_spared: strip.is_spared } }
 
   ends = passable_ends(strips, answers)
-  var marks = List.filled(strips.size + 1, false)
-  for at in reverse 0..strips.size {
-    invariant not marks[strips.size]
-    invariant every i in at..strips.size {
-      marks[i] == (ends[i] or (marks[i + 1] and strips[i].high < strips[i].from))
-    }
-
-    marks[at] = ends[at] or (marks[at + 1] and verdict.is_below_diagonal(strips[at]))
-  }
-
+  excused = excused_strips(strips, ends)
   spared = List.filled_by(strips.size, at => {
-    Strip { ..strips[at], is_spared: marks[at] and not is_far_short(strips[at], answers) }
+    Strip { ..strips[at], is_spared: excused[at] and not is_far_short(strips[at], answers) }
   })
 
-  proof marking_is_fair(spared, marks, ends, answers)
+  proof sparing_the_excused_is_fair(spared, excused, ends, answers)
   spared
 }

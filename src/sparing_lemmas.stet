@@ -1,59 +1,44 @@
 // The reasons why sparing is fair, and why what it leaves did worse than predicted.
 part of sparing
 
-spec fn are_passable_ends(ends: [Bool], strips: [Strip], answers: [Answer]) -> Bool {
-  ends.size <= strips.size and every last in 0..ends.size {
-    (strips[last].high < strips[last].from or not ends[last]) and every first in 0..last + 1 {
-      if is_low_end(first, last, strips) {
-        ends[last] == not shortfall.is_clear_between(answers, strips[first].from, strips[last].to)
-      }
-    }
-  }
-}
-
-// A strip is marked if it closes such a low end, or goes on a run whose next strip is marked.
-spec fn are_marks(marks: [Bool], ends: [Bool], strips: [Strip]) -> Bool {
-  ends.size == strips.size
-    and marks.size == strips.size + 1
-    and not marks[strips.size]
-    and every i in 0..strips.size {
-      marks[i] == (ends[i] or (marks[i + 1] and strips[i].high < strips[i].from))
-    }
-}
-
-proof fn a_mark_is_an_excuse(
-  marks: [Bool],
+proof fn working_down_finds_the_excused(
+  excused: [Bool],
   ends: [Bool],
   strips: [Strip],
   answers: [Answer],
   first: Int,
   at: Int,
 ) {
-  require are_passable_ends(ends, strips, answers), are_marks(marks, ends, strips)
+  require are_passable_ends(ends, strips, answers), follow_from_ends(excused, ends, strips)
   require is_low_end(first, at, strips)
-  claim marks[at] == is_excused(first, at, strips, answers)
+  claim excused[at] == is_excused(first, at, strips, answers)
   decreases strips.size - at
 
   if is_low_end(first, at + 1, strips) {
-    a_mark_is_an_excuse(marks, ends, strips, answers, first, at + 1)
+    working_down_finds_the_excused(excused, ends, strips, answers, first, at + 1)
   }
 }
 
-proof fn marking_is_fair(strips: [Strip], marks: [Bool], ends: [Bool], answers: [Answer]) {
-  require are_passable_ends(ends, strips, answers), are_marks(marks, ends, strips)
+proof fn sparing_the_excused_is_fair(
+  strips: [Strip],
+  excused: [Bool],
+  ends: [Bool],
+  answers: [Answer],
+) {
+  require are_passable_ends(ends, strips, answers), follow_from_ends(excused, ends, strips)
   require every at, strip in strips {
-    strip.is_spared == (marks[at] and not shortfall.is_far_between(answers, strip.from, strip.to))
+    strip.is_spared == (excused[at] and not shortfall.is_far_between(answers, strip.from, strip.to))
   }
 
   claim is_fair(strips, answers)
 
   prove every first in 0..strips.size {
     every at in first..strips.size {
-      if is_low_end(first, at, strips) { marks[at] == is_excused(first, at, strips, answers) }
+      if is_low_end(first, at, strips) { excused[at] == is_excused(first, at, strips, answers) }
     }
   } by {
     if is_low_end(first, at, strips) {
-      a_mark_is_an_excuse(marks, ends, strips, answers, first, at)
+      working_down_finds_the_excused(excused, ends, strips, answers, first, at)
     }
   }
 }

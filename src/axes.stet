@@ -5,21 +5,21 @@ import ./views { View }
 const notch: Fraction = 0.05
 
 // An axis from `low` to `high` holds the ideal, and the height of each pool that's in view.
-spec fn holds(low: Fraction, high: Fraction, view: View, curve: [Pool]) -> Bool {
-  low <= view.from and view.to <= high and every pool in curve {
+spec fn holds(low: Fraction, high: Fraction, view: View, shown: [Pool]) -> Bool {
+  low <= view.from and view.to <= high and every pool in shown {
     if pool.from <= view.to and view.from <= pool.to { low <= pool.recalled() <= high }
   }
 }
 
 // The narrowest axis between multiples of 5% that does.
-pub fn vertical(view: View, curve: [Pool]) -> View {
+pub fn vertical(view: View, shown: [Pool]) -> View {
   claim result.from % 0.05 == 0 and result.to % 0.05 == 0
-  claim holds(result.from, result.to, view, curve)
-  claim not holds(result.from + 0.05, result.to, view, curve)
-  claim not holds(result.from, result.to - 0.05, view, curve)
+  claim holds(result.from, result.to, view, shown)
+  claim not holds(result.from + 0.05, result.to, view, shown)
+  claim not holds(result.from, result.to - 0.05, view, shown)
 
   var low = view.from, high = view.to
-  for pool in curve {
+  for pool in shown {
     if view.meets(pool.from, pool.to) {
       low = min(low, pool.recalled())
       high = max(high, pool.recalled())

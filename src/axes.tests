@@ -4,7 +4,7 @@ import ./wording
 fn pool(from: Chance, to: Chance, right: Size) -> Pool { Pool { from, to, count: 1000, right } }
 
 test "the vertical axis holds the ideal and the pools in view, even one that only touches it" {
-  curve = [pool(0.1, 0.3, 120), pool(0.4, 0.6, 350), pool(0.8, 0.8, 851), pool(0.9, 1, 1000)]
+  shown = [pool(0.1, 0.3, 120), pool(0.4, 0.6, 350), pool(0.8, 0.8, 851), pool(0.9, 1, 1000)]
   cases: List<(Chance, Chance, Chance, Chance)> = [
     (0, 1, 0, 1),
     (0.3, 0.35, 0.1, 0.35),
@@ -14,7 +14,7 @@ test "the vertical axis holds the ideal and the pools in view, even one that onl
     (0.66, 0.799999999999999, 0.65, 0.8),
   ]
   (from, to, low, high) = each(cases)
-  expect vertical(View { from, to }, curve) == View { from: low, to: high }
+  expect vertical(View { from, to }, shown) == View { from: low, to: high }
 }
 
 fn labels(from: Chance, to: Chance) -> Text {

@@ -21,13 +21,13 @@ pub type Band = List<Strip> where every i in 1..it.size { it[i - 1].to < it[i].f
 pub data Sampling { seed: Int, redraws: Size = 10_000 } where redraws >= 1
 
 // `predicted` is one of the predictions that the curve was fitted to.
-fn height_at(predicted: Chance, curve: [Pool]) -> Chance {
-  proved require pools.are_in_order(curve)
-  claim every pool in curve {
+fn height_at(predicted: Chance, fit: [Pool]) -> Chance {
+  proved require pools.are_in_order(fit)
+  claim every pool in fit {
     if pool.from <= predicted <= pool.to { result == pool.recalled() }
   }
 
-  curve[curve.partition_point(pool => pool.to < predicted)].recalled()
+  fit[fit.partition_point(pool => pool.to < predicted)].recalled()
 }
 
 fn heights_of(evidence: [Evidence], allowed: F64) -> List<Chance> {
@@ -78,9 +78,9 @@ pub spec fn isolates_common(strips: [Strip], answers: [Answer]) -> Bool {
 }
 
 // Each strip holds the height of every pool that it meets, and `fitted` is the last of those.
-pub spec fn holds_curve(strips: [Strip], curve: [Pool]) -> Bool {
+pub spec fn holds_curve(strips: [Strip], fit: [Pool]) -> Bool {
   every strip in strips {
-    every pool in curve {
+    every pool in fit {
       if pool.from <= strip.to and strip.from <= pool.to {
         strip.low <= pool.recalled() <= strip.fitted
           and if strip.to <= pool.to { strip.fitted == pool.recalled() }
@@ -90,6 +90,7 @@ pub spec fn holds_curve(strips: [Strip], curve: [Pool]) -> Bool {
 }
 
 // Each strip reaches above and below every pool that it meets, unless both are at 100% or 0%.
+// `curve` may be the fit or the pools that are shown.
 pub spec fn leaves_room(strips: [Strip], curve: [Pool]) -> Bool {
   every strip in strips {
     every pool in curve {
@@ -118,26 +119,24 @@ fn has_room(strip: Strip, start: Chance) -> Bool {
   (strip.low < start or strip.low == 0) and (strip.fitted < strip.high or strip.high == 1)
 }
 
-pub fn around(curve: [Pool], answers: [Answer], sampling: Sampling) -> Band {
+pub fn around(fit: [Pool], answers: [Answer], sampling: Sampling) -> Band {
   proved require are_sorted(answers)
-  proved require pools.divides(curve, answers) and pools.never_falls(curve)
+  proved require pools.divides(fit, answers) and pools.never_falls(fit)
   claim covers(result, answers)
   claim isolates_common(result, answers)
-  claim holds_curve(result, curve)
-  claim leaves_room(result, curve)
+  claim holds_curve(result, fit)
+  claim leaves_room(result, fit)
 
   cuts = slices.cut(answers)
   lows = floor_of(cuts, sampling)
   highs = ceiling_of(cuts, sampling)
   List.filled_by(cuts.size, i => {
     Slice { from, to, .. } = cuts[i]
-    strip = Strip { from, to, low: lows[i], fitted: height_at(to, curve), high: highs[i] }
+    strip = Strip { from, to, low: lows[i], fitted: height_at(to, fit), high: highs[i] }
 
     // Every run from a pool's first prediction does as well as the pool, so its limit is higher.
     // Moving an edge onto the curve here would only hide a bug in the limits.
-    if not has_room(strip, height_at(from, curve)) {
-      panic("the limits leave room around the curve")
-    }
+    if not has_room(strip, height_at(from, fit)) { panic("the limits leave room around the curve") }
 
     strip
   })

@@ -192,9 +192,9 @@ test "however the answers rise and fall, both edges leave room for luck" (scores
   }
 
   count = answers.size
-  curve = fit_of(answers)
+  fit = fit_of(answers)
   for strip in band_of(answers, 1) {
-    pool = curve.first_where(pool => strip.to <= pool.to) else panic("a strip has a pool")
+    pool = fit.first_where(pool => strip.to <= pool.to) else panic("a strip has a pool")
     var as_few = 0.0, as_many = 0.0
     for right in 0..=count {
       lead = right * pool.count - pool.right * count

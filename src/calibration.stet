@@ -14,17 +14,17 @@ pub type Gap = short | long
 pub type Panel {
   pub readonly answers: List<Answer>,
   pub readonly fit: List<Pool>,    // The band and the ranges come from these.
-  pub readonly pools: List<Pool>,  // These are shown: the fit's pools, with small ones joined.
+  pub readonly shown: List<Pool>,  // These are the fit's pools, with small ones joined.
   pub readonly band: Band,
   pub readonly overconfident: List<Range>,
 }
   claim are_sorted(@answers)
-  claim pools.rises(@fit) and pools.rises(@pools)
-  claim pools.never_falls(@fit) and pools.never_falls(@pools)
-  claim joining.are_made_of(@pools, @fit)
+  claim pools.rises(@fit) and pools.rises(@shown)
+  claim pools.never_falls(@fit) and pools.never_falls(@shown)
+  claim joining.are_made_of(@shown, @fit)
   claim band.covers(@band, @answers)
   claim band.holds_curve(@band, @fit)
-  claim band.leaves_room(@band, @fit) and band.leaves_room(@band, @pools)
+  claim band.leaves_room(@band, @fit) and band.leaves_room(@band, @shown)
   claim verdict.is_justified(@overconfident, @band)
   claim verdict.is_complete(@overconfident, @band)
   claim verdict.are_longest(@overconfident, @band)
@@ -39,7 +39,7 @@ pub type Calibration {
 
 // These are the findings for exactly these answers.
 spec fn Panel.describes(self, answers: [Answer]) -> Bool {
-  pools.divides(@pools, answers)
+  pools.divides(@shown, answers)
     and pools.divides(@fit, answers)
     and pools.are_finest(@fit, answers)
     and band.covers(@band, answers)
@@ -49,8 +49,8 @@ spec fn Panel.describes(self, answers: [Answer]) -> Bool {
 
 // A pool stays small only where the band has no room for a join. If none was small, none is joined.
 spec fn Panel.is_joined_to(self, min_pool: Int) -> Bool {
-  joining.are_settled(@pools, min_pool, @band)
-    and if @fit.all(pool => pool.count >= min_pool) { @pools == @fit }
+  joining.are_settled(@shown, min_pool, @band)
+    and if @fit.all(pool => pool.count >= min_pool) { @shown == @fit }
 }
 
 spec fn blames_none_that_was_met(ranges: [Range], curve: [Pool], answers: [Answer]) -> Bool {
@@ -83,7 +83,7 @@ fn Panel.new(take answers: List<Answer>, sampling: Sampling, min_pool: MinPool =
   // No prediction is called overconfident if the learners in its pool did as well as it said,
   // before small pools are joined or after.
   claim blames_none_that_was_met(result.overconfident, result.fit, answers)
-  claim blames_none_that_was_met(result.overconfident, result.pools, answers)
+  claim blames_none_that_was_met(result.overconfident, result.shown, answers)
 
   // A range's own answers did worse than predicted. So did those of its first strip, its first two
   // and so on, so a poor high end can't get an honest low end blamed.
@@ -107,19 +107,19 @@ fn Panel.new(take answers: List<Answer>, sampling: Sampling, min_pool: MinPool =
     }
   }
 
-  curve = pools.fit(answers)
-  proof pools.a_rising_curve_never_falls(curve)
-  strips = sparing.spare(band.around(curve, answers, sampling), answers)
+  fit = pools.fit(answers)
+  proof pools.a_rising_curve_never_falls(fit)
+  strips = sparing.spare(band.around(fit, answers, sampling), answers)
   overconfident = verdict.overconfident(strips)
   proof sparing.ranges_did_worse(overconfident, strips, answers)
   proof sparing.blame_is_earned(strips, answers)
-  shown = joining.join_small(curve, min_pool, strips)
+  shown = joining.join_small(fit, min_pool, strips)
   proof pools.a_rising_curve_never_falls(shown)
   proof a_curve_in_the_band_is_not_blamed(overconfident, shown, strips, answers)
-  Panel { answers, fit: curve, pools: shown, band: strips, overconfident }
+  Panel { answers, fit, shown, band: strips, overconfident }
 }
 
-pub fn Panel.answer_count(self) -> Int { @pools.sum(pool => pool.count) }
+pub fn Panel.answer_count(self) -> Int { @shown.sum(pool => pool.count) }
 
 spec fn short_answers(all: [Review], long_from: Days) -> [Answer] {
   all.filter(review => review.days < long_from).map(review => review.answer)

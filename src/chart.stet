@@ -52,7 +52,7 @@ fn settings(findings: Calibration) -> Text {
 pub fn draw(findings: Calibration, view: View) -> Text {
   frame = Frame {
     across: view,
-    up: axes.vertical(view, findings.short.pools + findings.long.pools),
+    up: axes.vertical(view, findings.short.shown + findings.long.shown),
   }
 
   short_layout = Layout(findings.short, view)

@@ -83,9 +83,9 @@ fn expect_a_true_picture(all: [Review], min_pool: MinPool = 1) {
   // Each end of a pool is drawn at its height, within its strip, and at the strip's end if that's
   // where it is. So the curve can't leave the band.
   curve = shapes(svg, `class="curve"`)[0]
-  expect curve.size == 2 * panel.pools.size
+  expect curve.size == 2 * panel.shown.size
   expect curve.map(at => at.0).is_sorted() and curve.map(at => at.1).is_sorted()
-  for i, pool in panel.pools {
+  for i, pool in panel.shown {
     var left = F64(pool.from), right = F64(pool.to)
     for at, strip in panel.band {
       if strip.from == pool.from { left = top[2 * at].0 }
@@ -165,7 +165,7 @@ test "small pools are drawn joined, and the band, the shading, the sizes and the
   expect_a_true_picture(all, least)
 
   (joined, _) = panels(all, views.everything, least)
-  expect joined.count(`class="pool"`) == findings_of(all, least).short.pools.size
+  expect joined.count(`class="pool"`) == findings_of(all, least).short.shown.size
   expect apart_from_pools(joined) == apart_from_pools(panels(all).0)
 }
 

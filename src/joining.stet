@@ -33,9 +33,9 @@ fn next_move(below: Pool?, pool: Pool, above: Pool?, least: MinPool, strips: [St
 }
 
 // Each pool begins where one of the fit's begins, and ends where one ends.
-pub spec fn are_made_of(shown: [Pool], curve: [Pool]) -> Bool {
+pub spec fn are_made_of(shown: [Pool], fit: [Pool]) -> Bool {
   every pool in shown {
-    curve.any(first => first.from == pool.from) and curve.any(last => last.to == pool.to)
+    fit.any(first => first.from == pool.from) and fit.any(last => last.to == pool.to)
   }
 }
 
@@ -49,41 +49,41 @@ pub spec fn are_settled(shown: [Pool], least: Int, strips: [Strip]) -> Bool {
 }
 
 // Keeps joining the lowest small pool that can be joined, to the closer neighbor that it can join.
-pub fn join_small(curve: [Pool], least: MinPool, strips: [Strip]) -> List<Pool> {
-  claim pools.stands_for(result, curve)
-  claim are_made_of(result, curve)
-  claim if band.leaves_room(strips, curve) { band.leaves_room(strips, result) }
+pub fn join_small(fit: [Pool], least: MinPool, strips: [Strip]) -> List<Pool> {
+  claim pools.stands_for(result, fit)
+  claim are_made_of(result, fit)
+  claim if band.leaves_room(strips, fit) { band.leaves_room(strips, result) }
   claim are_settled(result, least, strips)
-  claim if curve.all(pool => pool.count >= least) { result == curve }
+  claim if fit.all(pool => pool.count >= least) { result == fit }
 
   var done = List<Pool>(), next = 0
-  while next < curve.size {
-    invariant if curve.all(pool => pool.count >= least) { done == curve[..next] }
+  while next < fit.size {
+    invariant if fit.all(pool => pool.count >= least) { done == fit[..next] }
 
-    var pool = curve[next]
+    var pool = fit[next]
     next += 1
     loop {
-      invariant pools.stands_for(done + [pool] + curve[next..], curve)
-      invariant are_made_of(done, curve) and are_made_of([pool], curve)
-      invariant if band.leaves_room(strips, curve) {
+      invariant pools.stands_for(done + [pool] + fit[next..], fit)
+      invariant are_made_of(done, fit) and are_made_of([pool], fit)
+      invariant if band.leaves_room(strips, fit) {
         band.leaves_room(strips, done) and band.leaves_room(strips, [pool])
       }
 
       invariant are_settled(done, least, strips)
-      invariant if curve.all(given => given.count >= least) { done + [pool] == curve[..next] }
+      invariant if fit.all(given => given.count >= least) { done + [pool] == fit[..next] }
 
       var low = pool, high = pool
-      match next_move(done.last(), pool, curve.get(next), least, strips) {
+      match next_move(done.last(), pool, fit.get(next), least, strips) {
         :join_below => low = done.pop() else panic("there's a pool below")
         :join_above => {
-          high = curve[next]
+          high = fit[next]
           next += 1
         }
         :pass => break
       }
 
       pool = low.joined(high)
-      proof pools.joining_stands_for(curve, done, low, high, curve[next..], pool)
+      proof pools.joining_stands_for(fit, done, low, high, fit[next..], pool)
     }
 
     done.push(pool)

@@ -9,8 +9,8 @@ fn answers_of(scores: [(Int, Int)]) -> List<Answer> {
   answers
 }
 
-fn scores_of(curve: [Pool]) -> List<(Int, Int)> {
-  curve.map(pool => (Int(pool.right), Int(pool.count)))
+fn scores_of(fit: [Pool]) -> List<(Int, Int)> {
+  fit.map(pool => (Int(pool.right), Int(pool.count)))
 }
 
 fn without_band(scores: [(Int, Int)], least: MinPool) -> List<(Int, Int)> {
@@ -47,7 +47,7 @@ test "a pool isn't joined where the curve would leave the band, above or below" 
 }
 
 test "a pool isn't joined where the curve would touch the band's edge" {
-  curve = pools.fit(answers_of([(0, 1), (3, 3)]))
+  fit = pools.fit(answers_of([(0, 1), (3, 3)]))
   strip = Strip {
     from: 0.01,
     to: 0.02,
@@ -56,24 +56,24 @@ test "a pool isn't joined where the curve would touch the band's edge" {
     high: 0.750000000000001,
   }
 
-  expect join_small(curve, 2, [strip]).size == 1
-  expect join_small(curve, 2, [each(Strip { ..strip, low: 0.75 }, Strip { ..strip, high: 0.75 })])
-    == curve
+  expect join_small(fit, 2, [strip]).size == 1
+  expect join_small(fit, 2, [each(Strip { ..strip, low: 0.75 }, Strip { ..strip, high: 0.75 })])
+    == fit
 }
 
 test "a small pool takes the farther neighbor if it can't join the closer one" {
   scores = [(40, 100), (9, 15), (7500, 10_000)]
-  curve = pools.fit(answers_of(scores))
+  fit = pools.fit(answers_of(scores))
   strip = Strip { from: 0.02, to: 0.02, low: 0.3, fitted: 0.6, high: 0.7 }
   expect without_band(scores, 20) == [(40, 100), (7509, 10_015)]
-  expect scores_of(join_small(curve, 20, [strip])) == [(49, 115), (7500, 10_000)]
+  expect scores_of(join_small(fit, 20, [strip])) == [(49, 115), (7500, 10_000)]
 }
 
 test "a small pool that had to stay is joined once its neighbor has changed" {
-  curve = pools.fit(answers_of([(0, 4), (2, 4), (60, 100)]))
+  fit = pools.fit(answers_of([(0, 4), (2, 4), (60, 100)]))
   strip = Strip { from: 0.02, to: 0.02, low: 0.3, fitted: 0.5, high: 0.7 }
-  expect join_small(curve[..2], 5, [strip]) == curve[..2]
-  expect scores_of(join_small(curve, 5, [strip])) == [(62, 108)]
+  expect join_small(fit[..2], 5, [strip]) == fit[..2]
+  expect scores_of(join_small(fit, 5, [strip])) == [(62, 108)]
 }
 
 // The slow model follows "Joining small pools" in README.md, and starts from the lowest pool after
@@ -89,17 +89,17 @@ fn is_inside(pool: Pool, strips: [Strip]) -> Bool {
 }
 
 // Returns the position of the lower pool of the next pair to join.
-fn model_pair(curve: [Pool], least: Int, strips: [Strip]) -> Int? {
-  for at, pool in curve {
+fn model_pair(fit: [Pool], least: Int, strips: [Strip]) -> Int? {
+  for at, pool in fit {
     if pool.count >= least { continue }
     pairs = [at - 1, at].filter(first => {
-      0 <= first < curve.size - 1 and is_inside(model_pool(curve[first], curve[first + 1]), strips)
+      0 <= first < fit.size - 1 and is_inside(model_pool(fit[first], fit[first + 1]), strips)
     })
 
     if pairs.size == 1 { return pairs[0] }
     if pairs.size == 2 {
-      scale = curve[at - 1].count * pool.count * curve[at + 1].count
-      recalls = curve[at - 1..at + 2].map(near => near.right * scale / near.count)
+      scale = fit[at - 1].count * pool.count * fit[at + 1].count
+      recalls = fit[at - 1..at + 2].map(near => near.right * scale / near.count)
       return if (recalls[0] - recalls[1]).abs() <= (recalls[2] - recalls[1]).abs() {
         at - 1
       } else {
@@ -111,8 +111,8 @@ fn model_pair(curve: [Pool], least: Int, strips: [Strip]) -> Int? {
   none
 }
 
-fn model(curve: [Pool], least: Int, strips: [Strip]) -> List<Pool> {
-  var shown = copy curve
+fn model(fit: [Pool], least: Int, strips: [Strip]) -> List<Pool> {
+  var shown = copy fit
   while model_pair(shown, least, strips) is some(at) {
     shown[at] = model_pool(shown[at], shown[at + 1])
     _ = shown.remove(at + 1)
@@ -131,10 +131,10 @@ test "the joins are the model's, with the band and without, for every least size
     .filter(score => score.1 > 0)
     .sorted_by(score => F64(score.0) / F64(score.1))
   answers = answers_of(scores)
-  curve = pools.fit(answers)
+  fit = pools.fit(answers)
   strips = band_of(answers)
   for least in 1..=answers.size + 1 {
-    expect join_small(curve, least, []) == model(curve, least, [])
-    expect join_small(curve, least, strips) == model(curve, least, strips)
+    expect join_small(fit, least, []) == model(fit, least, [])
+    expect join_small(fit, least, strips) == model(fit, least, strips)
   }
 }

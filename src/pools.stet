@@ -80,10 +80,10 @@ pub spec fn rises(pools: [Pool]) -> Bool {
   }
 }
 
-// The pools that are shown count the same answers as the curve's, and rise if those do.
-pub spec fn stands_for(shown: [Pool], curve: [Pool]) -> Bool {
-  (if rises(curve) { rises(shown) }) and every answers: [Answer] {
-    if divides(curve, answers) { divides(shown, answers) }
+// The pools that are shown count the same answers as the fit's, and rise if those do.
+pub spec fn stands_for(shown: [Pool], fit: [Pool]) -> Bool {
+  (if rises(fit) { rises(shown) }) and every answers: [Answer] {
+    if divides(fit, answers) { divides(shown, answers) }
   }
 }
 
@@ -139,7 +139,7 @@ pub fn by_prediction(answers: [Answer]) -> List<Pool> {
   pools
 }
 
-// Returns the steps of the fitted curve, in order.
+// Returns the fit: the steps of the fitted curve, in order, before any small ones are joined.
 pub fn fit(answers: [Answer]) -> List<Pool> {
   proved require are_sorted(answers)
   claim divides(result, answers)

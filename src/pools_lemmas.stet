@@ -89,21 +89,21 @@ proof fn joining_rises(before: [Pool], low: Pool, high: Pool, after: [Pool], bot
 }
 
 pub proof fn joining_stands_for(
-  curve: [Pool],
+  fit: [Pool],
   before: [Pool],
   low: Pool,
   high: Pool,
   after: [Pool],
   both: Pool,
 ) {
-  require stands_for(before + [low, high] + after, curve), is_join_of(both, low, high)
-  claim stands_for(before + [both] + after, curve)
+  require stands_for(before + [low, high] + after, fit), is_join_of(both, low, high)
+  claim stands_for(before + [both] + after, fit)
 
-  if rises(curve) { joining_rises(before, low, high, after, both) }
+  if rises(fit) { joining_rises(before, low, high, after, both) }
   prove every answers: [Answer] {
-    if divides(curve, answers) { divides(before + [both] + after, answers) }
+    if divides(fit, answers) { divides(before + [both] + after, answers) }
   } by {
-    if divides(curve, answers) { joining_divides(before, low, high, after, both, answers) }
+    if divides(fit, answers) { joining_divides(before, low, high, after, both, answers) }
   }
 }
 

@@ -12,7 +12,7 @@ fn band_over(pool: Pool, panel: Panel) -> Text {
 
 fn pool_table(panel: Panel) -> Text {
   var rows: List<List<Text>> = [["predicted", "answers", "right", "recalled", "95% band"]]
-  for pool in panel.pools {
+  for pool in panel.shown {
     predicted = wording.range(pool.from, pool.to)
     recalled = wording.percent(pool.recalled())
     rows.push([predicted, "{pool.count}", "{pool.right}", recalled, band_over(pool, panel)])
@@ -24,7 +24,7 @@ fn pool_table(panel: Panel) -> Text {
 fn section(findings: Calibration, gap: Gap) -> Text {
   panel = findings.panel(gap)
   top = "{wording.heading(gap, findings.long_from)}\n{wording.totals(panel)}\n"
-  if panel.pools.is_empty() { return top }
+  if panel.shown.is_empty() { return top }
   "{top}{wording.verdict(panel)}\n\n{pool_table(panel)}"
 }
 

@@ -10,8 +10,8 @@ test "each pool's row has its counts, and the band's extremes over its predictio
 
   panel = findings_of(all).short
   rows = pool_table(panel).lines()[1..]
-  expect rows.size == panel.pools.size
-  for i, pool in panel.pools {
+  expect rows.size == panel.shown.size
+  for i, pool in panel.shown {
     own = all
       .map(review => review.answer)
       .filter(answer => pool.from <= answer.predicted <= pool.to)

@@ -36,8 +36,8 @@ pub fn counted(count: Int, noun: Str) -> Text {
 }
 
 pub fn totals(panel: Panel) -> Text {
-  if panel.pools.is_empty() { return "No answers" }
-  "{counted(panel.answer_count(), "answer")} in {counted(panel.pools.size, "pool")}"
+  if panel.shown.is_empty() { return "No answers" }
+  "{counted(panel.answer_count(), "answer")} in {counted(panel.shown.size, "pool")}"
 }
 
 // Finding no range doesn't show that the predictions are honest, since the band may just be wide.

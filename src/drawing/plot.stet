@@ -115,11 +115,11 @@ fn curve_step(pool: Pool, strips: [Strip], drawn: [Strip], frame: Frame) -> Text
 }
 
 fn fitted_curve(panel: Panel, drawn: [Strip], frame: Frame) -> Html {
-  points = panel.pools.map(pool => curve_step(pool, panel.band, drawn, frame)).join(" ")
+  points = panel.shown.map(pool => curve_step(pool, panel.band, drawn, frame)).join(" ")
   """
     <g fill="none" stroke="{curve_color}" stroke-linecap="round" stroke-linejoin="round">
     <polyline class="curve" points="{points}" stroke-width="{line_stroke}" clip-path="url(#frame)"/>
-    <g stroke-width="{pixels(pool_stroke)}">{panel.pools.map(pool => pool_mark(pool, frame))}</g>
+    <g stroke-width="{pixels(pool_stroke)}">{panel.shown.map(pool => pool_mark(pool, frame))}</g>
     </g>
     """
 }
@@ -127,7 +127,7 @@ fn fitted_curve(panel: Panel, drawn: [Strip], frame: Frame) -> Html {
 // `ranges` and `drawn.shaded` line up, since each has an item for each of the panel's overconfident
 // ranges, in order. `figures.of_ranges` and `Layout.new` claim that.
 pub fn draw(panel: Panel, gap: Gap, drawn: Layout, ranges: [Figures], frame: Frame) -> Html {
-  if panel.pools.is_empty() { return diagonal(frame) }
+  if panel.shown.is_empty() { return diagonal(frame) }
   color = if panel.overconfident.is_empty() { faint_ink } else { warning_color }
   shades = List.filled_by(drawn.shaded.size, at => {
     shading(captions.range_tooltip(ranges[at], panel.band), drawn.shaded[at], drawn.band, frame)

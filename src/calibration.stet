@@ -1,4 +1,4 @@
-// Works out all that the chart, the report and the summary show.
+// Works out all that the chart, the report and the summary show. `Panel.new` has the main steps.
 import ./band { Band, Sampling, Strip }
 import ./joining { MinPool }
 import ./pools { Answer, Pool }
@@ -7,6 +7,8 @@ import ./shortfall
 import ./sorted_answers { are_sorted, in_order }
 import ./sparing
 import ./verdict { Range }
+
+part calibration_lemmas
 
 pub type Gap = short | long
 
@@ -37,109 +39,29 @@ pub type Calibration {
   pub readonly long: Panel,
 }
 
-// These are the findings for exactly these answers.
-spec fn Panel.describes(self, answers: [Answer]) -> Bool {
-  pools.divides(@shown, answers)
-    and pools.divides(@fit, answers)
-    and pools.are_finest(@fit, answers)
-    and band.covers(@band, answers)
-    and band.isolates_common(@band, answers)
-    and sparing.is_fair(@band, answers)
-}
-
-// A pool stays small only where the band has no room for a join. If none was small, none is joined.
-spec fn Panel.is_joined_to(self, min_pool: Int) -> Bool {
-  joining.are_settled(@shown, min_pool, @band)
-    and if @fit.all(pool => pool.count >= min_pool) { @shown == @fit }
-}
-
-spec fn blames_none_that_was_met(ranges: [Range], curve: [Pool], answers: [Answer]) -> Bool {
-  every answer in answers {
-    every pool in curve {
-      if pool.from <= answer.predicted <= pool.to
-          and ranges.any(range => range.from <= answer.predicted <= range.to) {
-        pool.recalled() < answer.predicted
-      }
-    }
-  }
-}
-
-proof fn a_curve_in_the_band_is_not_blamed(
-  ranges: [Range],
-  curve: [Pool],
-  strips: [Strip],
-  answers: [Answer],
-) {
-  require band.covers(strips, answers), band.leaves_room(strips, curve)
-  require verdict.is_justified(ranges, strips)
-  claim blames_none_that_was_met(ranges, curve, answers)
-}
-
 fn Panel.new(take answers: List<Answer>, sampling: Sampling, min_pool: MinPool = 1) -> Panel {
   proved require are_sorted(answers)
   claim result.answers == answers and result.describes(answers)
   claim result.is_joined_to(min_pool)
-
-  // No prediction is called overconfident if the learners in its pool did as well as it said,
-  // before small pools are joined or after.
   claim blames_none_that_was_met(result.overconfident, result.fit, answers)
   claim blames_none_that_was_met(result.overconfident, result.shown, answers)
-
-  // A range's own answers did worse than predicted. So did those of its first strip, its first two
-  // and so on, so a poor high end can't get an honest low end blamed.
-  claim every range in result.overconfident {
-    every strip in result.band {
-      if range.from <= strip.to <= range.to { shortfall.between(answers, range.from, strip.to) > 0 }
-    }
-  }
-
-  // However poor the answers higher up, no strip is named without three wrong ones in or below it.
-  claim every range in result.overconfident {
-    every strip in result.band {
-      if range.from <= strip.to <= range.to { shortfall.wrong_up_to(answers, strip.to) >= 3 }
-    }
-  }
-
-  // A strip below the diagonal that plainly failed is named, however well its neighbors did.
-  claim every strip in result.band {
-    if strip.high < strip.from and shortfall.is_far_between(answers, strip.from, strip.to) {
-      any range in result.overconfident { range.from <= strip.from and strip.to <= range.to }
-    }
-  }
+  claim result.blames_only_shortfalls()
+  claim result.blames_none_for_a_few()
+  claim result.blames_all_far_short()
 
   fit = pools.fit(answers)
-  proof pools.a_rising_curve_never_falls(fit)
   strips = sparing.spare(band.around(fit, answers, sampling), answers)
   overconfident = verdict.overconfident(strips)
+  shown = joining.join_small(fit, min_pool, strips)
+
   proof sparing.ranges_did_worse(overconfident, strips, answers)
   proof sparing.blame_is_earned(strips, answers)
-  shown = joining.join_small(fit, min_pool, strips)
   proof pools.a_rising_curve_never_falls(shown)
   proof a_curve_in_the_band_is_not_blamed(overconfident, shown, strips, answers)
   Panel { answers, fit, shown, band: strips, overconfident }
 }
 
 pub fn Panel.answer_count(self) -> Int { @shown.sum(pool => pool.count) }
-
-spec fn short_answers(all: [Review], long_from: Days) -> [Answer] {
-  all.filter(review => review.days < long_from).map(review => review.answer)
-}
-
-spec fn long_answers(all: [Review], long_from: Days) -> [Answer] {
-  all.filter(review => review.days >= long_from).map(review => review.answer)
-}
-
-proof fn sides_add_up(all: [Review], long_from: Days) {
-  claim all.count(review => review.days < long_from) + all.count(review => review.days >= long_from)
-    == all.size
-}
-
-proof fn describes_any_order(panel: Panel, a: [Answer], b: [Answer]) {
-  require panel.describes(a), is_permutation(a, b)
-  claim panel.describes(b)
-
-  sparing.is_fair_in_any_order(panel.band, a, b)
-}
 
 pub fn Calibration.new(
   all: [Review],
@@ -181,6 +103,84 @@ pub fn Calibration.gap_of(self, review: Review) -> Gap {
   if review.days < @long_from { :short } else { :long }
 }
 
+// --- The terms that the claims use ---
+
+// These are the findings for exactly these answers.
+spec fn Panel.describes(self, answers: [Answer]) -> Bool {
+  pools.divides(@shown, answers)
+    and pools.divides(@fit, answers)
+    and pools.are_finest(@fit, answers)
+    and band.covers(@band, answers)
+    and band.isolates_common(@band, answers)
+    and sparing.is_fair(@band, answers)
+}
+
+// A pool stays small only where the band has no room for a join. If none was small, none is joined.
+spec fn Panel.is_joined_to(self, min_pool: Int) -> Bool {
+  joining.are_settled(@shown, min_pool, @band)
+    and if @fit.all(pool => pool.count >= min_pool) { @shown == @fit }
+}
+
+// No prediction is called overconfident if the learners in its pool did as well as it said. `curve`
+// may be the fit or the pools that are shown.
+spec fn blames_none_that_was_met(ranges: [Range], curve: [Pool], answers: [Answer]) -> Bool {
+  every answer in answers {
+    every pool in curve {
+      if pool.from <= answer.predicted <= pool.to
+          and ranges.any(range => range.from <= answer.predicted <= range.to) {
+        pool.recalled() < answer.predicted
+      }
+    }
+  }
+}
+
+// A range's own answers did worse than predicted. So did those of its first strip, its first two
+// and so on, so a poor high end can't get an honest low end blamed.
+spec fn Panel.blames_only_shortfalls(self) -> Bool {
+  every range in @overconfident {
+    every strip in @band {
+      if range.from <= strip.to <= range.to {
+        shortfall.between(@answers, range.from, strip.to) > 0
+      }
+    }
+  }
+}
+
+// However poor the answers higher up, no strip is named without three wrong ones in or below it.
+spec fn Panel.blames_none_for_a_few(self) -> Bool {
+  every range in @overconfident {
+    every strip in @band {
+      if range.from <= strip.to <= range.to { shortfall.wrong_up_to(@answers, strip.to) >= 3 }
+    }
+  }
+}
+
+// A strip below the diagonal that plainly failed is named, however well its neighbors did.
+spec fn Panel.blames_all_far_short(self) -> Bool {
+  every strip in @band {
+    if strip.high < strip.from and shortfall.is_far_between(@answers, strip.from, strip.to) {
+      any range in @overconfident { range.from <= strip.from and strip.to <= range.to }
+    }
+  }
+}
+
+spec fn short_answers(all: [Review], long_from: Days) -> [Answer] {
+  all.filter(review => review.days < long_from).map(review => review.answer)
+}
+
+spec fn long_answers(all: [Review], long_from: Days) -> [Answer] {
+  all.filter(review => review.days >= long_from).map(review => review.answer)
+}
+
+spec fn Panel.has_findings_of(self, other: Panel) -> Bool {
+  @answers == other.answers
+    and @fit == other.fit
+    and @band == other.band
+    and @overconfident == other.overconfident
+}
+
+// --- Claims that compare two runs ---
+
 pub proof fn rows_can_come_in_any_order(
   a: [Review],
   b: [Review],
@@ -195,13 +195,6 @@ pub proof fn rows_can_come_in_any_order(
 
   sorted_answers.order_is_forgotten(short_answers(a, long_from), short_answers(b, long_from))
   sorted_answers.order_is_forgotten(long_answers(a, long_from), long_answers(b, long_from))
-}
-
-spec fn Panel.has_findings_of(self, other: Panel) -> Bool {
-  @answers == other.answers
-    and @fit == other.fit
-    and @band == other.band
-    and @overconfident == other.overconfident
 }
 
 pub proof fn joining_changes_only_the_pools(

@@ -143,7 +143,7 @@ pub fn by_prediction(answers: [Answer]) -> List<Pool> {
 pub fn fit(answers: [Answer]) -> List<Pool> {
   proved require are_sorted(answers)
   claim divides(result, answers)
-  claim rises(result)
+  claim rises(result) and never_falls(result)
   claim are_finest(result, answers)
 
   ties = by_prediction(answers)
@@ -173,5 +173,6 @@ pub fn fit(answers: [Answer]) -> List<Pool> {
     pools.push(pool)
   }
 
+  proof a_rising_curve_never_falls(pools)
   pools
 }

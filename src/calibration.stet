@@ -1,5 +1,7 @@
 // Works out all that the chart, the report and the summary show. `Panel.new` has the main steps.
 import ./band { Band, Sampling, Strip }
+import ./ends { Ends }
+import ./gaps { ByGap, Gap }
 import ./joining { MinPool }
 import ./pools { Answer, Pool }
 import ./reviews { Days, Review }
@@ -9,8 +11,6 @@ import ./sparing
 import ./verdict { Range }
 
 part calibration_lemmas
-
-pub type Gap = short | long
 
 // The findings for one kind of review gap.
 pub type Panel {
@@ -37,6 +37,9 @@ pub type Calibration {
   pub readonly min_pool: MinPool,
   pub readonly short: Panel,
   pub readonly long: Panel,
+
+  // Only `unrounded_ends` reads these, since no output may depend on the order of the rows.
+  by_gap: ByGap,
 }
 
 fn Panel.new(take answers: List<Answer>, sampling: Sampling, min_pool: MinPool = 1) -> Panel {
@@ -64,7 +67,7 @@ fn Panel.new(take answers: List<Answer>, sampling: Sampling, min_pool: MinPool =
 pub fn Panel.answer_count(self) -> Int { @shown.sum(pool => pool.count) }
 
 pub fn Calibration.new(
-  all: [Review],
+  take all: List<Review>,
   long_from: Days,
   sampling: Sampling,
   min_pool: MinPool = 1,
@@ -76,19 +79,22 @@ pub fn Calibration.new(
   claim result.short.answer_count() + result.long.answer_count() == all.size
   claim result.short.is_joined_to(min_pool) and result.long.is_joined_to(min_pool)
 
-  short = in_order(all.filter(review => review.days < long_from).map(review => review.answer))
-  long = in_order(all.filter(review => review.days >= long_from).map(review => review.answer))
-  prove short.size + long.size == all.size by { sides_add_up(all, long_from) }
+  spec given = all
+  by_gap = gaps.split(all, long_from)
+  short = in_order(by_gap.short.map(review => review.answer))
+  long = in_order(by_gap.long.map(review => review.answer))
+  prove short.size + long.size == given.size by { sides_add_up(given, long_from) }
   findings = Calibration {
     long_from,
     sampling,
     min_pool,
     short: Panel(short, sampling, min_pool),
     long: Panel(long, sampling, min_pool),
+    by_gap,
   }
 
-  proof describes_any_order(findings.short, findings.short.answers, short_answers(all, long_from))
-  proof describes_any_order(findings.long, findings.long.answers, long_answers(all, long_from))
+  proof describes_any_order(findings.short, findings.short.answers, short_answers(given, long_from))
+  proof describes_any_order(findings.long, findings.long.answers, long_answers(given, long_from))
   findings
 }
 
@@ -99,8 +105,11 @@ pub fn Calibration.panel(self, gap: Gap) -> read Panel {
   }
 }
 
-pub fn Calibration.gap_of(self, review: Review) -> Gap {
-  if review.days < @long_from { :short } else { :long }
+// Returns the lowest and highest of a panel's predictions in each range, as the file gave them.
+pub fn Calibration.unrounded_ends(self, gap: Gap, ranges: [Range]) -> List<Ends?> {
+  proved require verdict.are_in_order(ranges)
+
+  ends.of_ranges(ranges, @by_gap.get(gap))
 }
 
 // --- The terms that the claims use ---
@@ -181,6 +190,7 @@ spec fn Panel.has_findings_of(self, other: Panel) -> Bool {
 
 // --- Claims that compare two runs ---
 
+// Everything is the same, but for the private list of the rows themselves.
 pub proof fn rows_can_come_in_any_order(
   a: [Review],
   b: [Review],
@@ -190,7 +200,9 @@ pub proof fn rows_can_come_in_any_order(
 ) {
   require is_permutation(a, b)
   claim if Calibration(a, long_from, sampling, min_pool) returns first {
-    if Calibration(b, long_from, sampling, min_pool) returns second { identical(first, second) }
+    if Calibration(b, long_from, sampling, min_pool) returns second {
+      identical(first, Calibration { ..second, by_gap: first.by_gap })
+    }
   }
 
   sorted_answers.order_is_forgotten(short_answers(a, long_from), short_answers(b, long_from))

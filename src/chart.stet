@@ -3,7 +3,7 @@
 import markup
 import ./axes
 import ./bars
-import ./calibration { Calibration, Gap }
+import ./calibration { Calibration }
 import ./captions
 import ./drawing/frames { Frame, plot_size }
 import ./drawing/grid
@@ -13,6 +13,7 @@ import ./drawing/notes { Block }
 import ./drawing/plot
 import ./drawing/style { faint_ink, ink }
 import ./figures
+import ./gaps { Gap }
 import ./layout { Layout }
 import ./views { View }
 import ./wording

@@ -492,7 +492,7 @@ fn expect_a_true_zoom(all: [Review], view: View) {
   )
   expect lines[1 + Int(outside > 0)..] == texts(panels(all).0, `class="caption"`)[1..]
 
-  for row in summary.write(findings, all).lines()[1..] {
+  for row in summary.write(findings).lines()[1..] {
     [_, name, _, _, count, _, _, short, luck] = row.split(',').list() else panic("nine cells")
     if name == "all" {
       expect svg.contains(">Shortfall {short.with_commas()}, give or take {luck} for luck<")

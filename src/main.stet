@@ -7,7 +7,7 @@ import ./calibration { Calibration }
 import ./chart
 import ./joining { MinPool }
 import ./report
-import ./reviews { Days, Review }
+import ./reviews { Days }
 import ./summary
 import ./views { View }
 
@@ -62,9 +62,9 @@ fn read_input(options: Options) -> List<u8> {
   redirected.read_all()
 }
 
-fn render(findings: Calibration, all: [Review], options: Options) -> Text {
+fn render(findings: Calibration, options: Options) -> Text {
   if options.report { return report.write(findings) }
-  if options.summary { return summary.write(findings, all) }
+  if options.summary { return summary.write(findings) }
   chart.draw(findings, options.zoom else views.everything)
 }
 
@@ -72,7 +72,7 @@ fn run(options: Options) {
   input = read_input(options) catch io.Error(e) { fail Failure { step: :opening, message: "{e}" } }
   all = reviews.parse(input) catch e { fail Failure { step: :parsing, message: e.message() } }
   findings = Calibration(all, options.long_from, Sampling { seed: options.seed }, options.min_pool)
-  output = render(findings, all, options)
+  output = render(findings, options)
   io.save_or_print(options.out?.path(), add => add(output)) catch e {
     fail Failure { step: :writing, message: "couldn't write the output: {e}" }
   }

@@ -1,6 +1,7 @@
 // Writes the findings as plain text.
 import unicode
-import ./calibration { Calibration, Gap, Panel }
+import ./calibration { Calibration, Panel }
+import ./gaps { Gap }
 import ./pools { Pool }
 import ./wording
 

@@ -1,8 +1,9 @@
 // Writes the size of each part of each panel as CSV.
-import ./calibration { Calibration, Gap, Panel }
+import ./calibration { Calibration }
 import ./ends { Ends }
 import ./figures { Figures }
-import ./reviews { Review, Unrounded }
+import ./gaps { Gap }
+import ./reviews { Unrounded }
 
 const header = "gaps,part,from,to,answers,right,expected,shortfall,luck\n"
 
@@ -14,25 +15,21 @@ fn row(gap: Gap, name: Str, span: Ends, size: Figures) -> Text {
     + "{size.count},{size.right},{size.expected()},{size.shortfall()},{size.luck}\n"
 }
 
-// `own` has the panel's reviews.
-fn rows(gap: Gap, panel: Panel, own: [Review]) -> Text {
-  all = figures.of_all(panel) else return ""
+fn rows(findings: Calibration, gap: Gap) -> Text {
+  panel = findings.panel(gap)
+  total = figures.of_all(panel) else return ""
   parts = figures.parts(panel)
-  spans = ends.of_ranges(parts.map(part => part.figures.range), own)
+  spans = findings.unrounded_ends(gap, parts.map(part => part.figures.range))
     .map(span => span else panic("a part has answers"))
   lines = List.filled_by(parts.size, at => {
     name = if parts[at].is_overconfident { "overconfident" } else { "unshaded" }
     row(gap, name, spans[at], parts[at].figures)
   })
 
-  lines.join("") + row(gap, "all", Ends { from: spans[0].from, to: spans[spans.size - 1].to }, all)
+  whole_span = Ends { from: spans[0].from, to: spans[spans.size - 1].to }
+  lines.join("") + row(gap, "all", whole_span, total)
 }
 
-// `all` has the reviews that the findings came from.
-pub fn write(findings: Calibration, all: [Review]) -> Text {
-  panels = Gap.all.map(gap => {
-    rows(gap, findings.panel(gap), all.filter(review => findings.gap_of(review) == gap))
-  })
-
-  header + panels.join("")
+pub fn write(findings: Calibration) -> Text {
+  header + Gap.all.map(gap => rows(findings, gap)).join("")
 }

@@ -47,7 +47,7 @@ test "the summary's rows are what a plain walk through the sorted answers gives"
   }
 
   if not all.is_empty() { expected.push(plain_row("all", answers)) }
-  expect write(findings, all).lines()[1..].map(line => "{line}") == expected
+  expect write(findings).lines()[1..].map(line => "{line}") == expected
 }
 
 test "expected and luck round exact halves up, and the least bit less down" {
@@ -67,5 +67,5 @@ test "expected and luck round exact halves up, and the least bit less down" {
     ),
   ]
   (all, cells) = each(cases)
-  expect write(findings_of(all), all).ends_with("\nshort,all,{cells}\n")
+  expect write(findings_of(all)).ends_with("\nshort,all,{cells}\n")
 }

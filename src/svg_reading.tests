@@ -1,6 +1,6 @@
 // Reads shapes and words back from a chart's SVG, for its tests. The sizes are written out here,
 // and not taken from the code that draws, so that a slip there can't change both.
-import ./calibration { Gap }
+import ./gaps { Gap }
 
 // The SVG rounds to a hundredth of a pixel. A tint's right edge is the sum of two such numbers.
 pub const hair = 0.0101 / 440.0

@@ -1,6 +1,7 @@
 // The phrases that the chart and the report share.
 import ./band { Strip }
-import ./calibration { Gap, Panel }
+import ./calibration { Panel }
+import ./gaps { Gap }
 import ./pools { Chance }
 import ./reviews { Days }
 import ./verdict as verdicts { Range }

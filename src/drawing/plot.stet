@@ -1,9 +1,10 @@
 // Draws a panel's findings: its headline, and then the shading, the band, the ideal and the curve.
 import markup
 import ../band { Strip }
-import ../calibration { Gap, Panel }
+import ../calibration { Panel }
 import ../captions
 import ../figures { Figures }
+import ../gaps { Gap }
 import ../layout { Layout }
 import ../pools { Pool }
 import ../verdict { Range }

@@ -41,8 +41,7 @@ README.md explains the terms that are used here.
   pool of both.
 - Neighbors that do exactly as well as each other share a pool.
 - A small pool that the band kept from joining is tried again when a neighbor changes, and goes before
-  any higher one. Joins aren't undone, so a tiny pool may be left beside a wide one that it can no
-  longer join. An N of 10 is enough for that.
+  any higher one.
 
 ### The band and the ranges
 - Strips get thinner toward the ends of a cluster of predictions, so that few answers go unjudged.
@@ -56,8 +55,7 @@ README.md explains the terms that are used here.
 - A range may span predictions that were never made. There the curve and the band are joined by
   straight lines, which decide nothing.
 - A range's low end is spared once, in exact arithmetic. What's left isn't judged again, so it did
-  worse than predicted, but may not be clearly short by itself. Far short is judged a strip at a time,
-  so poor answers that are spread thinly over many strips may still be spared.
+  worse than predicted, but may not be clearly short by itself.
 
 ### The picture and its labels
 - A range or a pool is in view if any of it is, even just an end, or a part where no prediction was

@@ -38,3 +38,11 @@ expect_text out usage
 # The chart in README.md is what these reviews and this seed still give.
 examples="$(dirname "$0")/../examples"
 sh "$examples/reviews.sh" | "$PROGRAM" | cmp - "$examples/chart.svg"
+
+# The first example in README.md shows its real input, report and summary.
+readme_blocks() {
+  awk -v opening='```'"$1" '/^```/ { is_inside = $0 == opening; next } is_inside' "$examples/../README.md"
+}
+readme_blocks csv | cmp - "$examples/small.csv"
+for output in --report --summary; do "$PROGRAM" "$examples/small.csv" "$output"; done > printed
+readme_blocks text | cmp - printed

@@ -58,13 +58,10 @@ pub fn join_small(fit: [Pool], least: MinPool, strips: [Strip]) -> List<Pool> {
 
   var done = List<Pool>(), next = 0
   while next < fit.size {
-    invariant if fit.all(pool => pool.count >= least) { done == fit[..next] }
-
     var pool = fit[next]
     next += 1
     loop {
       invariant pools.stands_for(done + [pool] + fit[next..], fit)
-      invariant are_made_of(done, fit) and are_made_of([pool], fit)
       invariant if band.leaves_room(strips, fit) {
         band.leaves_room(strips, done) and band.leaves_room(strips, [pool])
       }

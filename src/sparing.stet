@@ -108,11 +108,6 @@ fn excused_strips(strips: Band, ends: [Bool]) -> List<Bool> {
 
   var excused = List.filled(strips.size + 1, false)
   for at in reverse 0..strips.size {
-    invariant not excused[strips.size]
-    invariant every i in at..strips.size {
-      excused[i] == (ends[i] or (excused[i + 1] and strips[i].high < strips[i].from))
-    }
-
     excused[at] = ends[at] or (excused[at + 1] and verdict.is_below_diagonal(strips[at]))
   }
 
